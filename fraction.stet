@@ -1,0 +1,73 @@
+// Exact fractions of any size, in which costs, representatives and gains are reported.
+
+pub module
+
+import big { Integer }
+
+// A fraction is always in its lowest terms, with a positive denominator, so `==` compares values.
+pub type Fraction { pub readonly numerator: Integer, pub readonly denominator: Integer }
+  where denominator.sign() == 1
+
+pub Fraction is Equal
+
+// Prints as "7" or "-7/2".
+pub Fraction is Shown {
+  fn text(self) -> Text {
+    if @is_whole() { "{@numerator}" } else { "{@numerator}/{@denominator}" }
+  }
+}
+
+pub fn Fraction.new(numerator: Int, denominator: Int = 1) -> Fraction {
+  require denominator > 0
+
+  Fraction.from_big(Integer.from_int(numerator), Integer.from_int(denominator))
+}
+
+pub fn Fraction.from_big(numerator: Integer, denominator: Integer) -> Fraction {
+  require denominator.sign() == 1
+
+  common = numerator.magnitude.gcd(denominator.magnitude).to_integer()
+  Fraction {
+    numerator: nearest_quotient(numerator, common),
+    denominator: nearest_quotient(denominator, common),
+  }
+}
+
+pub fn Fraction.add(self, other: Fraction) -> Fraction {
+  numerator = @numerator.mul(other.denominator).add(other.numerator.mul(@denominator))
+  Fraction.from_big(numerator, @denominator.mul(other.denominator))
+}
+
+pub fn Fraction.sub(self, other: Fraction) -> Fraction {
+  @add(Fraction { numerator: other.numerator.neg(), denominator: other.denominator })
+}
+
+// Returns -1, 0 or 1, as this fraction is less than, equal to or greater than `other`.
+pub fn Fraction.compare(self, other: Fraction) -> Int {
+  @numerator.mul(other.denominator).compare(other.numerator.mul(@denominator))
+}
+
+// Returns none unless the fraction is a whole number that fits in an Int.
+pub fn Fraction.to_int(self) -> Int? {
+  if @is_whole() { @numerator.to_int() } else { none }
+}
+
+// Returns the nearest float, which is infinite beyond about 10^308.
+pub fn Fraction.to_float(self) -> F64 {
+  @numerator.divide_to_float(@denominator) else (F64(@numerator.sign()) * F64.infinity())
+}
+
+// Writes the fraction with that many decimal places. A half is rounded away from zero.
+pub fn Fraction.to_fixed(self, places: Size) -> Text {
+  units = nearest_quotient(@numerator.mul(Integer.from_int(10).pow(places)), @denominator)
+  sign = if units.negative { "-" } else { "" }
+  digits = units.magnitude.decimal().pad_start(places + 1, '0')
+  point = digits.size - places
+  if places == 0 { "{sign}{digits}" } else { "{sign}{digits[..point]}.{digits[point..]}" }
+}
+
+fn Fraction.is_whole(self) -> Bool { @denominator.to_int() == 1 }
+
+fn nearest_quotient(dividend: Integer, divisor: Integer) -> Integer {
+  dividend.div_rounded(divisor, :half_up) else panic("neither a denominator nor its factor is 0")
+}
