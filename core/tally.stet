@@ -1,0 +1,53 @@
+// Merges items with equal keys, and keeps running totals over the distinct keys.
+//
+// The search sees only a Tally. So it can't separate equal keys, or depend on the items' order.
+// Everywhere in core/, a class is a range `start..end` of indexes into the tally's keys.
+
+pub type Weight = Int where it >= 0
+
+// One of the caller's items, and its position in their list.
+pub data Entry { key: Int, weight: Weight, position: Size }
+
+// `moment` is the sum of weight * key. The weights' sum fits in an Int, so it's within 2^126 of 0.
+data Totals { items: Size = 0, weight: Weight = 0, moment: i128 = 0 }
+
+// `below[i]` has the totals of the first i keys.
+pub type Tally { pub readonly keys: List<Int>, below: List<Totals> }
+  where below.size == keys.size + 1
+
+// The entries have to be sorted by key.
+pub fn Tally.new(entries: [Entry]) -> Tally {
+  require entries.sum(entry => entry.weight) <= Int.max_value()
+
+  var keys = List<Int>(), below = List<Totals>(), totals = Totals {}
+  for entry in entries {
+    if keys.last() != entry.key {
+      keys.push(entry.key)
+      below.push(totals)
+    }
+
+    totals.items += 1
+    totals.weight += entry.weight
+    totals.moment += i128(entry.weight) * entry.key
+  }
+
+  below.push(totals)
+  Tally { keys, below }
+}
+
+pub fn Tally.items(self, start: Int, end: Int) -> Int { @below[end].items - @below[start].items }
+
+pub fn Tally.weight(self, start: Int, end: Int) -> Int { @below[end].weight - @below[start].weight }
+
+// Returns the sum of weight * (key - origin) over a class.
+pub fn Tally.moment(self, start: Int, end: Int, origin: Int) -> i128 {
+  @below[end].moment - @below[start].moment - i128(@weight(start, end)) * origin
+}
+
+// Returns the index of the lowest key that has at least half of a class's weight at or below it.
+pub fn Tally.median(self, start: Int, end: Int) -> Int {
+  require start < end
+
+  halfway = @below[end].weight - @weight(start, end) / 2
+  start + @below[start + 1..end].partition_point(totals => totals.weight < halfway)
+}
