@@ -1,0 +1,73 @@
+// What a class costs, and what represents it, under each measure.
+
+import big { Integer }
+import ../fraction { Fraction }
+import ./squares { Squares }
+import ./tally { Tally }
+
+// How loose a class is. Each item adds its weight times:
+// - mean: its squared distance from the class's weighted mean
+// - median: its distance from the class's weighted median
+// - maximum: its distance up to the class's highest key
+pub type Measure = mean | median | maximum
+
+// A class's exact cost. Unlike a Fraction it isn't reduced, which would take most of the time.
+pub data Cost { numerator: Integer, denominator: Int } where denominator > 0
+
+pub fn Cost.fraction(self) -> Fraction {
+  Fraction.from_big(@numerator, Integer.from_int(@denominator))
+}
+
+// A measure, with what it works out ahead of time.
+type Prepared = mean(Squares) | median | maximum
+
+pub type Costs { pub readonly tally: read Tally, measure: Prepared }
+
+pub fn Costs.new(tally: Tally, measure: Measure) -> Costs {
+  prepared: Prepared = match measure {
+    :mean => :mean(Squares(tally))
+    :median => :median
+    :maximum => :maximum
+  }
+
+  Costs { tally, measure: prepared }
+}
+
+pub fn Costs.representative(self, start: Int, end: Int) -> Fraction {
+  weight = @tally.weight(start, end)
+  match @measure {
+    :mean(_) if weight == 0 => Fraction(@tally.keys[start])
+    :mean(_) => {
+      moment = @tally.moment(start, end, origin: 0)
+      Fraction.from_big(Integer.from_i128(moment), Integer.from_int(weight))
+    }
+    :median => Fraction(@tally.keys[@tally.median(start, end)])
+    :maximum => Fraction(@tally.keys[end - 1])
+  }
+}
+
+pub fn Costs.exact(self, start: Int, end: Int) -> Cost {
+  weight = @tally.weight(start, end)
+  if weight == 0 { return whole_cost(0) }
+
+  match @measure {
+    :mean(sums) => Cost {
+      numerator: sums.cost_times_weight(@tally, start, end),
+      denominator: weight,
+    }
+    :median => whole_cost(distance_from_median(@tally, start, end))
+    :maximum => whole_cost(distance_to_maximum(@tally, start, end))
+  }
+}
+
+fn whole_cost(cost: i128) -> Cost { Cost { numerator: Integer.from_i128(cost), denominator: 1 } }
+
+fn distance_from_median(tally: Tally, start: Int, end: Int) -> i128 {
+  middle = tally.median(start, end)
+  median = tally.keys[middle]
+  tally.moment(middle, end, median) - tally.moment(start, middle, median)
+}
+
+fn distance_to_maximum(tally: Tally, start: Int, end: Int) -> i128 {
+  -tally.moment(start, end, tally.keys[end - 1])
+}

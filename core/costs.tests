@@ -1,0 +1,31 @@
+import ./samples { tally_of }
+
+// Returns the representative and the cost of one class that has all of these keys and weights.
+fn describe(pairs: [(Int, Int)], measure: Measure) -> Text {
+  tally = tally_of(pairs)
+  costs = Costs(tally, measure)
+  "{costs.representative(0, tally.keys.size)} costs {costs.exact(0, tally.keys.size).fraction()}"
+}
+
+expect describe([(1, 1), (2, 1), (7, 1)], :mean) == "10/3 costs 62/3"
+expect describe([(1, 1), (2, 1), (7, 1)], :median) == "2 costs 6"
+expect describe([(1, 1), (2, 1), (7, 1)], :maximum) == "7 costs 11"
+
+expect describe([(-4, 3), (4, 1)], :mean) == "-2 costs 48"
+expect describe([(-4, 1), (4, 3)], :median) == "4 costs 8"
+expect describe([(-4, 3), (4, 3)], :median) == "-4 costs 24"
+expect describe([(-4, 3), (4, 0)], :maximum) == "4 costs 24"
+
+expect describe([(3, 0), (5, 0)], :mean) == "3 costs 0"
+expect describe([(3, 0), (5, 0)], :median) == "3 costs 0"
+expect describe([(3, 0), (5, 0)], :maximum) == "5 costs 0"
+
+test "the widest and heaviest class is exact" {
+  pairs = [(Int.min_value(), Int.max_value() - 1), (Int.max_value(), 1)]
+  expect describe(pairs, :median) == "{Int.min_value()} costs 18446744073709551615"
+  expect describe(pairs, :maximum)
+    == "{Int.max_value()} costs 170141183460469231685570443531610226690"
+  expect describe(pairs, :mean)
+    == "-85070591730234615838173535747377725441/9223372036854775807"
+      + " costs 3138550867693340380897047610841017817744064248268405604350/9223372036854775807"
+}
