@@ -1,0 +1,35 @@
+fn plain(keys: [Int]) -> Values { Values.of(keys, key => key) }
+
+fn weighted(pairs: [(Int, Int)]) -> Values {
+  Values.weighted(pairs, pair => pair.0, pair => pair.1)
+}
+
+test "classes follow the clumps" {
+  division = plain([50, 2, 11, 1, 10, 2]).divide(3, :mean)
+  expect division.breaks() == [10, 50]
+  expect division.cost == Fraction(7, 6)
+  expect division.classes[0] == Class {
+    low: 1,
+    high: 2,
+    members: [3, 1, 5],
+    weight: 3,
+    representative: Fraction(5, 3),
+    cost: Fraction(2, 3),
+  }
+}
+
+test "a heavy item draws the break toward it" {
+  expect weighted([(0, 1), (4, 2), (10, 1)]).divide(2, :mean).breaks() == [10]
+  expect weighted([(0, 9), (4, 2), (10, 1)]).divide(2, :mean).breaks() == [4]
+}
+
+test "the lowest breaks win a tie" {
+  expect plain([1, 2, 3, 4]).divide(3, each(Measure.all)).breaks() == [2, 3]
+}
+
+expect plain([1, 2]).divide(each(0, -1, Int.min_value()), :mean) fails :no_classes
+expect plain([5, 5, 5, 6]).divide(each(3, Int.max_value()), :mean) fails :too_few_keys(2)
+expect plain([]).divide(1, :mean) fails :too_few_keys(0)
+expect weighted([(1, 1), (2, -1)]) fails :negative_weight(1)
+expect weighted([(1, Int.max_value()), (2, 1)]) fails :too_heavy
+expect "{Problem.too_few_keys(1)}" == "too many classes for 1 distinct key"

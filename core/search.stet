@@ -1,0 +1,114 @@
+// Finds the cheapest division by dynamic programming, adding one class at a time.
+//
+// Each measure obeys the quadrangle inequality: for a <= b < c <= d, the classes a..c and b..d
+// together cost no more than a..d and b..c. So when the last class ends later, its best start is
+// never earlier, and a layer over n keys takes n log n comparisons and not n^2.
+
+import big { Integer }
+import ./costs { Cost, Costs }
+
+// Layer c has a row for each prefix of the keys that can be divided into c classes. The cheapest
+// division of the first `ends[row]` keys adds a class to row `parents[row]` of the layer before.
+data Layer { ends: List<Int>, parents: List<Int> } where ends.size == parents.size
+
+// The rows `first..=last` of a layer, which a new class may follow.
+data Window { first: Int, last: Int } where first <= last
+
+// Returns the edges of the cheapest division into `count` classes, or none if there's no division.
+// Class i is `edges[i]..edges[i + 1]`.
+pub fn cheapest_edges(costs: Costs, count: Int) -> List<Int>? {
+  size = costs.tally.keys.size
+  if count > size { return none }
+
+  var layers: List<Layer> = [Layer { ends: [0], parents: [0] }]
+  for classes in 1..=count {
+    // The last class has to reach the last key, and the others leave a key for each class to come.
+    first_end = if classes == count { size } else { classes }
+    last_end = size - (count - classes)
+    (ends, windows) = reachable_ends(layers[classes - 1], first_end, last_end)
+    layers.push(Layer { parents: choose_parents(costs, layers, ends, windows), ends })
+  }
+
+  trace_edges(layers)
+}
+
+// Returns the places in `first_end..=last_end` where one more class can end, each with its window.
+fn reachable_ends(layer: Layer, first_end: Int, last_end: Int) -> (List<Int>, List<Window>) {
+  starts = layer.ends
+  var ends = List<Int>(), windows = List<Window>(), past_last = 0
+  for end in first_end..=last_end {
+    while past_last < starts.size and starts[past_last] < end { past_last += 1 }
+    ends.push(end)
+    windows.push(Window { first: 0, last: past_last - 1 })
+  }
+
+  (ends, windows)
+}
+
+// Returns the best parent for each end. Each pass solves the rows halfway between those that are
+// solved, and looks only between their parents.
+fn choose_parents(costs: Costs, layers: [Layer], ends: [Int], windows: [Window]) -> List<Int> {
+  var parents = List.filled(ends.size, 0)
+  for pass in reverse 0..ends.size.bit_width() {
+    gap = 1 << pass
+    for row in gap - 1..ends.size by 2 * gap {
+      var first = windows[row].first, last = windows[row].last
+      if row >= gap { first = max(first, parents[row - gap]) }
+      if row + gap < ends.size { last = min(last, parents[row + gap]) }
+      parents[row] = choose_parent(costs, layers, ends[row], Window { first, last })
+    }
+  }
+
+  parents
+}
+
+// Returns the row that's cheapest to extend to `end`. The first wins a tie.
+fn choose_parent(costs: Costs, layers: [Layer], end: Int, window: Window) -> Int {
+  var best = window.first
+  for row in window.first + 1..=window.last {
+    if is_cheaper(costs, layers, end, row, best) { best = row }
+  }
+
+  best
+}
+
+// Says exactly whether extending `row` of the last layer to `end` costs less than extending
+// `rival`. It follows both divisions back until they meet, since the rest is the same in both.
+fn is_cheaper(costs: Costs, layers: [Layer], end: Int, row: Int, rival: Int) -> Bool {
+  var balance = Balance { numerator: Integer.from_int(0), denominator: Integer.from_int(1) }
+  var ours = row, theirs = rival, our_end = end, their_end = end
+  for layer in reverse layers {
+    our_start = layer.ends[ours]
+    their_start = layer.ends[theirs]
+    balance.weigh(costs.exact(our_start, our_end), costs.exact(their_start, their_end))
+    if ours == theirs { break }
+
+    (ours, our_end) = (layer.parents[ours], our_start)
+    (theirs, their_end) = (layer.parents[theirs], their_start)
+  }
+
+  balance.numerator.negative
+}
+
+// A running difference of costs. Only its sign is needed, so it's never reduced.
+data Balance { numerator: Integer, denominator: Integer }
+
+// Adds `ours - theirs`.
+fn Balance.weigh(edit self, ours: Cost, theirs: Cost) {
+  difference =
+    ours.numerator.mul_int(theirs.denominator).sub(theirs.numerator.mul_int(ours.denominator))
+  denominator = Integer.from_i128(i128(ours.denominator) * theirs.denominator)
+  @numerator = @numerator.mul(denominator).add(difference.mul(@denominator))
+  @denominator = @denominator.mul(denominator)
+}
+
+// Returns the edges of the division in the last row of the last layer.
+fn trace_edges(layers: [Layer]) -> List<Int> {
+  var edges = List<Int>(), row = layers[layers.size - 1].ends.size - 1
+  for layer in reverse layers {
+    edges.push(layer.ends[row])
+    row = layer.parents[row]
+  }
+
+  edges.reversed()
+}

@@ -1,0 +1,94 @@
+// A slow, plain version of the package, which tries every division. It shares only the types of
+// the results, and Fraction's arithmetic, which has its own tests.
+
+import big { Integer }
+import breaks { Class, Division, Fraction, Measure }
+
+pub data Item { key: Int, weight: Int }
+
+// Returns the cheapest division into `count` classes, or none if there's no division.
+pub fn cheapest(items: [Item], count: Int, measure: Measure) -> Division? {
+  var best: Division? = none
+  for division in every_division(items, distinct_keys(items), count, measure) {
+    keep_cheaper(edit best, division)
+  }
+
+  best
+}
+
+pub fn distinct_keys(items: [Item]) -> List<Int> {
+  Set.of(items.map(item => item.key)).keys().sorted()
+}
+
+fn keep_cheaper(edit best: Division?, division: Division) {
+  if best is some(rival) and rival.cost.compare(division.cost) <= 0 { return }
+  best = division
+}
+
+// Lists the divisions in the order that wins ties: by the last break, then the one before, and so
+// on.
+fn every_division(items: [Item], keys: [Int], count: Int, measure: Measure) -> List<Division> {
+  if count == 0 {
+    return if keys.is_empty() { [Division { classes: [], cost: Fraction(0) }] } else { [] }
+  }
+
+  var divisions = List<Division>()
+  for start in 0..keys.size {
+    last = class_between(items, keys[start], keys[keys.size - 1], measure)
+    for rest in every_division(items, keys[..start], count - 1, measure) {
+      divisions.push(extended(rest, last))
+    }
+  }
+
+  divisions
+}
+
+fn extended(division: Division, last: Class) -> Division {
+  Division { classes: division.classes + [last], cost: division.cost.add(last.cost) }
+}
+
+fn class_between(items: [Item], low: Int, high: Int, measure: Measure) -> Class {
+  members = List
+    .filled_by(items.size, i => Int(i))
+    .filter(i => low <= items[i].key <= high)
+    .sorted_by(i => (items[i].key, i))
+  inside = members.map(i => items[i])
+  representative = match measure {
+    :mean => mean(inside)
+    :median => Fraction(median(inside))
+    :maximum => Fraction(high)
+  }
+
+  cost = total_distance(inside, representative, power: if measure is :mean { 2 } else { 1 })
+  Class { low, high, members, weight: total_weight(inside), representative, cost }
+}
+
+fn total_weight(items: [Item]) -> Int { items.sum(item => item.weight) }
+
+fn mean(sorted: [Item]) -> Fraction {
+  if total_weight(sorted) == 0 { return Fraction(sorted[0].key) }
+
+  var sum = Integer.from_int(0)
+  for item in sorted {
+    sum = sum.add(Integer.from_int(item.key).mul_int(item.weight))
+  }
+
+  Fraction.from_big(sum, Integer.from_int(total_weight(sorted)))
+}
+
+fn median(sorted: [Item]) -> Int {
+  var at = 0
+  while total_weight(sorted[..at + 1]) < total_weight(sorted[at + 1..]) { at += 1 }
+  sorted[at].key
+}
+
+// Returns the sum of weight * |key - point|^power.
+fn total_distance(items: [Item], point: Fraction, power: Size) -> Fraction {
+  var sum = Integer.from_int(0)
+  for item in items {
+    distance = point.denominator.mul_int(item.key).sub(point.numerator).abs()
+    sum = sum.add(distance.pow(power).mul_int(item.weight))
+  }
+
+  Fraction.from_big(sum, point.denominator.pow(power))
+}

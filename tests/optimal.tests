@@ -1,0 +1,46 @@
+// Compares whole answers with the model's.
+
+import breaks { Division, Measure, Values }
+import random
+import ./model { Item }
+
+// With so few values, equal keys, weights of 0 and ties are all common.
+type SmallKey = Int where -4 <= it <= 4
+type SmallWeight = Int where 0 <= it <= 3
+
+// Seven of these weigh exactly as much as is allowed.
+type LargeWeight = Int where 0 <= it <= Int.max_value() / 7
+
+fn values_of(items: [Item]) -> Values {
+  Values.weighted(items, item => item.key, item => item.weight)
+}
+
+fn expect_cheapest(items: [Item], measure: Measure) {
+  values = values_of(items)
+  for count in 1..=model.distinct_keys(items).size + 1 {
+    found: Division? = values.divide(count, measure) catch _ { none }
+    expect found == model.cheapest(items, count, measure)
+  }
+}
+
+test "small items get the cheapest division" (pairs: [(SmallKey, SmallWeight)], measure: Measure) {
+  expect_cheapest(pairs.map(((key, weight)) => Item { key, weight }), measure)
+}
+
+test "large items get the cheapest division" (pairs: [(Int, LargeWeight); 7], measure: Measure) {
+  expect_cheapest(pairs.map(((key, weight)) => Item { key, weight }), measure)
+}
+
+test "order never changes the breaks" (
+  pairs: [(SmallKey, SmallWeight)],
+  measure: Measure,
+  seed: u32,
+) {
+  items = pairs.map(((key, weight)) => Item { key, weight })
+  var shuffled = copy items, rng = random.new(seed)
+  rng.shuffle(edit shuffled)
+  for count in 1..=model.distinct_keys(items).size {
+    expect values_of(shuffled).divide(count, measure).breaks()
+      == values_of(items).divide(count, measure).breaks()
+  }
+}
