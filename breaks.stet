@@ -7,6 +7,7 @@ pub module
 
 import ./core/costs { Costs }
 import ./core/search
+import ./core/sizes
 import ./core/tally { Entry, Tally, Weight }
 import ./fraction
 
@@ -15,11 +16,15 @@ pub type Fraction = fraction.Fraction
 // How looseness is measured: `:mean`, `:median` or `:maximum`.
 pub type Measure = costs.Measure
 
+// Bounds on each class: `min_items`, `max_items`, `min_weight` and `max_weight`, all optional.
+pub type Limits = sizes.Limits
+
 // - negative_weight: the item at that position weighs less than 0
 // - too_heavy: the weights add up to more than an Int holds
 // - no_classes: fewer than one class was asked for
 // - too_few_keys: there are only that many distinct keys, and each class needs one
-pub type Problem = negative_weight(Int) | too_heavy | no_classes | too_few_keys(Int)
+// - limits_unmet: every division has a class that's too small or too large
+pub type Problem = negative_weight(Int) | too_heavy | no_classes | too_few_keys(Int) | limits_unmet
 
 pub Problem is Shown {
   fn text(self) -> Text {
@@ -29,6 +34,7 @@ pub Problem is Shown {
       :no_classes => "there has to be at least one class"
       :too_few_keys(count) =>
         "too many classes for {count.with_noun("distinct key", "distinct keys")}"
+      :limits_unmet => "no division into that many classes meets the size limits"
     }
   }
 }
@@ -70,12 +76,14 @@ pub fn Values.weighted<Item>(items: [Item], key: fn(Item) -> Int, weight: fn(Ite
   Values.from_entries(entries)
 }
 
-// Returns the cheapest division into exactly `count` classes.
-pub fn Values.divide(self, count: Int, measure: Measure) -> Division fails Problem {
+// Returns the cheapest division into exactly `count` classes that all meet the limits.
+pub fn Values.divide(self, count: Int, measure: Measure, limits: Limits = Limits {}) -> Division
+    fails Problem {
   if count < 1 { fail :no_classes }
+  if count > @tally.keys.size { fail :too_few_keys(@tally.keys.size) }
 
   class_costs = Costs(@tally, measure)
-  edges = search.cheapest_edges(class_costs, count) else fail :too_few_keys(@tally.keys.size)
+  edges = search.cheapest_edges(class_costs, count, limits) else fail :limits_unmet
   @division(class_costs, edges)
 }
 

@@ -27,6 +27,23 @@ test "the lowest breaks win a tie" {
   expect plain([1, 2, 3, 4]).divide(3, each(Measure.all)).breaks() == [2, 3]
 }
 
+test "each limit keeps an outlier from having a class to itself" {
+  values = weighted([(1, 2), (2, 2), (3, 2), (4, 2), (100, 2)])
+  limits = each(
+    Limits { min_items: 2 },
+    Limits { max_items: 3 },
+    Limits { min_weight: 4 },
+    Limits { max_weight: 6 },
+  )
+  expect values.divide(2, :mean).breaks() == [100]
+  expect values.divide(2, :mean, limits).breaks() == [4]
+}
+
+test "equal keys aren't separated to meet a limit" {
+  limits = each(Limits { min_items: 2 }, Limits { max_items: 2 })
+  expect plain([5, 5, 5, 6]).divide(2, :mean, limits) fails :limits_unmet
+}
+
 expect plain([1, 2]).divide(each(0, -1, Int.min_value()), :mean) fails :no_classes
 expect plain([5, 5, 5, 6]).divide(each(3, Int.max_value()), :mean) fails :too_few_keys(2)
 expect plain([]).divide(1, :mean) fails :too_few_keys(0)

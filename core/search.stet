@@ -2,10 +2,13 @@
 //
 // Each measure obeys the quadrangle inequality: for a <= b < c <= d, the classes a..c and b..d
 // together cost no more than a..d and b..c. So when the last class ends later, its best start is
-// never earlier, and a layer over n keys takes n log n comparisons and not n^2.
+// never earlier, and a layer over n keys takes n log n comparisons and not n^2. Size limits keep
+// that true, since if they allow a..d and b..c, they allow the other two.
 
 import big { Integer }
 import ./costs { Cost, Costs }
+import ./sizes { Limits, is_too_large, is_too_small }
+import ./tally { Tally }
 
 // Layer c has a row for each prefix of the keys that can be divided into c classes. The cheapest
 // division of the first `ends[row]` keys adds a class to row `parents[row]` of the layer before.
@@ -16,7 +19,7 @@ data Window { first: Int, last: Int } where first <= last
 
 // Returns the edges of the cheapest division into `count` classes, or none if there's no division.
 // Class i is `edges[i]..edges[i + 1]`.
-pub fn cheapest_edges(costs: Costs, count: Int) -> List<Int>? {
+pub fn cheapest_edges(costs: Costs, count: Int, limits: Limits) -> List<Int>? {
   size = costs.tally.keys.size
   if count > size { return none }
 
@@ -25,7 +28,9 @@ pub fn cheapest_edges(costs: Costs, count: Int) -> List<Int>? {
     // The last class has to reach the last key, and the others leave a key for each class to come.
     first_end = if classes == count { size } else { classes }
     last_end = size - (count - classes)
-    (ends, windows) = reachable_ends(layers[classes - 1], first_end, last_end)
+    (ends, windows) =
+      reachable_ends(costs.tally, limits, layers[classes - 1].ends, first_end, last_end)
+    if ends.is_empty() { return none }
     layers.push(Layer { parents: choose_parents(costs, layers, ends, windows), ends })
   }
 
@@ -33,13 +38,21 @@ pub fn cheapest_edges(costs: Costs, count: Int) -> List<Int>? {
 }
 
 // Returns the places in `first_end..=last_end` where one more class can end, each with its window.
-fn reachable_ends(layer: Layer, first_end: Int, last_end: Int) -> (List<Int>, List<Window>) {
-  starts = layer.ends
-  var ends = List<Int>(), windows = List<Window>(), past_last = 0
+fn reachable_ends(
+  tally: Tally,
+  limits: Limits,
+  starts: [Int],
+  first_end: Int,
+  last_end: Int,
+) -> (List<Int>, List<Window>) {
+  var ends = List<Int>(), windows = List<Window>(), first = 0, next = 0
   for end in first_end..=last_end {
-    while past_last < starts.size and starts[past_last] < end { past_last += 1 }
-    ends.push(end)
-    windows.push(Window { first: 0, last: past_last - 1 })
+    while next < starts.size and not is_too_small(tally, limits, starts[next], end) { next += 1 }
+    while first < next and is_too_large(tally, limits, starts[first], end) { first += 1 }
+    if first < next {
+      ends.push(end)
+      windows.push(Window { first, last: next - 1 })
+    }
   }
 
   (ends, windows)

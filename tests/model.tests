@@ -2,15 +2,15 @@
 // the results, and Fraction's arithmetic, which has its own tests.
 
 import big { Integer }
-import breaks { Class, Division, Fraction, Measure }
+import breaks { Class, Division, Fraction, Limits, Measure }
 
 pub data Item { key: Int, weight: Int }
 
 // Returns the cheapest division into `count` classes, or none if there's no division.
-pub fn cheapest(items: [Item], count: Int, measure: Measure) -> Division? {
+pub fn cheapest(items: [Item], count: Int, measure: Measure, limits: Limits) -> Division? {
   var best: Division? = none
   for division in every_division(items, distinct_keys(items), count, measure) {
-    keep_cheaper(edit best, division)
+    if division.classes.all(class => fits(class, limits)) { keep_cheaper(edit best, division) }
   }
 
   best
@@ -18,6 +18,11 @@ pub fn cheapest(items: [Item], count: Int, measure: Measure) -> Division? {
 
 pub fn distinct_keys(items: [Item]) -> List<Int> {
   Set.of(items.map(item => item.key)).keys().sorted()
+}
+
+fn fits(class: Class, limits: Limits) -> Bool {
+  limits.min_items <= class.members.size <= limits.max_items
+    and limits.min_weight <= class.weight <= limits.max_weight
 }
 
 fn keep_cheaper(edit best: Division?, division: Division) {

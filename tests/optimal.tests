@@ -1,12 +1,14 @@
 // Compares whole answers with the model's.
 
-import breaks { Division, Measure, Values }
+import breaks { Division, Limits, Measure, Values }
 import random
 import ./model { Item }
 
 // With so few values, equal keys, weights of 0 and ties are all common.
 type SmallKey = Int where -4 <= it <= 4
 type SmallWeight = Int where 0 <= it <= 3
+type Minimum = Int where -1 <= it <= 5
+type Maximum = Int where 0 <= it <= 12
 
 // Seven of these weigh exactly as much as is allowed.
 type LargeWeight = Int where 0 <= it <= Int.max_value() / 7
@@ -15,16 +17,32 @@ fn values_of(items: [Item]) -> Values {
   Values.weighted(items, item => item.key, item => item.weight)
 }
 
-fn expect_cheapest(items: [Item], measure: Measure) {
+fn expect_cheapest(items: [Item], measure: Measure, limits: Limits = Limits {}) {
   values = values_of(items)
   for count in 1..=model.distinct_keys(items).size + 1 {
-    found: Division? = values.divide(count, measure) catch _ { none }
-    expect found == model.cheapest(items, count, measure)
+    found: Division? = values.divide(count, measure, limits) catch _ { none }
+    expect found == model.cheapest(items, count, measure, limits)
   }
 }
 
 test "small items get the cheapest division" (pairs: [(SmallKey, SmallWeight)], measure: Measure) {
   expect_cheapest(pairs.map(((key, weight)) => Item { key, weight }), measure)
+}
+
+test "limits leave the cheapest division that meets them" (
+  pairs: [(SmallKey, SmallWeight)],
+  measure: Measure,
+  items: (Minimum, Maximum?),
+  weights: (Minimum, Maximum?),
+) {
+  limits = Limits {
+    min_items: items.0,
+    max_items: items.1 else Int.max_value(),
+    min_weight: weights.0,
+    max_weight: weights.1 else Int.max_value(),
+  }
+
+  expect_cheapest(pairs.map(((key, weight)) => Item { key, weight }), measure, limits)
 }
 
 test "large items get the cheapest division" (pairs: [(Int, LargeWeight); 7], measure: Measure) {
