@@ -51,6 +51,10 @@ pub data Class {
 // The classes go from the lowest keys to the highest, and `cost` is the sum of theirs.
 pub data Division { classes: List<Class>, cost: Fraction }
 
+// The best division for one number of classes. `gain` is how much less it costs than the best with
+// one class fewer, or none if there's no such division. A minimum size can make it negative.
+pub data Choice { division: Division, gain: Fraction? }
+
 // The keys and weights of a list of items, sorted once so that they can be divided in many ways.
 pub type Values { tally: Tally, positions: List<Int> }
 
@@ -79,12 +83,26 @@ pub fn Values.weighted<Item>(items: [Item], key: fn(Item) -> Int, weight: fn(Ite
 // Returns the cheapest division into exactly `count` classes that all meet the limits.
 pub fn Values.divide(self, count: Int, measure: Measure, limits: Limits = Limits {}) -> Division
     fails Problem {
-  if count < 1 { fail :no_classes }
-  if count > @tally.keys.size { fail :too_few_keys(@tally.keys.size) }
+  var divisions = @cheapest_divisions(measure, limits, count, count)
+  divisions.remove(0)
+}
 
-  class_costs = Costs(@tally, measure)
-  edges = search.cheapest_edges(class_costs, count, limits) else fail :limits_unmet
-  @division(class_costs, edges)
+// Returns a Choice for each number of classes up to `max_count`, from the fewest to the most. It
+// leaves out the numbers that the keys or the limits rule out, and fails if that's all of them.
+pub fn Values.compare(
+  self,
+  max_count: Int,
+  measure: Measure,
+  limits: Limits = Limits {},
+) -> List<Choice> fails Problem {
+  var choices = List<Choice>()
+  for division in @cheapest_divisions(measure, limits, 1, max_count) {
+    // If two numbers of classes are possible, so is each between, so the last has one class fewer.
+    gain = choices.last().map(fewer => fewer.division.cost.sub(division.cost))
+    choices.push(Choice { division, gain })
+  }
+
+  choices
 }
 
 // Returns the keys at which a new class starts, which are one fewer than the classes.
@@ -97,6 +115,25 @@ pub fn Division.breaks(self) -> List<Int> {
 fn Values.from_entries(take entries: List<Entry>) -> Values {
   entries.sort_by_int(entry => entry.key)
   Values { tally: Tally(entries), positions: entries.map(entry => Int(entry.position)) }
+}
+
+// Returns at least one division: the cheapest for each possible count in `fewest..=most`.
+fn Values.cheapest_divisions(
+  self,
+  measure: Measure,
+  limits: Limits,
+  fewest: Int,
+  most: Int,
+) -> List<Division> fails Problem {
+  key_count = @tally.keys.size
+  if most < 1 { fail :no_classes }
+  if fewest > key_count { fail :too_few_keys(key_count) }
+
+  class_costs = Costs(@tally, measure)
+  found = search.cheapest_edges(class_costs, limits, fewest, min(most, key_count))
+  if found.is_empty() { fail :limits_unmet }
+
+  found.map(edges => @division(class_costs, edges))
 }
 
 fn Values.division(self, class_costs: Costs, edges: [Int]) -> Division {

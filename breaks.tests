@@ -44,6 +44,27 @@ test "equal keys aren't separated to meet a limit" {
   expect plain([5, 5, 5, 6]).divide(2, :mean, limits) fails :limits_unmet
 }
 
+fn gains(choices: [Choice]) -> List<(Int, Fraction?)> {
+  choices.map(choice => (choice.division.classes.size, choice.gain))
+}
+
+test "a comparison stops at the count that's asked for, or when the keys run out" {
+  values = plain([1, 2, 10])
+  expect gains(values.compare(2, :maximum)) == [(1, none), (2, Fraction(16))]
+  expect gains(values.compare(Int.max_value(), :maximum))
+    == [(1, none), (2, Fraction(16)), (3, Fraction(1))]
+}
+
+test "a minimum size can make another class a loss" {
+  choices =
+    plain([0, 1, 2, 100, 101, 102]).compare(6, :median, Limits { min_items: 2, max_items: 5 })
+  expect gains(choices) == [(2, none), (3, Fraction(-96))]
+}
+
+expect plain([1, 2]).compare(0, :mean) fails :no_classes
+expect plain([]).compare(3, :mean) fails :too_few_keys(0)
+expect plain([1, 2]).compare(3, :mean, Limits { min_items: 3 }) fails :limits_unmet
+
 expect plain([1, 2]).divide(each(0, -1, Int.min_value()), :mean) fails :no_classes
 expect plain([5, 5, 5, 6]).divide(each(3, Int.max_value()), :mean) fails :too_few_keys(2)
 expect plain([]).divide(1, :mean) fails :too_few_keys(0)

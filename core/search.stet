@@ -17,24 +17,27 @@ data Layer { ends: List<Int>, parents: List<Int> } where ends.size == parents.si
 // The rows `first..=last` of a layer, which a new class may follow.
 data Window { first: Int, last: Int } where first <= last
 
-// Returns the edges of the cheapest division into `count` classes, or none if there's no division.
-// Class i is `edges[i]..edges[i + 1]`.
-pub fn cheapest_edges(costs: Costs, count: Int, limits: Limits) -> List<Int>? {
-  size = costs.tally.keys.size
-  if count > size { return none }
+// Returns the edges of the cheapest division for each number of classes in `fewest..=most` that the
+// limits allow. Class i is `edges[i]..edges[i + 1]`.
+pub fn cheapest_edges(costs: Costs, limits: Limits, fewest: Int, most: Int) -> List<List<Int>> {
+  require 1 <= fewest <= most <= costs.tally.keys.size
 
-  var layers: List<Layer> = [Layer { ends: [0], parents: [0] }]
-  for classes in 1..=count {
-    // The last class has to reach the last key, and the others leave a key for each class to come.
-    first_end = if classes == count { size } else { classes }
-    last_end = size - (count - classes)
-    (ends, windows) =
-      reachable_ends(costs.tally, limits, layers[classes - 1].ends, first_end, last_end)
-    if ends.is_empty() { return none }
+  size = costs.tally.keys.size
+  var layers: List<Layer> = [Layer { ends: [0], parents: [0] }], found = List<List<Int>>()
+  for count in 1..=most {
+    // The final layer has to reach the last key. Others leave a key for each class that must
+    // follow.
+    first_end = if count == most { size } else { count }
+    last_end = size - max(fewest - count, 0)
+    starts = layers[count - 1].ends
+    (ends, windows) = reachable_ends(costs.tally, limits, starts, first_end, last_end)
+    furthest = ends.last() else break
+
     layers.push(Layer { parents: choose_parents(costs, layers, ends, windows), ends })
+    if furthest == size { found.push(trace_edges(layers)) }
   }
 
-  trace_edges(layers)
+  found
 }
 
 // Returns the places in `first_end..=last_end` where one more class can end, each with its window.

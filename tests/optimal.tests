@@ -1,6 +1,6 @@
 // Compares whole answers with the model's.
 
-import breaks { Division, Limits, Measure, Values }
+import breaks { Choice, Division, Limits, Measure, Values }
 import random
 import ./model { Item }
 
@@ -19,9 +19,24 @@ fn values_of(items: [Item]) -> Values {
 
 fn expect_cheapest(items: [Item], measure: Measure, limits: Limits = Limits {}) {
   values = values_of(items)
-  for count in 1..=model.distinct_keys(items).size + 1 {
+  most = model.distinct_keys(items).size + 1
+  var choices = List<Choice>(), one_fewer: Division? = none
+  for count in 1..=most {
+    expected = model.cheapest(items, count, measure, limits)
     found: Division? = values.divide(count, measure, limits) catch _ { none }
-    expect found == model.cheapest(items, count, measure, limits)
+    expect found == expected
+
+    if expected is some(division) {
+      choices.push(Choice { division, gain: one_fewer.map(fewer => fewer.cost.sub(division.cost)) })
+    }
+
+    one_fewer = expected
+  }
+
+  if choices.is_empty() {
+    expect values.compare(most, measure, limits) fails _
+  } else {
+    expect values.compare(most, measure, limits) == choices
   }
 }
 
