@@ -2,6 +2,7 @@
 
 import big { Integer }
 import ../fraction { Fraction }
+import ./bounds { Bounds }
 import ./squares { Squares }
 import ./tally { Tally }
 
@@ -57,6 +58,16 @@ pub fn Costs.exact(self, start: Int, end: Int) -> Cost {
     }
     :median => whole_cost(distance_from_median(@tally, start, end))
     :maximum => whole_cost(distance_to_maximum(@tally, start, end))
+  }
+}
+
+// Returns bounds on a class's score, which is quick to work out. Of two divisions of the same keys,
+// the one whose scores have the lower sum is the cheaper.
+pub fn Costs.score(self, start: Int, end: Int) -> Bounds {
+  match @measure {
+    :mean(sums) => sums.score(@tally, start, end)
+    :median => Bounds.exactly(distance_from_median(@tally, start, end))
+    :maximum => Bounds.exactly(distance_to_maximum(@tally, start, end))
   }
 }
 

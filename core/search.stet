@@ -6,6 +6,7 @@
 // that true, since if they allow a..d and b..c, they allow the other two.
 
 import big { Integer }
+import ./bounds { Bounds }
 import ./costs { Cost, Costs }
 import ./sizes { Limits, is_too_large, is_too_small }
 import ./tally { Tally }
@@ -24,6 +25,7 @@ pub fn cheapest_edges(costs: Costs, limits: Limits, fewest: Int, most: Int) -> L
 
   size = costs.tally.keys.size
   var layers: List<Layer> = [Layer { ends: [0], parents: [0] }], found = List<List<Int>>()
+  var scores: List<Bounds> = [Bounds.exactly(0)]  // The sum for each row of the last layer.
   for count in 1..=most {
     // The final layer has to reach the last key. Others leave a key for each class that must
     // follow.
@@ -33,7 +35,9 @@ pub fn cheapest_edges(costs: Costs, limits: Limits, fewest: Int, most: Int) -> L
     (ends, windows) = reachable_ends(costs.tally, limits, starts, first_end, last_end)
     furthest = ends.last() else break
 
-    layers.push(Layer { parents: choose_parents(costs, layers, ends, windows), ends })
+    (parents, next_scores) = choose_parents(costs, layers, scores, ends, windows)
+    layers.push(Layer { ends, parents })
+    scores = next_scores
     if furthest == size { found.push(trace_edges(layers)) }
   }
 
@@ -61,31 +65,48 @@ fn reachable_ends(
   (ends, windows)
 }
 
-// Returns the best parent for each end. Each pass solves the rows halfway between those that are
-// solved, and looks only between their parents.
-fn choose_parents(costs: Costs, layers: [Layer], ends: [Int], windows: [Window]) -> List<Int> {
-  var parents = List.filled(ends.size, 0)
+// Returns the best parent for each end, and the score that it leads to. Each pass solves the rows
+// halfway between those that are solved, and looks only between their parents.
+fn choose_parents(
+  costs: Costs,
+  layers: [Layer],
+  scores: [Bounds],
+  ends: [Int],
+  windows: [Window],
+) -> (List<Int>, List<Bounds>) {
+  var parents = List.filled(ends.size, 0), next_scores = List.filled(ends.size, Bounds.exactly(0))
   for pass in reverse 0..ends.size.bit_width() {
     gap = 1 << pass
     for row in gap - 1..ends.size by 2 * gap {
       var first = windows[row].first, last = windows[row].last
       if row >= gap { first = max(first, parents[row - gap]) }
       if row + gap < ends.size { last = min(last, parents[row + gap]) }
-      parents[row] = choose_parent(costs, layers, ends[row], Window { first, last })
+      window = Window { first, last }
+      (parents[row], next_scores[row]) = choose_parent(costs, layers, scores, ends[row], window)
     }
   }
 
-  parents
+  (parents, next_scores)
 }
 
-// Returns the row that's cheapest to extend to `end`. The first wins a tie.
-fn choose_parent(costs: Costs, layers: [Layer], end: Int, window: Window) -> Int {
-  var best = window.first
+// Returns the row that's cheapest to extend to `end`, and the score that gives. The first wins a
+// tie.
+fn choose_parent(
+  costs: Costs,
+  layers: [Layer],
+  scores: [Bounds],
+  end: Int,
+  window: Window,
+) -> (Int, Bounds) {
+  starts = layers[layers.size - 1].ends
+  var best = window.first, best_score = scores[best].add(costs.score(starts[best], end))
   for row in window.first + 1..=window.last {
-    if is_cheaper(costs, layers, end, row, best) { best = row }
+    score = scores[row].add(costs.score(starts[row], end))
+    is_better = score.is_less(best_score) else is_cheaper(costs, layers, end, row, best)
+    if is_better { (best, best_score) = (row, score) }
   }
 
-  best
+  (best, best_score)
 }
 
 // Says exactly whether extending `row` of the last layer to `end` costs less than extending

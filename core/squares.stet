@@ -4,10 +4,15 @@
 // weight * key, and Q is the sum of weight * key^2, then the class costs Q - S^2 / W.
 
 import big { Integer }
+import ./bounds { Bounds }
 import ./tally { Tally }
 
+// Scores are scaled to fit in this many bits, which leaves an i128 room to round them up.
+const score_bits = 126
+
 // `below[i]` is Q for the first i keys. The center is the mean of all keys, which keeps Q small.
-pub type Squares { center: Int, below: List<Integer> }
+// Scores are multiplied by magnifier^2 / 2^shift.
+pub type Squares { center: Int, below: List<Integer>, magnifier: u64, shift: Int }
 
 pub fn Squares.new(tally: Tally) -> Squares {
   size = tally.keys.size
@@ -22,11 +27,27 @@ pub fn Squares.new(tally: Tally) -> Squares {
   }
 
   below.push(total)
-  Squares { center, below }
+
+  // No cost is negative, so a division's sum of S^2 / W is at most Q for all the keys.
+  spare_bits = score_bits - total.magnitude.bit_length()
+  Squares {
+    center,
+    below,
+    magnifier: u64(1) << (max(spare_bits, 0) / 2),
+    shift: max(-spare_bits, 0),
+  }
 }
 
 // Returns a class's cost times its weight, which is a whole number.
 pub fn Squares.cost_times_weight(self, tally: Tally, start: Int, end: Int) -> Integer {
   moment = Integer.from_i128(tally.moment(start, end, @center))
   @below[end].sub(@below[start]).mul_int(tally.weight(start, end)).sub(moment.mul(moment))
+}
+
+// Returns bounds on -S^2 / W, scaled. Q is left out, since its sum is the same in every division.
+pub fn Squares.score(self, tally: Tally, start: Int, end: Int) -> Bounds {
+  weight = tally.weight(start, end)
+  if weight == 0 { return Bounds.exactly(0) }
+
+  Bounds.of_square_over(tally.moment(start, end, @center).abs() * @magnifier, weight, @shift).neg()
 }

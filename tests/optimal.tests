@@ -64,6 +64,16 @@ test "large items get the cheapest division" (pairs: [(Int, LargeWeight); 7], me
   expect_cheapest(pairs.map(((key, weight)) => Item { key, weight }), measure)
 }
 
+test "costs that differ by less than the bounds can show are told apart" (
+  nudges: [SmallWeight; 6],
+) {
+  // The two far keys make a unit of score worth 2^61, far more than a nudge changes a cost.
+  heavy = Int.max_value() / 9
+  near = List.filled_by(6, i => Item { key: i, weight: heavy - nudges[i] })
+  far = [Int.min_value(), Int.max_value()].map(key => Item { key, weight: heavy })
+  expect_cheapest(near + far, :mean)
+}
+
 test "order never changes the breaks" (
   pairs: [(SmallKey, SmallWeight)],
   measure: Measure,

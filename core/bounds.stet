@@ -1,0 +1,39 @@
+// Whole-number bounds on an exact value. They settle nearly every comparison without big numbers.
+
+pub data Bounds { low: i128, high: i128 }
+
+pub fn Bounds.exactly(value: i128) -> Bounds { Bounds { low: value, high: value } }
+
+pub fn Bounds.add(self, other: Bounds) -> Bounds {
+  Bounds { low: @low + other.low, high: @high + other.high }
+}
+
+pub fn Bounds.neg(self) -> Bounds { Bounds { low: -@high, high: -@low } }
+
+// Says whether this value is less than the other, or returns none if the bounds can't tell.
+pub fn Bounds.is_less(self, other: Bounds) -> Bool? {
+  if @high < other.low { true } else if @low >= other.high { false } else { none }
+}
+
+// Returns value^2 / (divisor * 2^shift), rounded down and up. The square needn't fit in an i128.
+// `i128.mul_div` could do this, but it's many times slower on such a square.
+pub fn Bounds.of_square_over(value: i128, divisor: Int, shift: Int) -> Bounds {
+  require value >= 0, divisor > 0, 0 <= shift <= 63
+
+  // value^2 / divisor is quotient * (value + remainder) + remainder^2 / divisor.
+  (quotient, remainder) = divide(value, divisor)
+  (carry, leftover) = divide(i128(remainder) * remainder, divisor)
+
+  // The large factor is split at the shift, so that neither product overflows.
+  factor = value + remainder
+  upper = factor >> shift
+  lower = (factor - (upper << shift)) * quotient + carry
+  low = upper * quotient + (lower >> shift)
+  is_exact = leftover == 0 and (lower >> shift) << shift == lower
+  Bounds { low, high: if is_exact { low } else { low + 1 } }
+}
+
+// Returns the quotient, which has to fit in a u64, and the remainder.
+fn divide(dividend: i128, divisor: Int) -> (u64, u64) {
+  u64(dividend >> 64).div_wide(u64.wrap(dividend), u64(divisor))
+}
