@@ -16,6 +16,30 @@ pub fn cheapest(items: [Item], count: Int, measure: Measure, limits: Limits) -> 
   best
 }
 
+// Returns the cheapest division for each possible count, by the textbook dynamic program. It can
+// handle more keys than `cheapest`, and assumes nothing about where a class is best started.
+pub fn cheapest_for_each_count(items: [Item], measure: Measure, limits: Limits) -> List<Division> {
+  keys = distinct_keys(items)
+
+  // best[end][count] divides the first `end` keys into `count` classes.
+  var best = List.filled(keys.size + 1, List<Division?>.filled(keys.size + 1, none))
+  best[0][0] = Division { classes: [], cost: Fraction(0) }
+  for end in 1..=keys.size {
+    for start in 0..end {
+      last = class_between(items, keys[start], keys[end - 1], measure)
+      if not fits(last, limits) { continue }
+
+      for count in 0..=start {
+        if best[start][count] is some(rest) {
+          keep_cheaper(edit best[end][count + 1], extended(rest, last))
+        }
+      }
+    }
+  }
+
+  best[keys.size].filter_map(division => division)
+}
+
 pub fn distinct_keys(items: [Item]) -> List<Int> {
   Set.of(items.map(item => item.key)).keys().sorted()
 }

@@ -74,6 +74,34 @@ test "costs that differ by less than the bounds can show are told apart" (
   expect_cheapest(near + far, :mean)
 }
 
+// `periodic` has many exact ties. In `swamped`, two far keys leave every comparison among the
+// others to big integers.
+type Shape = scattered | periodic | swamped
+
+fn sample(shape: Shape, edit rng: random.Rng) -> List<Item> {
+  List.filled_by(36, i => match shape {
+    :scattered => Item { key: rng.below(100), weight: rng.below(6) }
+    :periodic => Item { key: i, weight: 1 + i % 3 }
+    :swamped if i == 0 => Item { key: Int.min_value(), weight: 1 << 60 }
+    :swamped if i == 1 => Item { key: Int.max_value(), weight: 1 << 60 }
+    :swamped => Item { key: rng.below(100), weight: rng.below(6) }
+  })
+}
+
+test "dozens of keys get the textbook algorithm's divisions" {
+  var rng = random.new(each(1, 2, 3))
+  items = sample(each(Shape.all), edit rng)
+  measure = each(Measure.all)
+  limits = each(Limits {}, Limits { min_items: 3 }, Limits { min_items: 4, max_items: 7 })
+
+  expected = model.cheapest_for_each_count(items, measure, limits)
+  values = values_of(items)
+  expect values.compare(items.size, measure, limits).map(choice => choice.division) == expected
+  for division in expected {
+    expect values.divide(division.classes.size, measure, limits) == division
+  }
+}
+
 test "order never changes the breaks" (
   pairs: [(SmallKey, SmallWeight)],
   measure: Measure,
