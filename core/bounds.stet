@@ -12,6 +12,14 @@ pub fn Bounds.neg(self) -> Bounds { Bounds { low: -@high, high: -@low } }
 
 // Says whether this value is less than the other, or returns none if the bounds can't tell.
 pub fn Bounds.is_less(self, other: Bounds) -> Bool? {
+  claim every ours: i128 {
+    every theirs: i128 {
+      if result is some(is_less) and @low <= ours <= @high and other.low <= theirs <= other.high {
+        is_less == (ours < theirs)
+      }
+    }
+  }
+
   if @high < other.low { true } else if @low >= other.high { false } else { none }
 }
 
@@ -19,6 +27,9 @@ pub fn Bounds.is_less(self, other: Bounds) -> Bool? {
 // `i128.mul_div` could do this, but it's many times slower on such a square.
 pub fn Bounds.of_square_over(value: i128, divisor: Int, shift: Int) -> Bounds {
   require value >= 0, divisor > 0, 0 <= shift <= 63
+  claim result.low * divisor * (1 << shift) <= value * value
+  claim result.high * divisor * (1 << shift) >= value * value
+  claim result.high - result.low <= 1
 
   // value^2 / divisor is quotient * (value + remainder) + remainder^2 / divisor.
   (quotient, remainder) = divide(value, divisor)
@@ -29,11 +40,15 @@ pub fn Bounds.of_square_over(value: i128, divisor: Int, shift: Int) -> Bounds {
   upper = factor >> shift
   lower = (factor - (upper << shift)) * quotient + carry
   low = upper * quotient + (lower >> shift)
+  prove value * value == (quotient * factor + carry) * divisor + leftover
+  prove low * (1 << shift) + lower - ((lower >> shift) << shift) == quotient * factor + carry
   is_exact = leftover == 0 and (lower >> shift) << shift == lower
   Bounds { low, high: if is_exact { low } else { low + 1 } }
 }
 
 // Returns the quotient, which has to fit in a u64, and the remainder.
 fn divide(dividend: i128, divisor: Int) -> (u64, u64) {
+  claim result.0 * divisor + result.1 == dividend and result.1 < divisor
+
   u64(dividend >> 64).div_wide(u64.wrap(dividend), u64(divisor))
 }
