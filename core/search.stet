@@ -7,7 +7,7 @@
 
 import ./bounds { Bounds }
 import ./costs { Costs }
-import ./sizes { Limits, is_too_large, is_too_small }
+import ./sizes { Limits, is_allowed, is_too_large, is_too_small }
 import ./subtotal { Subtotal }
 import ./tally { Tally }
 
@@ -23,14 +23,43 @@ type Table { layers: List<Layer>, scores: List<Bounds>, subtotals: List<Frozen<S
 // The rows `first..=last` of a layer, which a new class may follow.
 data Window { first: Int, last: Int } where first <= last
 
+// Says that the edges cover all the keys, with classes that the limits allow.
+pub spec fn is_division(tally: Tally, limits: Limits, edges: [Int]) -> Bool {
+  edges.first() == 0
+    and edges.last() == tally.keys.size
+    and every i in 1..edges.size { is_allowed(tally, limits, edges[i - 1], edges[i]) }
+}
+
+// Says that each row of `layer` adds a class that the limits allow to a row of `before`.
+spec fn follows(tally: Tally, limits: Limits, before: Layer, layer: Layer) -> Bool {
+  every row, parent in layer.parents {
+    0 <= parent < before.ends.size
+      and is_allowed(tally, limits, before.ends[parent], layer.ends[row])
+  }
+}
+
+spec fn is_chain(tally: Tally, limits: Limits, layers: [Layer]) -> Bool {
+  layers.size > 0
+    and layers[0].ends == [0]
+    and every i in 1..layers.size { follows(tally, limits, layers[i - 1], layers[i]) }
+}
+
 // Returns the edges of the cheapest division for each number of classes in `fewest..=most` that the
 // limits allow. Class i is `edges[i]..edges[i + 1]`.
 pub fn cheapest_edges(costs: Costs, limits: Limits, fewest: Int, most: Int) -> List<List<Int>> {
   require 1 <= fewest <= most <= costs.tally.keys.size
+  claim every edges in result {
+    fewest <= edges.size - 1 <= most and is_division(costs.tally, limits, edges)
+  }
 
   size = costs.tally.keys.size
   var table = Table(), found = List<List<Int>>()
   for count in 1..=most {
+    invariant table.layers.size == count and is_chain(costs.tally, limits, table.layers)
+    invariant every edges in found {
+      fewest <= edges.size - 1 <= most and is_division(costs.tally, limits, edges)
+    }
+
     // The final layer has to reach the last key. Others leave a key for each class that must
     // follow.
     first_end = if count == most { size } else { count }
@@ -46,6 +75,21 @@ pub fn cheapest_edges(costs: Costs, limits: Limits, fewest: Int, most: Int) -> L
   found
 }
 
+// Says that the limits allow a class from each start in a window to that window's end.
+spec fn are_allowed(
+  tally: Tally,
+  limits: Limits,
+  starts: [Int],
+  ends: [Int],
+  windows: [Window],
+) -> Bool {
+  ends.size == windows.size and every row, window in windows {
+    0 <= window.first
+      and window.last < starts.size
+      and every i in window.first..=window.last { is_allowed(tally, limits, starts[i], ends[row]) }
+  }
+}
+
 // Returns the places in `first_end..=last_end` where one more class can end, each with its window.
 fn reachable_ends(
   tally: Tally,
@@ -54,9 +98,24 @@ fn reachable_ends(
   first_end: Int,
   last_end: Int,
 ) -> (List<Int>, List<Window>) {
+  proved require 0 <= first_end and last_end <= tally.keys.size
+  proved require starts.is_sorted() and every start in starts { start >= 0 }
+  claim result.0.is_sorted() and every end in result.0 { first_end <= end <= last_end }
+  claim are_allowed(tally, limits, starts, result.0, result.1)
+
   var ends = List<Int>(), windows = List<Window>(), first = 0, next = 0
   for end in first_end..=last_end {
-    while next < starts.size and not is_too_small(tally, limits, starts[next], end) { next += 1 }
+    invariant 0 <= first <= next <= starts.size
+    invariant next == 0 or not is_too_small(tally, limits, starts[next - 1], end)
+    invariant ends.is_sorted() and every earlier in ends { first_end <= earlier < end }
+    invariant are_allowed(tally, limits, starts, ends, windows)
+
+    while next < starts.size and not is_too_small(tally, limits, starts[next], end) {
+      invariant next == 0 or not is_too_small(tally, limits, starts[next - 1], end)
+
+      next += 1
+    }
+
     while first < next and is_too_large(tally, limits, starts[first], end) { first += 1 }
     if first < next {
       ends.push(end)
@@ -79,10 +138,28 @@ fn Table.new() -> Table {
 // Finds the best parent for each end. Each pass solves the rows halfway between those that are
 // solved, and looks only between their parents.
 fn Table.add_layer(edit self, costs: Costs, take ends: List<Int>, windows: [Window]) {
+  require windows.size == ends.size
+  claim @layers.size == old @layers.size + 1 and @layers[..@layers.size - 1] == old @layers
+  claim @layers[@layers.size - 1].ends == old ends
+  claim every row, window in windows {
+    window.first <= @layers[@layers.size - 1].parents[row] <= window.last
+  }
+
   var parents = List.filled(ends.size, 0), scores = List.filled(ends.size, Bounds.exactly(0))
   for pass in reverse 0..ends.size.bit_width() {
+    invariant every i, window in windows {
+      if (i + 1) % (1 << pass) == 0 { window.first <= parents[i] <= window.last }
+    }
+
     gap = 1 << pass
     for row in gap - 1..ends.size by 2 * gap {
+      invariant (row + 1) % (2 * gap) == gap
+      invariant every i, window in windows {
+        if (i + 1) % (2 * gap) == 0 or (i < row and (i + 1) % (2 * gap) == gap) {
+          window.first <= parents[i] <= window.last
+        }
+      }
+
       var first = windows[row].first, last = windows[row].last
       if row >= gap { first = max(first, parents[row - gap]) }
       if row + gap < ends.size { last = min(last, parents[row + gap]) }
@@ -97,6 +174,8 @@ fn Table.add_layer(edit self, costs: Costs, take ends: List<Int>, windows: [Wind
 
 // Returns the row that's cheapest to extend to `end`, with the new score. The first wins a tie.
 fn Table.best_parent(edit self, costs: Costs, end: Int, window: Window) -> (Int, Bounds) {
+  claim window.first <= result.0 <= window.last and @layers == old @layers
+
   starts = @layers[@layers.size - 1].ends
   var best = window.first, best_score = @scores[best].add(costs.score(starts[best], end))
   for row in window.first + 1..=window.last {
@@ -134,11 +213,35 @@ fn exact_cost(
 
 // Returns the edges of the division in the last row of the last layer.
 fn Table.last_edges(self) -> List<Int> {
-  var edges = List<Int>(), row = @scores.size - 1
-  for layer in reverse @layers {
-    edges.push(layer.ends[row])
+  require not @layers.is_empty()
+  claim result.size == @layers.size and result.last() == @layers[@layers.size - 1].ends.last()
+  claim @layers[0].ends.has(result[0])
+  claim every i in 1..result.size {
+    has_class(@layers[i - 1], @layers[i], result[i - 1], result[i])
+  }
+
+  var edges = List.filled(@layers.size, 0), row = @layers[@layers.size - 1].ends.size - 1
+  for count, layer in reverse @layers {
+    invariant if count == @layers.size {
+      row == @layers[count - 1].ends.size - 1
+    } else {
+      edges.last() == @layers[@layers.size - 1].ends.last()
+        and any child, parent in @layers[count].parents {
+          parent == row and @layers[count].ends[child] == edges[count]
+        }
+    }
+
+    invariant every i in count + 1..edges.size {
+      has_class(@layers[i - 1], @layers[i], edges[i - 1], edges[i])
+    }
+
+    edges[count] = layer.ends[row]
     row = layer.parents[row]
   }
 
-  edges.reversed()
+  edges
+}
+
+spec fn has_class(before: Layer, layer: Layer, start: Int, end: Int) -> Bool {
+  any row, parent in layer.parents { before.ends.get(parent) == start and layer.ends[row] == end }
 }

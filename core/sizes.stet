@@ -10,6 +10,12 @@ pub data Limits {
   max_weight: Int = Int.max_value(),
 }
 
+pub spec fn is_allowed(tally: Tally, limits: Limits, start: Int, end: Int) -> Bool {
+  0 <= start < end <= tally.keys.size
+    and limits.min_items <= tally.items(start, end) <= limits.max_items
+    and limits.min_weight <= tally.weight(start, end) <= limits.max_weight
+}
+
 // A class with no keys is too small whatever the limits say.
 pub fn is_too_small(tally: Tally, limits: Limits, start: Int, end: Int) -> Bool {
   start >= end

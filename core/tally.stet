@@ -14,13 +14,39 @@ data Totals { items: Size = 0, weight: Weight = 0, moment: i128 = 0 }
 // `below[i]` has the totals of the first i keys.
 pub type Tally { pub readonly keys: List<Int>, below: List<Totals> }
   where below.size == keys.size + 1
+  claim every j in 0..@keys.size {
+    every i in 0..j { @keys[i] < @keys[j] }
+  }
+  claim every j in 0..@below.size {
+    every i in 0..j {
+      @below[i].items < @below[j].items and @below[i].weight <= @below[j].weight
+    }
+  }
 
-// The entries have to be sorted by key.
 pub fn Tally.new(entries: [Entry]) -> Tally {
   require entries.sum(entry => entry.weight) <= Int.max_value()
+  proved require every j in 0..entries.size {
+    every i in 0..j { entries[i].key <= entries[j].key }
+  }
 
   var keys = List<Int>(), below = List<Totals>(), totals = Totals {}
-  for entry in entries {
+  for at, entry in entries {
+    invariant below.size == keys.size and totals.items == at
+    invariant if at > 0 { keys.last() == entries[at - 1].key } else { keys.is_empty() }
+    invariant every j in 0..keys.size {
+      every i in 0..j { keys[i] < keys[j] }
+    }
+
+    invariant every j in 0..below.size {
+      every i in 0..j {
+        below[i].items < below[j].items and below[i].weight <= below[j].weight
+      }
+    }
+
+    invariant every earlier in below {
+      earlier.items < totals.items and earlier.weight <= totals.weight
+    }
+
     if keys.last() != entry.key {
       keys.push(entry.key)
       below.push(totals)
