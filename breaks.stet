@@ -56,10 +56,17 @@ pub data Division { classes: List<Class>, cost: Fraction }
 pub data Choice { division: Division, gain: Fraction? }
 
 // The keys and weights of a list of items, sorted once so that they can be divided in many ways.
-pub type Values { tally: Tally, positions: List<Int> }
+// `positions` lists the items by key, and `keys` has their keys in the caller's order.
+pub type Values { tally: Tally, positions: List<Int>, keys: ProofOnly<List<Int>> }
+  claim every rank, position in @positions {
+    @keys.get(position) is some(key) and @tally.has_key_at(rank, key)
+  }
+  claim @positions.size == @tally.items(0, @tally.keys.size)
 
 // Gives each item a weight of 1.
 pub fn Values.of<Item>(items: [Item], key: fn(Item) -> Int) -> Values {
+  claim result.holds(items.map(key))
+
   Values.from_entries(List.filled_by(items.size, position => Entry {
     key: key(items[position]),
     weight: 1,
@@ -70,6 +77,8 @@ pub fn Values.of<Item>(items: [Item], key: fn(Item) -> Int) -> Values {
 // An item of weight 3 costs as much as three items with its key.
 pub fn Values.weighted<Item>(items: [Item], key: fn(Item) -> Int, weight: fn(Item) -> Int) -> Values
     fails Problem {
+  claim if succeeds { result.holds(items.map(key)) }
+
   var entries = List<Entry>(), total = 0
   for position, item in items {
     item_weight = Weight.of(weight(item)) else fail :negative_weight(position)
@@ -83,6 +92,8 @@ pub fn Values.weighted<Item>(items: [Item], key: fn(Item) -> Int, weight: fn(Ite
 // Returns the cheapest division into exactly `count` classes that all meet the limits.
 pub fn Values.divide(self, count: Int, measure: Measure, limits: Limits = Limits {}) -> Division
     fails Problem {
+  claim if succeeds { result.classes.size == count and @is_valid(result, limits) }
+
   var divisions = @cheapest_divisions(measure, limits, count, count)
   divisions.remove(0)
 }
@@ -95,6 +106,12 @@ pub fn Values.compare(
   measure: Measure,
   limits: Limits = Limits {},
 ) -> List<Choice> fails Problem {
+  claim if succeeds {
+    every choice in result {
+      choice.division.classes.size <= max_count and @is_valid(choice.division, limits)
+    }
+  }
+
   var choices = List<Choice>()
   for division in @cheapest_divisions(measure, limits, 1, max_count) {
     // If two numbers of classes are possible, so is each between, so the last has one class fewer.
@@ -112,9 +129,43 @@ pub fn Division.breaks(self) -> List<Int> {
   @classes[1..].map(class => class.low)
 }
 
+// Says that these are the items' keys, and that each item is listed once.
+spec fn Values.holds(self, keys: [Int]) -> Bool {
+  @keys == keys and is_permutation(@positions, range_list(0, keys.size))
+}
+
+spec fn Values.are_members_in_range(self, class: Class) -> Bool {
+  every position in class.members {
+    @keys.get(position) is some(key) and class.low <= key <= class.high
+  }
+}
+
+// Says that each item is in one class, whose range has its key, and that the classes meet the
+// limits. Their ranges don't overlap, so equal keys share a class.
+spec fn Values.is_valid(self, division: Division, limits: Limits) -> Bool {
+  classes = division.classes
+  classes.flat_map(class => class.members) == @positions
+    and (every i in 1..classes.size { classes[i - 1].high < classes[i].low })
+    and every class in classes {
+      class.low <= class.high
+        and @are_members_in_range(class)
+        and limits.min_items <= class.members.size <= limits.max_items
+        and limits.min_weight <= class.weight <= limits.max_weight
+    }
+}
+
 fn Values.from_entries(take entries: List<Entry>) -> Values {
+  proved require every i, entry in entries { entry.position == i }
+  claim result.holds((old entries).map(entry => entry.key))
+
+  prove entries.map(entry => Int(entry.position)) == range_list(0, entries.size)
+  spec keys = entries.map(entry => entry.key)
   entries.sort_by_int(entry => entry.key)
-  Values { tally: Tally(entries), positions: entries.map(entry => Int(entry.position)) }
+  Values {
+    tally: Tally(entries),
+    positions: entries.map(entry => Int(entry.position)),
+    keys: proof_only(keys),
+  }
 }
 
 // Returns at least one division: the cheapest for each possible count in `fewest..=most`.
@@ -125,6 +176,12 @@ fn Values.cheapest_divisions(
   fewest: Int,
   most: Int,
 ) -> List<Division> fails Problem {
+  claim if succeeds {
+    every division in result {
+      fewest <= division.classes.size <= most and @is_valid(division, limits)
+    }
+  }
+
   key_count = @tally.keys.size
   if most < 1 { fail :no_classes }
   if fewest > key_count { fail :too_few_keys(key_count) }
@@ -137,8 +194,24 @@ fn Values.cheapest_divisions(
 }
 
 fn Values.division(self, class_costs: Costs, edges: [Int]) -> Division {
+  require edges.first() == 0
+  claim result.classes.size == edges.size - 1
+  claim every limits: Limits {
+    if search.is_division(@tally, limits, edges) { @is_valid(result, limits) }
+  }
+
   var classes = List<Class>(), cost = fraction.Fraction(0)
   for i in 1..edges.size {
+    invariant classes.size == i - 1
+    invariant classes.flat_map(done => done.members) == @positions[..@tally.items(0, edges[i - 1])]
+    invariant every done in classes { @are_members_in_range(done) }
+    invariant every j, done in classes {
+      done.low == @tally.keys[edges[j]]
+        and done.high == @tally.keys[edges[j + 1] - 1]
+        and done.members.size == @tally.items(edges[j], edges[j + 1])
+        and done.weight == @tally.weight(edges[j], edges[j + 1])
+    }
+
     class = @class(class_costs, edges[i - 1], edges[i])
     cost = cost.add(class.cost)
     classes.push(class)
@@ -148,6 +221,8 @@ fn Values.division(self, class_costs: Costs, edges: [Int]) -> Division {
 }
 
 fn Values.class(self, class_costs: Costs, start: Int, end: Int) -> Class {
+  claim @are_members_in_range(result)
+
   Class {
     low: @tally.keys[start],
     high: @tally.keys[end - 1],

@@ -14,6 +14,7 @@ data Totals { items: Size = 0, weight: Weight = 0, moment: i128 = 0 }
 // `below[i]` has the totals of the first i keys.
 pub type Tally { pub readonly keys: List<Int>, below: List<Totals> }
   where below.size == keys.size + 1
+  claim @below[0].items == 0
   claim every j in 0..@keys.size {
     every i in 0..j { @keys[i] < @keys[j] }
   }
@@ -29,9 +30,12 @@ pub fn Tally.new(entries: [Entry]) -> Tally {
     every i in 0..j { entries[i].key <= entries[j].key }
   }
 
+  claim result.items(0, result.keys.size) == entries.size
+  claim every rank, entry in entries { result.has_key_at(rank, entry.key) }
+
   var keys = List<Int>(), below = List<Totals>(), totals = Totals {}
   for at, entry in entries {
-    invariant below.size == keys.size and totals.items == at
+    invariant below.size == keys.size and totals.items == at and (at == 0 or below[0].items == 0)
     invariant if at > 0 { keys.last() == entries[at - 1].key } else { keys.is_empty() }
     invariant every j in 0..keys.size {
       every i in 0..j { keys[i] < keys[j] }
@@ -47,6 +51,16 @@ pub fn Tally.new(entries: [Entry]) -> Tally {
       earlier.items < totals.items and earlier.weight <= totals.weight
     }
 
+    invariant every rank in 0..at {
+      every i, key in keys { (rank >= below[i].items) == (entries[rank].key >= key) }
+    }
+
+    invariant every rank in 0..at {
+      every i in 1..keys.size {
+        if rank < below[i].items { entries[rank].key <= keys[i - 1] }
+      }
+    }
+
     if keys.last() != entry.key {
       keys.push(entry.key)
       below.push(totals)
@@ -59,6 +73,14 @@ pub fn Tally.new(entries: [Entry]) -> Tally {
 
   below.push(totals)
   Tally { keys, below }
+}
+
+// Says that `key` belongs at that place in the sorted items.
+pub spec fn Tally.has_key_at(self, rank: Int, key: Int) -> Bool {
+  every i, distinct in @keys {
+    (if rank >= @below[i].items { key >= distinct })
+      and (if rank < @below[i + 1].items { key <= distinct })
+  }
 }
 
 pub fn Tally.items(self, start: Int, end: Int) -> Int { @below[end].items - @below[start].items }
