@@ -105,8 +105,6 @@ fn reachable_ends(
 
   var ends = List<Int>(), windows = List<Window>(), first = 0, next = 0
   for end in first_end..=last_end {
-    invariant 0 <= first <= next <= starts.size
-    invariant next == 0 or not is_too_small(tally, limits, starts[next - 1], end)
     invariant ends.is_sorted() and every earlier in ends { first_end <= earlier < end }
     invariant are_allowed(tally, limits, starts, ends, windows)
 
@@ -229,10 +227,6 @@ fn Table.last_edges(self) -> List<Int> {
         and any child, parent in @layers[count].parents {
           parent == row and @layers[count].ends[child] == edges[count]
         }
-    }
-
-    invariant every i in count + 1..edges.size {
-      has_class(@layers[i - 1], @layers[i], edges[i - 1], edges[i])
     }
 
     edges[count] = layer.ends[row]

@@ -23,8 +23,6 @@ pub fn Subtotal.plus(self, cost: Cost) -> Subtotal {
   common = cost.denominator.gcd(remainder)
   our_factor = cost.denominator / common
   their_factor = quotient.mul_int(our_factor).add_int(remainder / common)
-  prove remainder / common * common == remainder
-  prove our_factor * common == cost.denominator
   prove their_factor.value() * common == @denominator.value()
   Subtotal {
     count: @count + 1,

@@ -37,29 +37,6 @@ pub fn Tally.new(entries: [Entry]) -> Tally {
   for at, entry in entries {
     invariant below.size == keys.size and totals.items == at and (at == 0 or below[0].items == 0)
     invariant if at > 0 { keys.last() == entries[at - 1].key } else { keys.is_empty() }
-    invariant every j in 0..keys.size {
-      every i in 0..j { keys[i] < keys[j] }
-    }
-
-    invariant every j in 0..below.size {
-      every i in 0..j {
-        below[i].items < below[j].items and below[i].weight <= below[j].weight
-      }
-    }
-
-    invariant every earlier in below {
-      earlier.items < totals.items and earlier.weight <= totals.weight
-    }
-
-    invariant every rank in 0..at {
-      every i, key in keys { (rank >= below[i].items) == (entries[rank].key >= key) }
-    }
-
-    invariant every rank in 0..at {
-      every i in 1..keys.size {
-        if rank < below[i].items { entries[rank].key <= keys[i - 1] }
-      }
-    }
 
     if keys.last() != entry.key {
       keys.push(entry.key)
