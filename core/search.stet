@@ -60,8 +60,7 @@ pub fn cheapest_edges(costs: Costs, limits: Limits, fewest: Int, most: Int) -> L
       fewest <= edges.size - 1 <= most and is_division(costs.tally, limits, edges)
     }
 
-    // The final layer has to reach the last key. Others leave a key for each class that must
-    // follow.
+    // The final layer ends at the last key. Others leave a key for each class that must follow.
     first_end = if count == most { size } else { count }
     last_end = size - max(fewest - count, 0)
     starts = table.layers[count - 1].ends
@@ -236,6 +235,7 @@ fn Table.last_edges(self) -> List<Int> {
   edges
 }
 
+// Says that some row of `layer` adds the class `start..end`.
 spec fn has_class(before: Layer, layer: Layer, start: Int, end: Int) -> Bool {
   any row, parent in layer.parents { before.ends.get(parent) == start and layer.ends[row] == end }
 }

@@ -64,6 +64,19 @@ test "large items get the cheapest division" (pairs: [(Int, LargeWeight); 7], me
   expect_cheapest(pairs.map(((key, weight)) => Item { key, weight }), measure)
 }
 
+test "the largest costs that keys and weights allow are exact" {
+  lowest = each(1, Int.max_value() / 2, Int.max_value() - 3)
+  items = [
+    Item { key: Int.min_value(), weight: lowest },
+    Item { key: Int.min_value() + 1, weight: 0 },
+    Item { key: 0, weight: 1 },
+    Item { key: Int.max_value() - 1, weight: 1 },
+    Item { key: Int.max_value(), weight: Int.max_value() - 2 - lowest },
+  ]
+
+  expect_cheapest(items, each(Measure.all))
+}
+
 test "costs that differ by less than the bounds can show are told apart" (
   nudges: [SmallWeight; 6],
 ) {
