@@ -71,3 +71,5 @@ expect plain([]).divide(1, :mean) fails :too_few_keys(0)
 expect weighted([(1, 1), (2, -1)]) fails :negative_weight(1)
 expect weighted([(1, Int.max_value()), (2, 1)]) fails :too_heavy
 expect "{Problem.too_few_keys(1)}" == "too many classes for 1 distinct key"
+expect "{Problem.negative_weight(4)}" == "the item at position 4 has a negative weight"
+expect "{Problem.too_heavy}" == "the weights add up to more than 9223372036854775807"

@@ -17,6 +17,15 @@ fn values_of(items: [Item]) -> Values {
   Values.weighted(items, item => item.key, item => item.weight)
 }
 
+fn limits_of(items: (Minimum, Maximum?), weights: (Minimum, Maximum?)) -> Limits {
+  Limits {
+    min_items: items.0,
+    max_items: items.1 else Int.max_value(),
+    min_weight: weights.0,
+    max_weight: weights.1 else Int.max_value(),
+  }
+}
+
 fn expect_cheapest(items: [Item], measure: Measure, limits: Limits = Limits {}) {
   values = values_of(items)
   most = model.distinct_keys(items).size + 1
@@ -50,13 +59,7 @@ test "limits leave the cheapest division that meets them" (
   items: (Minimum, Maximum?),
   weights: (Minimum, Maximum?),
 ) {
-  limits = Limits {
-    min_items: items.0,
-    max_items: items.1 else Int.max_value(),
-    min_weight: weights.0,
-    max_weight: weights.1 else Int.max_value(),
-  }
-
+  limits = limits_of(items, weights)
   expect_cheapest(pairs.map(((key, weight)) => Item { key, weight }), measure, limits)
 }
 
@@ -101,30 +104,91 @@ fn sample(shape: Shape, edit rng: random.Rng) -> List<Item> {
   })
 }
 
+fn expect_textbook(items: [Item], measure: Measure, limits: Limits) {
+  expected = model.cheapest_for_each_count(items, measure, limits)
+  values = values_of(items)
+  found = values.compare(items.size, measure, limits) catch :limits_unmet { [] }
+  expect found.map(choice => choice.division) == expected
+  for count in 1..=model.distinct_keys(items).size {
+    if expected.first_where(division => division.classes.size == count) is some(division) {
+      expect values.divide(count, measure, limits) == division
+    } else {
+      expect values.divide(count, measure, limits) fails :limits_unmet
+    }
+  }
+}
+
 test "dozens of keys get the textbook algorithm's divisions" {
   var rng = random.new(each(1, 2, 3))
   items = sample(each(Shape.all), edit rng)
-  measure = each(Measure.all)
   limits = each(Limits {}, Limits { min_items: 3 }, Limits { min_items: 4, max_items: 7 })
+  expect_textbook(items, each(Measure.all), limits)
+}
 
-  expected = model.cheapest_for_each_count(items, measure, limits)
+test "dozens of keys get the textbook algorithm's divisions within weight limits" {
+  var rng = random.new(each(1, 2))
+  shape = each(Shape.all)
+  items = sample(shape, edit rng)
+
+  // A far key has to fit in a class, and then it has room for only a little more.
+  far_weight = if shape is :swamped { 1 << 60 } else { 0 }
+  limits = each(
+    Limits { min_weight: 7 },
+    Limits { max_weight: far_weight + 14 },
+    Limits { min_weight: 8, max_weight: far_weight + 17 },
+    Limits { min_items: 2, max_items: 8, min_weight: 6, max_weight: far_weight + 20 },
+  )
+
+  measure = each(Measure.all)
+  expect values_of(items).compare(items.size, measure, limits).size > 1
+  expect_textbook(items, measure, limits)
+}
+
+// Narrow limits leave gaps among the places where a class can end, and often no division at all.
+test "dozens of keys get the textbook algorithm's divisions within narrow limits" (
+  seed: u32,
+  measure: Measure,
+  slack: Maximum,
+) {
+  var rng = random.new(seed)
+  items = sample(if rng.below(2) == 0 { :scattered } else { :periodic }, edit rng)
+  min_weight = rng.below(16)
+  expect_textbook(items, measure, Limits { min_weight, max_weight: min_weight + slack })
+}
+
+// Returns the breaks and the cost for each number of classes, or why there are none.
+fn outcomes(items: [Item], measure: Measure, limits: Limits) -> List<Text> {
   values = values_of(items)
-  expect values.compare(items.size, measure, limits).map(choice => choice.division) == expected
-  for division in expected {
-    expect values.divide(division.classes.size, measure, limits) == division
-  }
+  List.filled_by(items.size + 2, count => {
+    division = values.divide(count, measure, limits) catch problem { return "{problem}" }
+    "{division.breaks()} cost {division.cost}"
+  })
+}
+
+fn expect_order_is_ignored(items: [Item], measure: Measure, limits: Limits, seed: u32) {
+  var shuffled = copy items, rng = random.new(seed)
+  rng.shuffle(edit shuffled)
+  expect outcomes(shuffled, measure, limits) == outcomes(items, measure, limits)
 }
 
 test "order never changes the breaks" (
   pairs: [(SmallKey, SmallWeight)],
   measure: Measure,
+  item_bounds: (Minimum, Maximum?),
+  weight_bounds: (Minimum, Maximum?),
   seed: u32,
 ) {
   items = pairs.map(((key, weight)) => Item { key, weight })
-  var shuffled = copy items, rng = random.new(seed)
-  rng.shuffle(edit shuffled)
-  for count in 1..=model.distinct_keys(items).size {
-    expect values_of(shuffled).divide(count, measure).breaks()
-      == values_of(items).divide(count, measure).breaks()
-  }
+  expect_order_is_ignored(items, measure, Limits {}, seed)
+  expect_order_is_ignored(items, measure, limits_of(item_bounds, weight_bounds), seed)
+}
+
+test "order never changes the breaks of dozens of keys within limits" (
+  measure: Measure,
+  seed: u32,
+) {
+  var rng = random.new(seed)
+  items = sample(each(Shape.scattered, Shape.periodic), edit rng)
+  limits = Limits { min_items: 2, max_items: 9, min_weight: 4, max_weight: 22 }
+  expect_order_is_ignored(items, measure, limits, seed)
 }
