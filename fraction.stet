@@ -17,33 +17,59 @@ pub Fraction is Shown {
   }
 }
 
+// Says that the fraction's value is top / bottom.
+pub spec fn Fraction.is_ratio(self, top: Int, bottom: Int) -> Bool {
+  opaque
+
+  bottom > 0 and @numerator.value() * bottom == top * @denominator.value()
+}
+
 pub fn Fraction.new(numerator: Int, denominator: Int = 1) -> Fraction {
   require denominator > 0
+  claim result.is_ratio(numerator, denominator)
 
   Fraction.from_big(Integer.from_int(numerator), Integer.from_int(denominator))
 }
 
 pub fn Fraction.from_big(numerator: Integer, denominator: Integer) -> Fraction {
   require denominator.sign() == 1
+  claim result.is_ratio(numerator.value(), denominator.value())
 
   common = numerator.magnitude.gcd(denominator.magnitude).to_integer()
   Fraction {
-    numerator: nearest_quotient(numerator, common),
-    denominator: nearest_quotient(denominator, common),
+    numerator: exact_quotient(numerator, common),
+    denominator: exact_quotient(denominator, common),
   }
 }
 
+// Says that the fraction is a + sign * b.
+pub spec fn Fraction.is_sum(self, a: Fraction, b: Fraction, sign: Int) -> Bool {
+  @is_ratio(
+    a.numerator.value() * b.denominator.value()
+      + sign * b.numerator.value() * a.denominator.value(),
+    a.denominator.value() * b.denominator.value(),
+  )
+}
+
 pub fn Fraction.add(self, other: Fraction) -> Fraction {
+  claim result.is_sum(self, other, 1)
+
   numerator = @numerator.mul(other.denominator).add(other.numerator.mul(@denominator))
   Fraction.from_big(numerator, @denominator.mul(other.denominator))
 }
 
 pub fn Fraction.sub(self, other: Fraction) -> Fraction {
+  claim result.is_sum(self, other, -1)
+
   @add(Fraction { numerator: other.numerator.neg(), denominator: other.denominator })
 }
 
 // Returns -1, 0 or 1, as this fraction is less than, equal to or greater than `other`.
 pub fn Fraction.compare(self, other: Fraction) -> Int {
+  spec difference =
+    @numerator.value() * other.denominator.value() - other.numerator.value() * @denominator.value()
+  claim result == if difference < 0 { -1 } else if difference == 0 { 0 } else { 1 }
+
   @numerator.mul(other.denominator).compare(other.numerator.mul(@denominator))
 }
 
@@ -68,6 +94,15 @@ pub fn Fraction.to_fixed(self, places: Size) -> Text {
 
 fn Fraction.is_whole(self) -> Bool { @denominator.to_int() == 1 }
 
+// The library's `gcd` isn't proved, so this checks that what it found is a factor.
+fn exact_quotient(dividend: Integer, factor: Integer) -> Integer {
+  claim factor.value() != 0 and result.value() * factor.value() == dividend.value()
+
+  division = dividend.div_rem_floor(factor) else panic("a denominator's factor isn't 0")
+  if not division.remainder.is_zero() { panic("a common factor leaves no remainder") }
+  division.quotient
+}
+
 fn nearest_quotient(dividend: Integer, divisor: Integer) -> Integer {
-  dividend.div_rounded(divisor, :half_up) else panic("neither a denominator nor its factor is 0")
+  dividend.div_rounded(divisor, :half_up) else panic("a denominator isn't 0")
 }
