@@ -5,7 +5,10 @@
 
 pub module
 
+part proofs/breaks
+
 import ./core/costs { Costs }
+import ./core/meaning
 import ./core/search
 import ./core/sizes
 import ./core/tally { Entry, Tally, Weight }
@@ -56,16 +59,17 @@ pub data Division { classes: List<Class>, cost: Fraction }
 pub data Choice { division: Division, gain: Fraction? }
 
 // The keys and weights of a list of items, sorted once so that they can be divided in many ways.
-// `positions` lists the items by key, and `keys` has their keys in the caller's order.
-pub type Values { tally: Tally, positions: List<Int>, keys: ProofOnly<List<Int>> }
+// `positions` lists the items by key.
+pub type Values { tally: Tally, positions: List<Int> }
   claim every rank, position in @positions {
-    @keys.get(position) is some(key) and @tally.has_key_at(rank, key)
+    @tally.source.get(position) is some(item) and @tally.has_key_at(rank, item.key)
   }
   claim @positions.size == @tally.items(0, @tally.keys.size)
+  claim is_permutation(@positions, range_list(0, @tally.source.size))
 
 // Gives each item a weight of 1.
 pub fn Values.of<Item>(items: [Item], key: fn(Item) -> Int) -> Values {
-  claim result.holds(items.map(key))
+  claim result.items() == items.map(item => meaning.Item { key: key(item), weight: 1 })
 
   Values.from_entries(List.filled_by(items.size, position => Entry {
     key: key(items[position]),
@@ -77,7 +81,18 @@ pub fn Values.of<Item>(items: [Item], key: fn(Item) -> Int) -> Values {
 // An item of weight 3 costs as much as three items with its key.
 pub fn Values.weighted<Item>(items: [Item], key: fn(Item) -> Int, weight: fn(Item) -> Int) -> Values
     fails Problem {
-  claim if succeeds { result.holds(items.map(key)) }
+  claim if succeeds {
+    result.items().size == items.size and every position, item in result.items() {
+      item.key == key(items[position]) and item.weight == weight(items[position])
+    }
+  }
+
+  claim fails == (items.any(item => weight(item) < 0) or items.sum(weight) > Int.max_value())
+  claim if fails :negative_weight(position) {
+    items.get(position) is some(item) and weight(item) < 0
+  }
+
+  claim if fails :too_heavy { items.sum(item => max(weight(item), 0)) > Int.max_value() }
 
   var entries = List<Entry>(), total = 0
   for position, item in items {
@@ -129,15 +144,28 @@ pub fn Division.breaks(self) -> List<Int> {
   @classes[1..].map(class => class.low)
 }
 
-// Says that these are the items' keys, and that each item is listed once.
-spec fn Values.holds(self, keys: [Int]) -> Bool {
-  @keys == keys and is_permutation(@positions, range_list(0, keys.size))
+// The keys and weights that the caller gave, in their order.
+spec fn Values.items(self) -> [meaning.Item] { @tally.source }
+
+// Says that the class has just the items in its range, which starts and ends at their keys, and
+// that it reports their weight.
+spec fn Values.is_class(self, class: Class) -> Bool {
+  opaque
+
+  items = @items()
+  (every position in class.members { 0 <= position < items.size })
+    and (every position, item in items {
+      class.members.has(position) == (class.low <= item.key <= class.high)
+    })
+    and class.members.size == meaning.count(items, class.low, class.high)
+    and meaning.has_key(items, class.low)
+    and meaning.has_key(items, class.high)
+    and class.weight == class.members.sum(position => @weight_at(position))
+    and class.weight == meaning.weight(items, class.low, class.high)
 }
 
-spec fn Values.are_members_in_range(self, class: Class) -> Bool {
-  every position in class.members {
-    @keys.get(position) is some(key) and class.low <= key <= class.high
-  }
+spec fn Values.weight_at(self, position: Int) -> Int {
+  if @items().get(position) is some(item) { item.weight } else { 0 }
 }
 
 // Says that each item is in one class, whose range has its key, and that the classes meet the
@@ -148,7 +176,7 @@ spec fn Values.is_valid(self, division: Division, limits: Limits) -> Bool {
     and (every i in 1..classes.size { classes[i - 1].high < classes[i].low })
     and every class in classes {
       class.low <= class.high
-        and @are_members_in_range(class)
+        and @is_class(class)
         and limits.min_items <= class.members.size <= limits.max_items
         and limits.min_weight <= class.weight <= limits.max_weight
     }
@@ -156,15 +184,14 @@ spec fn Values.is_valid(self, division: Division, limits: Limits) -> Bool {
 
 fn Values.from_entries(take entries: List<Entry>) -> Values {
   proved require every i, entry in entries { entry.position == i }
-  claim result.holds((old entries).map(entry => entry.key))
+  claim result.items() == (old entries).map(entry => entry.item())
 
   prove entries.map(entry => Int(entry.position)) == range_list(0, entries.size)
-  spec keys = entries.map(entry => entry.key)
+  spec items = entries.map(entry => entry.item())
   entries.sort_by_int(entry => entry.key)
   Values {
-    tally: Tally(entries),
+    tally: Tally(entries, proof_only(items)),
     positions: entries.map(entry => Int(entry.position)),
-    keys: proof_only(keys),
   }
 }
 
@@ -204,7 +231,7 @@ fn Values.division(self, class_costs: Costs, edges: [Int]) -> Division {
   for i in 1..edges.size {
     invariant classes.size == i - 1
     invariant classes.flat_map(done => done.members) == @positions[..@tally.items(0, edges[i - 1])]
-    invariant every done in classes { @are_members_in_range(done) }
+    invariant every done in classes { @is_class(done) }
     invariant every j, done in classes {
       done.low == @tally.keys[edges[j]]
         and done.high == @tally.keys[edges[j + 1] - 1]
@@ -221,8 +248,10 @@ fn Values.division(self, class_costs: Costs, edges: [Int]) -> Division {
 }
 
 fn Values.class(self, class_costs: Costs, start: Int, end: Int) -> Class {
-  claim @are_members_in_range(result)
+  require start < end
+  claim @is_class(result)
 
+  proof if start >= 0 and end <= @tally.keys.size { @has_members_by_rank(start, end) }
   Class {
     low: @tally.keys[start],
     high: @tally.keys[end - 1],

@@ -6,7 +6,8 @@ import ./tally { Entry, Tally, Weight }
 pub fn tally_of(pairs: [(Int, Int)]) -> Tally {
   entries =
     List.filled_by(pairs.size, i => Entry { key: pairs[i].0, weight: pairs[i].1, position: i })
-  Tally(entries.sorted_by(entry => entry.key))
+  spec items = entries.map(entry => entry.item())
+  Tally(entries.sorted_by(entry => entry.key), proof_only(items))
 }
 
 // Takes generated pairs, and cuts a weight short where the total would overflow, which the package

@@ -3,17 +3,27 @@
 // The search sees only a Tally. So it can't separate equal keys, or depend on the items' order.
 // Everywhere in core/, a class is a range `start..end` of indexes into the tally's keys.
 
+part proofs/tally
+
+import ./meaning { Item }
+
 pub type Weight = Int where it >= 0
 
 // One of the caller's items, and its position in their list.
 pub data Entry { key: Int, weight: Weight, position: Size }
 
+pub spec fn Entry.item(self) -> Item { Item { key: @key, weight: @weight } }
+
 // `moment` is the sum of weight * key. The weights' sum fits in an Int, so it's within 2^126 of 0.
 data Totals { items: Size = 0, weight: Weight = 0, moment: i128 = 0 }
 
-// `below[i]` has the totals of the first i keys.
-pub type Tally { pub readonly keys: List<Int>, below: List<Totals> }
-  where below.size == keys.size + 1
+// `below[i]` has the totals of the first i keys. `source` has the items in the caller's order.
+pub type Tally {
+  pub readonly keys: List<Int>,
+  below: List<Totals>,
+  pub readonly source: ProofOnly<List<Item>>,
+} where below.size == keys.size + 1
+  claim is_tally_of(@source, @keys, @below)
   claim @below[0].items == 0
   claim every j in 0..@keys.size {
     every i in 0..j { @keys[i] < @keys[j] }
@@ -24,32 +34,46 @@ pub type Tally { pub readonly keys: List<Int>, below: List<Totals> }
     }
   }
 
-pub fn Tally.new(entries: [Entry]) -> Tally {
+pub fn Tally.new(entries: [Entry], source: ProofOnly<List<Item>>) -> Tally {
   require entries.sum(entry => entry.weight) <= Int.max_value()
   proved require every j in 0..entries.size {
     every i in 0..j { entries[i].key <= entries[j].key }
   }
 
+  proved require is_permutation(entries.map(entry => entry.item()), source)
+  claim result.source == source
   claim result.items(0, result.keys.size) == entries.size
   claim every rank, entry in entries { result.has_key_at(rank, entry.key) }
 
   var keys = List<Int>(), below = List<Totals>(), totals = Totals {}
+  spec sorted = entries.map(entry => entry.item())
+  proof empty_tally(below + [totals])
   for at, entry in entries {
     invariant below.size == keys.size and totals.items == at and (at == 0 or below[0].items == 0)
     invariant if at > 0 { keys.last() == entries[at - 1].key } else { keys.is_empty() }
+    invariant every j in 0..keys.size {
+      every i in 0..j { keys[i] < keys[j] }
+    }
+
+    invariant is_tally_of(sorted[..at], keys, below + [totals])
 
     if keys.last() != entry.key {
+      proof tally_takes_key(sorted[..at], keys, below, totals, entry.key)
       keys.push(entry.key)
       below.push(totals)
     }
 
+    spec before = totals
     totals.items += 1
     totals.weight += entry.weight
     totals.moment += i128(entry.weight) * entry.key
+    proof tally_takes_item(sorted[..at], keys, below, before, totals, entry.item())
+    prove sorted[..at + 1] == sorted[..at] + [entry.item()]
   }
 
   below.push(totals)
-  Tally { keys, below }
+  proof tally_ignores_order(sorted, source, keys, below)
+  Tally { keys, below, source }
 }
 
 // Says that `key` belongs at that place in the sorted items.

@@ -1,0 +1,51 @@
+// Lemmas that carry facts about the tally's keys over to the caller's items.
+
+part of breaks
+
+// The items of the keys `start..end` are a run of the sorted positions.
+proof fn Values.has_members_by_rank(self, start: Int, end: Int) {
+  require 0 <= start < end <= @tally.keys.size
+
+  spec items = @items()
+  spec low = @tally.keys[start]
+  spec high = @tally.keys[end - 1]
+  spec from = @tally.items(0, start)
+  spec to = @tally.items(0, end)
+  spec members = @positions[from..to]
+  claim every position, item in items { members.has(position) == (low <= item.key <= high) }
+  claim members.size == meaning.count(items, low, high)
+  claim meaning.has_key(items, low) and meaning.has_key(items, high)
+  claim @tally.weight(start, end) == meaning.weight(items, low, high)
+  claim members.sum(position => @weight_at(position)) == meaning.weight(items, low, high)
+
+  @tally.adds_up(start, end)
+  @tally.has_every_key()
+  prove every rank, position in @positions {
+    (from <= rank < to) == (low <= items[position].key <= high)
+  }
+
+  prove every position in 0..items.size { @positions.has(position) } by {
+    prove range_list(0, items.size)[position] == position
+  }
+
+  sum_bounds(@positions[..from], position => @weight_within(position, low, high), 0, 0)
+  sum_bounds(@positions[to..], position => @weight_within(position, low, high), 0, 0)
+  permutation_sum(
+    @positions,
+    range_list(0, items.size),
+    position => @weight_within(position, low, high),
+  )
+  sum_same(
+    members,
+    position => @weight_at(position),
+    position => @weight_within(position, low, high),
+  )
+  prove every n in 0..=items.size {
+    range_list(0, n).sum(position => @weight_within(position, low, high))
+      == meaning.weight(items[..n], low, high)
+  }
+}
+
+spec fn Values.weight_within(self, position: Int, low: Int, high: Int) -> Int {
+  if @items().get(position) is some(item) and low <= item.key <= high { item.weight } else { 0 }
+}
