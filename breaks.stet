@@ -107,7 +107,9 @@ pub fn Values.weighted<Item>(items: [Item], key: fn(Item) -> Int, weight: fn(Ite
 // Returns the cheapest division into exactly `count` classes that all meet the limits.
 pub fn Values.divide(self, count: Int, measure: Measure, limits: Limits = Limits {}) -> Division
     fails Problem {
-  claim if succeeds { result.classes.size == count and @is_valid(result, limits) }
+  claim if succeeds {
+    result.classes.size == count and @is_valid(result, measure, limits)
+  }
 
   var divisions = @cheapest_divisions(measure, limits, count, count)
   divisions.remove(0)
@@ -123,7 +125,7 @@ pub fn Values.compare(
 ) -> List<Choice> fails Problem {
   claim if succeeds {
     every choice in result {
-      choice.division.classes.size <= max_count and @is_valid(choice.division, limits)
+      choice.division.classes.size <= max_count and @is_valid(choice.division, measure, limits)
     }
   }
 
@@ -148,8 +150,8 @@ pub fn Division.breaks(self) -> List<Int> {
 spec fn Values.items(self) -> [meaning.Item] { @tally.source }
 
 // Says that the class has just the items in its range, which starts and ends at their keys, and
-// that it reports their weight.
-spec fn Values.is_class(self, class: Class) -> Bool {
+// that it reports their weight, representative and cost.
+spec fn Values.is_class(self, class: Class, measure: Measure) -> Bool {
   opaque
 
   items = @items()
@@ -162,21 +164,37 @@ spec fn Values.is_class(self, class: Class) -> Bool {
     and meaning.has_key(items, class.high)
     and class.weight == class.members.sum(position => @weight_at(position))
     and class.weight == meaning.weight(items, class.low, class.high)
+    and class.representative.is_ratio(
+      meaning.representative(items, class.low, class.high, measure),
+      meaning.parts(items),
+    )
+    and class.cost.is_ratio(
+      meaning.cost(items, class.low, class.high, measure),
+      meaning.cost_unit(items, measure),
+    )
 }
 
 spec fn Values.weight_at(self, position: Int) -> Int {
   if @items().get(position) is some(item) { item.weight } else { 0 }
 }
 
+spec fn spans_of(classes: [Class]) -> [meaning.Span] {
+  classes.map(class => meaning.Span { low: class.low, high: class.high })
+}
+
 // Says that each item is in one class, whose range has its key, and that the classes meet the
 // limits. Their ranges don't overlap, so equal keys share a class.
-spec fn Values.is_valid(self, division: Division, limits: Limits) -> Bool {
+spec fn Values.is_valid(self, division: Division, measure: Measure, limits: Limits) -> Bool {
   classes = division.classes
   classes.flat_map(class => class.members) == @positions
+    and division.cost.is_ratio(
+      meaning.total_cost(@items(), spans_of(classes), measure),
+      meaning.cost_unit(@items(), measure),
+    )
     and (every i in 1..classes.size { classes[i - 1].high < classes[i].low })
     and every class in classes {
       class.low <= class.high
-        and @is_class(class)
+        and @is_class(class, measure)
         and limits.min_items <= class.members.size <= limits.max_items
         and limits.min_weight <= class.weight <= limits.max_weight
     }
@@ -205,7 +223,7 @@ fn Values.cheapest_divisions(
 ) -> List<Division> fails Problem {
   claim if succeeds {
     every division in result {
-      fewest <= division.classes.size <= most and @is_valid(division, limits)
+      fewest <= division.classes.size <= most and @is_valid(division, measure, limits)
     }
   }
 
@@ -222,16 +240,23 @@ fn Values.cheapest_divisions(
 
 fn Values.division(self, class_costs: Costs, edges: [Int]) -> Division {
   require edges.first() == 0
+  proved require identical(class_costs.tally, @tally)
+
+  spec measure = class_costs.chosen_measure()
   claim result.classes.size == edges.size - 1
   claim every limits: Limits {
-    if search.is_division(@tally, limits, edges) { @is_valid(result, limits) }
+    if search.is_division(@tally, limits, edges) { @is_valid(result, measure, limits) }
   }
 
   var classes = List<Class>(), cost = fraction.Fraction(0)
   for i in 1..edges.size {
     invariant classes.size == i - 1
     invariant classes.flat_map(done => done.members) == @positions[..@tally.items(0, edges[i - 1])]
-    invariant every done in classes { @is_class(done) }
+    invariant every done in classes { @is_class(done, measure) }
+    invariant cost.is_ratio(
+      meaning.total_cost(@items(), spans_of(classes), measure),
+      class_costs.unit(),
+    )
     invariant every j, done in classes {
       done.low == @tally.keys[edges[j]]
         and done.high == @tally.keys[edges[j + 1] - 1]
@@ -240,7 +265,15 @@ fn Values.division(self, class_costs: Costs, edges: [Int]) -> Division {
     }
 
     class = @class(class_costs, edges[i - 1], edges[i])
+    spec before = cost
     cost = cost.add(class.cost)
+    proof cost.adds_numerators(
+      before,
+      class.cost,
+      meaning.total_cost(@items(), spans_of(classes), measure),
+      meaning.cost(@items(), class.low, class.high, measure),
+      class_costs.unit(),
+    )
     classes.push(class)
   }
 
@@ -248,10 +281,11 @@ fn Values.division(self, class_costs: Costs, edges: [Int]) -> Division {
 }
 
 fn Values.class(self, class_costs: Costs, start: Int, end: Int) -> Class {
-  require start < end
-  claim @is_class(result)
+  require 0 <= start < end <= @tally.keys.size
+  proved require identical(class_costs.tally, @tally)
+  claim @is_class(result, class_costs.chosen_measure())
 
-  proof if start >= 0 and end <= @tally.keys.size { @has_members_by_rank(start, end) }
+  proof @has_members_by_rank(start, end)
   Class {
     low: @tally.keys[start],
     high: @tally.keys[end - 1],

@@ -2,6 +2,8 @@
 
 pub module
 
+part proofs/fraction
+
 import big { Integer }
 
 // A fraction is always in its lowest terms, with a positive denominator, so `==` compares values.

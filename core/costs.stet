@@ -3,6 +3,7 @@
 import big { Integer }
 import ../fraction { Fraction }
 import ./bounds { Bounds }
+import ./meaning
 import ./squares { Squares }
 import ./tally { Tally }
 
@@ -16,6 +17,8 @@ pub type Measure = mean | median | maximum
 pub data Cost { numerator: Integer, denominator: Int } where denominator > 0
 
 pub fn Cost.fraction(self) -> Fraction {
+  claim result.is_ratio(@numerator.value(), @denominator)
+
   Fraction.from_big(@numerator, Integer.from_int(@denominator))
 }
 
@@ -23,8 +26,33 @@ pub fn Cost.fraction(self) -> Fraction {
 type Prepared = mean(Squares) | median | maximum
 
 pub type Costs { pub readonly tally: read Tally, measure: Prepared }
+  claim if @measure is :mean(sums) { sums.is_for(@tally) }
+
+pub spec fn Costs.chosen_measure(self) -> Measure {
+  match @measure {
+    :mean(_) => :mean
+    :median => :median
+    :maximum => :maximum
+  }
+}
+
+// The true cost of the class `start..end`, multiplied by `unit()`.
+pub spec fn Costs.of(self, start: Int, end: Int) -> Int {
+  opaque
+
+  if not 0 <= start < end <= @tally.keys.size { return 0 }
+  meaning.cost(@tally.source, @tally.keys[start], @tally.keys[end - 1], @chosen_measure())
+}
+
+pub spec fn Costs.unit(self) -> Int {
+  claim result > 0
+
+  meaning.cost_unit(@tally.source, @chosen_measure())
+}
 
 pub fn Costs.new(tally: Tally, measure: Measure) -> Costs {
+  claim identical(result.tally, tally) and result.chosen_measure() == measure
+
   prepared: Prepared = match measure {
     :mean => :mean(Squares(tally))
     :median => :median
@@ -35,6 +63,21 @@ pub fn Costs.new(tally: Tally, measure: Measure) -> Costs {
 }
 
 pub fn Costs.representative(self, start: Int, end: Int) -> Fraction {
+  proved require 0 <= start < end <= @tally.keys.size
+
+  spec point = meaning.representative(
+    @tally.source,
+    @tally.keys[start],
+    @tally.keys[end - 1],
+    @chosen_measure(),
+  )
+  claim result.is_ratio(point, meaning.parts(@tally.source))
+
+  proof {
+    @tally.adds_up(start, end)
+    meaning.mean_is_exact(@tally.source, @tally.keys[start], @tally.keys[end - 1])
+  }
+
   weight = @tally.weight(start, end)
   match @measure {
     :mean(_) if weight == 0 => Fraction(@tally.keys[start])
@@ -48,6 +91,23 @@ pub fn Costs.representative(self, start: Int, end: Int) -> Fraction {
 }
 
 pub fn Costs.exact(self, start: Int, end: Int) -> Cost {
+  claim if start < end {
+    result.numerator.value() * @unit() == @of(start, end) * result.denominator
+  }
+
+  proof if 0 <= start < end <= @tally.keys.size {
+    unfold @of(start, end)
+    @tally.adds_up(start, end)
+    if @tally.weight(start, end) == 0 {
+      meaning.weightless_is_free(
+        @tally.source,
+        @tally.keys[start],
+        @tally.keys[end - 1],
+        @chosen_measure(),
+      )
+    }
+  }
+
   weight = @tally.weight(start, end)
   if weight == 0 { return whole_cost(0) }
 
@@ -74,11 +134,29 @@ pub fn Costs.score(self, start: Int, end: Int) -> Bounds {
 fn whole_cost(cost: i128) -> Cost { Cost { numerator: Integer.from_i128(cost), denominator: 1 } }
 
 fn distance_from_median(tally: Tally, start: Int, end: Int) -> i128 {
+  claim result * meaning.cost_unit(tally.source, :median)
+    == meaning.cost(tally.source, tally.keys[start], tally.keys[end - 1], :median)
+
   middle = tally.median(start, end)
   median = tally.keys[middle]
+  proof {
+    if middle > start { tally.skips_no_key(middle) }
+    left = if middle > start { tally.keys[middle - 1] } else { median - 1 }
+    meaning.cost_from_median(tally.source, tally.keys[start], left, tally.keys[end - 1])
+  }
+
   tally.moment(middle, end, median) - tally.moment(start, middle, median)
 }
 
 fn distance_to_maximum(tally: Tally, start: Int, end: Int) -> i128 {
+  claim if start < end {
+    result * meaning.cost_unit(tally.source, :maximum)
+      == meaning.cost(tally.source, tally.keys[start], tally.keys[end - 1], :maximum)
+  }
+
+  proof if 0 <= start < end <= tally.keys.size {
+    meaning.cost_to_maximum(tally.source, tally.keys[start], tally.keys[end - 1])
+  }
+
   -tally.moment(start, end, tally.keys[end - 1])
 }

@@ -5,6 +5,7 @@
 
 part proofs/meaning
 
+import ./costs { Measure }
 import ./tally { Weight }
 
 pub data Item { key: Int, weight: Weight }
@@ -25,4 +26,100 @@ pub spec fn weight(items: [Item], low: Int, high: Int) -> Int {
 
 pub spec fn moment(items: [Item], low: Int, high: Int) -> Int {
   items.sum(item => if low <= item.key <= high { item.weight * item.key } else { 0 })
+}
+
+// Means and costs are fractions, but a class's weight always divides this number. So keys are cut
+// into this many parts, and then every mean, distance and cost is a whole number.
+pub spec fn parts(items: [Item]) -> Int {
+  opaque
+
+  claim result > 0
+
+  factorial(items.sum(item => item.weight))
+}
+
+spec fn factorial(n: Int) -> Int {
+  opaque
+
+  claim result > 0
+
+  if n <= 0 { 1 } else { n * factorial(n - 1) }
+}
+
+// Says that `key` is the lowest with at least half of the class's weight at or below it.
+pub spec fn is_median(items: [Item], low: Int, high: Int, key: Int) -> Bool {
+  low <= key <= high
+    and 2 * weight(items, low, key) >= weight(items, low, high)
+    and (key == low or 2 * weight(items, low, key - 1) < weight(items, low, high))
+}
+
+pub spec fn median(items: [Item], low: Int, high: Int) -> Int {
+  opaque
+
+  claim if low <= high { is_median(items, low, high, result) }
+
+  for key in low..high {
+    invariant key == low or 2 * weight(items, low, key - 1) < weight(items, low, high)
+
+    if 2 * weight(items, low, key) >= weight(items, low, high) { return key }
+  }
+
+  high
+}
+
+// The class's mean, median or maximum, in parts.
+pub spec fn representative(items: [Item], low: Int, high: Int, measure: Measure) -> Int {
+  opaque
+
+  match measure {
+    :mean if weight(items, low, high) == 0 => parts(items) * low
+    :mean => moment(items, low, high) * (parts(items) / weight(items, low, high))
+    :median => parts(items) * median(items, low, high)
+    :maximum => parts(items) * high
+  }
+}
+
+// What one unit of weight costs at this distance from its class's representative.
+pub spec fn looseness(distance: Int, measure: Measure) -> Int {
+  claim result >= 0
+
+  if measure is :mean { distance * distance } else { max(distance, -distance) }
+}
+
+// What a class would cost if `point` represented it, with each key cut into `scale` parts.
+pub spec fn cost_around(
+  items: [Item],
+  low: Int,
+  high: Int,
+  measure: Measure,
+  scale: Int,
+  point: Int,
+) -> Int {
+  items.sum(item => if low <= item.key <= high {
+    item.weight * looseness(scale * item.key - point, measure)
+  } else {
+    0
+  })
+}
+
+// A class's cost, multiplied by `cost_unit`.
+pub spec fn cost(items: [Item], low: Int, high: Int, measure: Measure) -> Int {
+  opaque
+
+  cost_around(items, low, high, measure, parts(items), representative(items, low, high, measure))
+}
+
+pub spec fn cost_unit(items: [Item], measure: Measure) -> Int {
+  opaque
+
+  claim result > 0
+
+  looseness(parts(items), measure)
+}
+
+// The lowest and the highest key of a class. A list of these describes a division.
+pub data Span { low: Int, high: Int }
+
+pub spec fn total_cost(items: [Item], spans: [Span], measure: Measure) -> Int {
+  spans.sum(span => cost(items, span.low, span.high, measure))
 }

@@ -3,8 +3,11 @@
 // Take a class of weight W, and measure its keys from any fixed center. If S is the sum of
 // weight * key, and Q is the sum of weight * key^2, then the class costs Q - S^2 / W.
 
+part proofs/squares
+
 import big { Integer }
 import ./bounds { Bounds }
+import ./meaning
 import ./tally { Tally }
 
 // Scores are scaled to fit in this many bits, which leaves an i128 room to round them up.
@@ -15,12 +18,18 @@ const score_bits = 126
 pub type Squares { center: Int, below: List<Integer>, magnifier: u64, shift: Int }
 
 pub fn Squares.new(tally: Tally) -> Squares {
+  claim result.is_for(tally)
+
   size = tally.keys.size
   weight = tally.weight(0, size)
   center = if weight == 0 { 0 } else { Int(tally.moment(0, size, origin: 0) / weight) }
 
   var below = List<Integer>(), total = Integer.from_int(0)
   for i, key in tally.keys {
+    invariant below.size == i and total.value() == squares_below(tally, center, i)
+    invariant every j, sum in below { sum.value() == squares_below(tally, center, j) }
+
+    proof squares_take_key(tally, center, i)
     moment = Integer.from_i128(tally.moment(i, i + 1, center))
     below.push(total)
     total = total.add(moment.mul(Integer.from_i128(i128(key) - center)))
@@ -40,6 +49,14 @@ pub fn Squares.new(tally: Tally) -> Squares {
 
 // Returns a class's cost times its weight, which is a whole number.
 pub fn Squares.cost_times_weight(self, tally: Tally, start: Int, end: Int) -> Integer {
+  proved require @is_for(tally)
+  claim if start < end {
+    result.value() * meaning.cost_unit(tally.source, :mean)
+      == meaning.cost(tally.source, tally.keys[start], tally.keys[end - 1], :mean)
+        * tally.weight(start, end)
+  }
+
+  proof if 0 <= start < end <= tally.keys.size { @has_cost(tally, start, end) }
   moment = Integer.from_i128(tally.moment(start, end, @center))
   @below[end].sub(@below[start]).mul_int(tally.weight(start, end)).sub(moment.mul(moment))
 }

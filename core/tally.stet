@@ -90,13 +90,24 @@ pub fn Tally.weight(self, start: Int, end: Int) -> Int { @below[end].weight - @b
 
 // Returns the sum of weight * (key - origin) over a class.
 pub fn Tally.moment(self, start: Int, end: Int, origin: Int) -> i128 {
+  claim if start < end {
+    result == meaning.moment_about(@source, @keys[start], @keys[end - 1], origin)
+  }
+
+  claim if start == end { result == 0 }
+
+  proof if 0 <= start < end <= @keys.size { @adds_up(start, end) }
   @below[end].moment - @below[start].moment - i128(@weight(start, end)) * origin
 }
 
 // Returns the index of the lowest key that has at least half of a class's weight at or below it.
 pub fn Tally.median(self, start: Int, end: Int) -> Int {
   require start < end
+  claim start <= result < end
+  claim @keys[result] == meaning.median(@source, @keys[start], @keys[end - 1])
 
   halfway = @below[end].weight - @weight(start, end) / 2
-  start + @below[start + 1..end].partition_point(totals => totals.weight < halfway)
+  middle = start + @below[start + 1..end].partition_point(totals => totals.weight < halfway)
+  proof @has_median_at(start, middle, end)
+  middle
 }

@@ -103,3 +103,20 @@ pub proof fn Tally.adds_up(self, start: Int, end: Int) {
     meaning.totals_split(@source, @keys[start], @keys[end - 2], @keys[end - 1], @keys[end - 1])
   }
 }
+
+proof fn Tally.has_median_at(self, start: Int, middle: Int, end: Int) {
+  require 0 <= start <= middle < end <= @keys.size
+  require 2 * @weight(start, middle + 1) >= @weight(start, end)
+  require middle == start or 2 * @weight(start, middle) < @weight(start, end)
+  claim @keys[middle] == meaning.median(@source, @keys[start], @keys[end - 1])
+
+  @adds_up(start, end)
+  @adds_up(start, middle + 1)
+  if middle > start {
+    @adds_up(start, middle)
+    @skips_no_key(middle)
+    meaning.gap_has_no_weight(@source, @keys[start], @keys[middle - 1], @keys[middle])
+  }
+
+  meaning.median_is_unique(@source, @keys[start], @keys[end - 1], @keys[middle])
+}

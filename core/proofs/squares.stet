@@ -1,0 +1,81 @@
+// Ties the running sums of squares to the cost of a class.
+
+part of squares
+
+// The sum of weight * (key - center)^2 over a class.
+spec fn squares_about(items: [meaning.Item], low: Int, high: Int, center: Int) -> Int {
+  meaning.squares(items, low, high)
+    - 2 * center * meaning.moment(items, low, high)
+    + center * center * meaning.weight(items, low, high)
+}
+
+// Q for the first `end` keys.
+spec fn squares_below(tally: Tally, center: Int, end: Int) -> Int {
+  opaque
+
+  if 0 < end <= tally.keys.size {
+    squares_about(tally.source, tally.keys[0], tally.keys[end - 1], center)
+  } else {
+    0
+  }
+}
+
+pub spec fn Squares.is_for(self, tally: Tally) -> Bool {
+  opaque
+
+  @magnifier > 0
+    and @shift >= 0
+    and @below.size == tally.keys.size + 1
+    and every i, sum in @below { sum.value() == squares_below(tally, @center, i) }
+}
+
+proof fn squares_of_class(tally: Tally, center: Int, start: Int, end: Int) {
+  require 0 <= start < end <= tally.keys.size
+  claim squares_below(tally, center, end) - squares_below(tally, center, start)
+    == squares_about(tally.source, tally.keys[start], tally.keys[end - 1], center)
+
+  unfold squares_below(tally, center, start)
+  unfold squares_below(tally, center, end)
+  if start > 0 {
+    tally.skips_no_key(start)
+    meaning.totals_split(
+      tally.source,
+      tally.keys[0],
+      tally.keys[start - 1],
+      tally.keys[start],
+      tally.keys[end - 1],
+    )
+  }
+}
+
+proof fn squares_take_key(tally: Tally, center: Int, at: Int) {
+  require 0 <= at < tally.keys.size
+
+  spec key = tally.keys[at]
+  claim squares_below(tally, center, at + 1) - squares_below(tally, center, at)
+    == meaning.moment_about(tally.source, key, key, center) * (key - center)
+
+  squares_of_class(tally, center, at, at + 1)
+  meaning.totals_of_one_key(tally.source, key)
+}
+
+// A class costs Q - S^2 / W.
+proof fn Squares.has_cost(self, tally: Tally, start: Int, end: Int) {
+  require @is_for(tally), 0 <= start < end <= tally.keys.size
+
+  spec low = tally.keys[start]
+  spec high = tally.keys[end - 1]
+  spec moment = meaning.moment_about(tally.source, low, high, @center)
+  claim @below.size == tally.keys.size + 1
+  claim meaning.cost(tally.source, low, high, :mean) * tally.weight(start, end)
+    == ((@below[end].value() - @below[start].value()) * tally.weight(start, end) - moment * moment)
+      * meaning.cost_unit(tally.source, :mean)
+
+  unfold @is_for(tally)
+  tally.adds_up(start, end)
+  squares_of_class(tally, @center, start, end)
+  meaning.cost_from_mean(tally.source, low, high)
+  prove (@below[end].value() - @below[start].value()) * tally.weight(start, end) - moment * moment
+    == meaning.squares(tally.source, low, high) * tally.weight(start, end)
+      - meaning.moment(tally.source, low, high) * meaning.moment(tally.source, low, high)
+}
