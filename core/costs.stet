@@ -1,5 +1,7 @@
 // What a class costs, and what represents it, under each measure.
 
+part proofs/costs
+
 import big { Integer }
 import ../fraction { Fraction }
 import ./bounds { Bounds }

@@ -3,7 +3,7 @@
 //
 // A class is the items whose keys are in `low..=high`.
 
-part proofs/meaning
+part proofs/meaning, proofs/quadrangle
 
 import ./costs { Measure }
 import ./tally { Weight }
