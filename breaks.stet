@@ -9,6 +9,7 @@ part proofs/breaks
 
 import ./core/costs { Costs }
 import ./core/meaning
+import ./core/paths
 import ./core/search
 import ./core/sizes
 import ./core/tally { Entry, Tally, Weight }
@@ -245,7 +246,7 @@ fn Values.division(self, class_costs: Costs, edges: [Int]) -> Division {
   spec measure = class_costs.chosen_measure()
   claim result.classes.size == edges.size - 1
   claim every limits: Limits {
-    if search.is_division(@tally, limits, edges) { @is_valid(result, measure, limits) }
+    if paths.is_division(@tally, limits, edges) { @is_valid(result, measure, limits) }
   }
 
   var classes = List<Class>(), cost = fraction.Fraction(0)

@@ -7,6 +7,7 @@
 
 import ./bounds { Bounds }
 import ./costs { Costs }
+import ./paths { is_division }
 import ./sizes { Limits, is_allowed, is_too_large, is_too_small }
 import ./subtotal { Subtotal }
 import ./tally { Tally }
@@ -22,13 +23,6 @@ type Table { layers: List<Layer>, scores: List<Bounds>, subtotals: List<Frozen<S
 
 // The rows `first..=last` of a layer, which a new class may follow.
 data Window { first: Int, last: Int } where first <= last
-
-// Says that the edges cover all the keys, with classes that the limits allow.
-pub spec fn is_division(tally: Tally, limits: Limits, edges: [Int]) -> Bool {
-  edges.first() == 0
-    and edges.last() == tally.keys.size
-    and every i in 1..edges.size { is_allowed(tally, limits, edges[i - 1], edges[i]) }
-}
 
 // Says that each row of `layer` adds a class that the limits allow to a row of `before`.
 spec fn follows(tally: Tally, limits: Limits, before: Layer, layer: Layer) -> Bool {
@@ -52,25 +46,61 @@ pub fn cheapest_edges(costs: Costs, limits: Limits, fewest: Int, most: Int) -> L
     fewest <= edges.size - 1 <= most and is_division(costs.tally, limits, edges)
   }
 
+  claim paths.has_every_count(costs.tally, limits, result, fewest, most)
+  claim every i in 1..result.size { result[i].size == result[i - 1].size + 1 }
+
   size = costs.tally.keys.size
   var table = Table(), found = List<List<Int>>()
   for count in 1..=most {
     invariant table.layers.size == count and is_chain(costs.tally, limits, table.layers)
     invariant every edges in found {
-      fewest <= edges.size - 1 <= most and is_division(costs.tally, limits, edges)
+      fewest <= edges.size - 1 < count and is_division(costs.tally, limits, edges)
     }
+
+    invariant every j in 0..found.size {
+      every i in 0..j { found[i].size < found[j].size }
+    }
+
+    invariant paths.has_every_count(costs.tally, limits, found, fewest, count - 1)
+    invariant paths.has_every_end(
+      costs.tally,
+      limits,
+      table.layers[count - 1].ends,
+      count - 1,
+      count - 1,
+      size - max(fewest - count + 1, 0),
+    )
 
     // The final layer ends at the last key. Others leave a key for each class that must follow.
     first_end = if count == most { size } else { count }
     last_end = size - max(fewest - count, 0)
     starts = table.layers[count - 1].ends
     (ends, windows) = reachable_ends(costs.tally, limits, starts, first_end, last_end)
+    proof {
+      paths.ends_grow(
+        costs.tally,
+        limits,
+        starts,
+        ends,
+        count,
+        size - max(fewest - count + 1, 0),
+        first_end,
+        last_end,
+      )
+      if ends.is_empty() {
+        paths.counts_run_out(costs.tally, limits, found, fewest, count, most, first_end)
+      }
+    }
+
     furthest = ends.last() else break
 
+    spec (reached, before) = (ends, found)
     table.add_layer(costs, ends, windows)
     if furthest == size { found.push(table.last_edges()) }
+    proof paths.counts_grow(costs.tally, limits, before, found, fewest, reached, count, first_end)
   }
 
+  proof paths.counts_are_consecutive(costs.tally, limits, found, fewest, most)
   found
 }
 
@@ -101,11 +131,15 @@ fn reachable_ends(
   proved require starts.is_sorted() and every start in starts { start >= 0 }
   claim result.0.is_sorted() and every end in result.0 { first_end <= end <= last_end }
   claim are_allowed(tally, limits, starts, result.0, result.1)
+  claim paths.has_every_step(tally, limits, starts, result.0, first_end, last_end)
 
   var ends = List<Int>(), windows = List<Window>(), first = 0, next = 0
   for end in first_end..=last_end {
     invariant ends.is_sorted() and every earlier in ends { first_end <= earlier < end }
     invariant are_allowed(tally, limits, starts, ends, windows)
+    invariant paths.has_every_step(tally, limits, starts, ends, first_end, end - 1)
+    invariant first == 0
+      or (starts[first - 1] < end and is_too_large(tally, limits, starts[first - 1], end))
 
     while next < starts.size and not is_too_small(tally, limits, starts[next], end) {
       invariant next == 0 or not is_too_small(tally, limits, starts[next - 1], end)
@@ -113,7 +147,14 @@ fn reachable_ends(
       next += 1
     }
 
-    while first < next and is_too_large(tally, limits, starts[first], end) { first += 1 }
+    while first < next and is_too_large(tally, limits, starts[first], end) {
+      invariant first == 0
+        or (starts[first - 1] < end and is_too_large(tally, limits, starts[first - 1], end))
+
+      first += 1
+    }
+
+    prove every i, start in starts { is_allowed(tally, limits, start, end) == (first <= i < next) }
     if first < next {
       ends.push(end)
       windows.push(Window { first, last: next - 1 })

@@ -1,0 +1,67 @@
+// What the search's claims mean. A path is a list of edges whose class i is
+// `edges[i]..edges[i + 1]`, and a division is a path that covers all the keys. Nothing here is
+// compiled.
+
+part proofs/paths
+
+import ./sizes { Limits, is_allowed }
+import ./tally { Tally }
+
+// Says that the edges cover the first keys, with classes that the limits allow.
+pub spec fn is_path(tally: Tally, limits: Limits, edges: [Int]) -> Bool {
+  edges.first() == 0
+    and every i in 1..edges.size { is_allowed(tally, limits, edges[i - 1], edges[i]) }
+}
+
+pub spec fn is_division(tally: Tally, limits: Limits, edges: [Int]) -> Bool {
+  is_path(tally, limits, edges) and edges.last() == tally.keys.size
+}
+
+// Says that `found` has a division for each number of classes in `fewest..=most` that has one.
+pub spec fn has_every_count(
+  tally: Tally,
+  limits: Limits,
+  found: [List<Int>],
+  fewest: Int,
+  most: Int,
+) -> Bool {
+  opaque
+
+  every rival: List<Int> {
+    if is_division(tally, limits, rival) and fewest <= rival.size - 1 <= most {
+      any edges in found { edges.size == rival.size }
+    }
+  }
+}
+
+// Says that `ends` has each place in `first..=last` where a path of `count` classes can end.
+pub spec fn has_every_end(
+  tally: Tally,
+  limits: Limits,
+  ends: [Int],
+  count: Int,
+  first: Int,
+  last: Int,
+) -> Bool {
+  opaque
+
+  every rival: List<Int> {
+    if is_path(tally, limits, rival) and rival.size == count + 1 and first <= rival[count] <= last {
+      ends.has(rival[count])
+    }
+  }
+}
+
+// Says that `ends` has each place in `first..=last` where a class from one of `starts` can end.
+pub spec fn has_every_step(
+  tally: Tally,
+  limits: Limits,
+  starts: [Int],
+  ends: [Int],
+  first: Int,
+  last: Int,
+) -> Bool {
+  every end in first..=last {
+    ends.has(end) or every start in starts { not is_allowed(tally, limits, start, end) }
+  }
+}
