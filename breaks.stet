@@ -112,6 +112,9 @@ pub fn Values.divide(self, count: Int, measure: Measure, limits: Limits = Limits
     result.classes.size == count and @is_valid(result, measure, limits)
   }
 
+  // A request is only refused if no division meets it.
+  claim if meaning.can_divide(@items(), count, limits) { succeeds }
+
   var divisions = @cheapest_divisions(measure, limits, count, count)
   divisions.remove(0)
 }
@@ -130,9 +133,21 @@ pub fn Values.compare(
     }
   }
 
+  // No possible number of classes is left out.
+  claim every count in 1..=max_count {
+    if meaning.can_divide(@items(), count, limits) {
+      succeeds and any choice in result { choice.division.classes.size == count }
+    }
+  }
+
+  claim if succeeds { not result.is_empty() and has_gains(result) }
+
   var choices = List<Choice>()
-  for division in @cheapest_divisions(measure, limits, 1, max_count) {
-    // If two numbers of classes are possible, so is each between, so the last has one class fewer.
+  divisions = @cheapest_divisions(measure, limits, 1, max_count)
+  for at, division in divisions {
+    invariant choices.size == at and every i, choice in choices { choice.division == divisions[i] }
+    invariant has_gains(choices)
+
     gain = choices.last().map(fewer => fewer.division.cost.sub(division.cost))
     choices.push(Choice { division, gain })
   }
@@ -188,6 +203,7 @@ spec fn spans_of(classes: [Class]) -> [meaning.Span] {
 spec fn Values.is_valid(self, division: Division, measure: Measure, limits: Limits) -> Bool {
   classes = division.classes
   classes.flat_map(class => class.members) == @positions
+    and meaning.is_division(@items(), spans_of(classes), limits)
     and division.cost.is_ratio(
       meaning.total_cost(@items(), spans_of(classes), measure),
       meaning.cost_unit(@items(), measure),
@@ -199,6 +215,21 @@ spec fn Values.is_valid(self, division: Division, measure: Measure, limits: Limi
         and limits.min_items <= class.members.size <= limits.max_items
         and limits.min_weight <= class.weight <= limits.max_weight
     }
+}
+
+// Says that each choice has one class more than the one before, and that its gain is what it saves
+// over that one. The first has no gain.
+spec fn has_gains(choices: [Choice]) -> Bool {
+  every i, choice in choices {
+    if i == 0 {
+      choice.gain is none
+    } else {
+      fewer = choices[i - 1].division
+      choice.division.classes.size == fewer.classes.size + 1
+        and choice.gain is some(gain)
+        and gain.is_sum(fewer.cost, choice.division.cost, -1)
+    }
+  }
 }
 
 fn Values.from_entries(take entries: List<Entry>) -> Values {
@@ -228,19 +259,32 @@ fn Values.cheapest_divisions(
     }
   }
 
+  claim if succeeds {
+    not result.is_empty()
+      and every i in 1..result.size { result[i].classes.size == result[i - 1].classes.size + 1 }
+  }
+
+  claim every count in fewest..=most {
+    if meaning.can_divide(@items(), count, limits) {
+      succeeds and any division in result { division.classes.size == count }
+    }
+  }
+
+  proof paths.classes_need_keys(@tally, limits)
   key_count = @tally.keys.size
   if most < 1 { fail :no_classes }
   if fewest > key_count { fail :too_few_keys(key_count) }
 
   class_costs = Costs(@tally, measure)
   found = search.cheapest_edges(class_costs, limits, fewest, min(most, key_count))
+  proof paths.possible_counts_are_found(@tally, limits, found, fewest, min(most, key_count))
   if found.is_empty() { fail :limits_unmet }
 
   found.map(edges => @division(class_costs, edges))
 }
 
 fn Values.division(self, class_costs: Costs, edges: [Int]) -> Division {
-  require edges.first() == 0
+  require edges.first() == 0, edges.size > 1
   proved require identical(class_costs.tally, @tally)
 
   spec measure = class_costs.chosen_measure()
@@ -276,6 +320,14 @@ fn Values.division(self, class_costs: Costs, edges: [Int]) -> Division {
       class_costs.unit(),
     )
     classes.push(class)
+  }
+
+  prove every limits: Limits {
+    if paths.is_division(@tally, limits, edges) {
+      meaning.is_division(@items(), spans_of(classes), limits)
+    }
+  } by {
+    paths.edges_have_spans(@tally, limits, edges, spans_of(classes))
   }
 
   Division { classes, cost }

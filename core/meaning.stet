@@ -6,6 +6,7 @@
 part proofs/meaning, proofs/quadrangle
 
 import ./costs { Measure }
+import ./sizes { Limits }
 import ./tally { Weight }
 
 pub data Item { key: Int, weight: Weight }
@@ -119,6 +120,32 @@ pub spec fn cost_unit(items: [Item], measure: Measure) -> Int {
 
 // The lowest and the highest key of a class. A list of these describes a division.
 pub data Span { low: Int, high: Int }
+
+// Says that the spans divide the items into consecutive classes that all meet the limits.
+pub spec fn is_division(items: [Item], spans: [Span], limits: Limits) -> Bool {
+  opaque
+
+  not spans.is_empty()
+    and (every span in spans { is_allowed(items, span, limits) })
+    and (every i in 1..spans.size { spans[i - 1].high < spans[i].low })
+    and every item in items {
+      any span in spans { span.low <= item.key <= span.high }
+    }
+}
+
+pub spec fn is_allowed(items: [Item], span: Span, limits: Limits) -> Bool {
+  span.low <= span.high
+    and has_key(items, span.low)
+    and has_key(items, span.high)
+    and limits.min_items <= count(items, span.low, span.high) <= limits.max_items
+    and limits.min_weight <= weight(items, span.low, span.high) <= limits.max_weight
+}
+
+pub spec fn can_divide(items: [Item], classes: Int, limits: Limits) -> Bool {
+  opaque
+
+  any spans: List<Span> { spans.size == classes and is_division(items, spans, limits) }
+}
 
 pub spec fn total_cost(items: [Item], spans: [Span], measure: Measure) -> Int {
   spans.sum(span => cost(items, span.low, span.high, measure))

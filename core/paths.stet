@@ -2,8 +2,9 @@
 // `edges[i]..edges[i + 1]`, and a division is a path that covers all the keys. Nothing here is
 // compiled.
 
-part proofs/paths
+part proofs/paths, proofs/spans
 
+import ./meaning { Span }
 import ./sizes { Limits, is_allowed }
 import ./tally { Tally }
 
@@ -15,6 +16,15 @@ pub spec fn is_path(tally: Tally, limits: Limits, edges: [Int]) -> Bool {
 
 pub spec fn is_division(tally: Tally, limits: Limits, edges: [Int]) -> Bool {
   is_path(tally, limits, edges) and edges.last() == tally.keys.size
+}
+
+// Says that the edges and the spans describe the same classes.
+pub spec fn has_spans(tally: Tally, edges: [Int], spans: [Span]) -> Bool {
+  edges.size == spans.size + 1 and every i, span in spans {
+    0 <= edges[i] < edges[i + 1] <= tally.keys.size
+      and span.low == tally.keys[edges[i]]
+      and span.high == tally.keys[edges[i + 1] - 1]
+  }
 }
 
 // Says that `found` has a division for each number of classes in `fewest..=most` that has one.

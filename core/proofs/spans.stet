@@ -1,0 +1,143 @@
+// Shows that divisions of a tally's keys and divisions of the caller's items are the same thing.
+
+part of paths
+
+spec fn index_of(tally: Tally, key: Int) -> Int {
+  opaque
+
+  claim 0 <= result <= tally.keys.size
+  claim if tally.keys.has(key) { tally.keys.get(result) == key }
+
+  tally.keys.find_where(other => other == key) else 0
+}
+
+spec fn edges_of(tally: Tally, spans: [Span]) -> [Int] {
+  opaque
+
+  claim result.size == spans.size + 1 and result[spans.size] == tally.keys.size
+  claim every i, span in spans { result[i] == index_of(tally, span.low) }
+
+  spans.map(span => index_of(tally, span.low)) + [tally.keys.size]
+}
+
+proof fn spans_rise(spans: [Span]) {
+  require every span in spans { span.low <= span.high }
+  require every i in 1..spans.size { spans[i - 1].high < spans[i].low }
+  claim every j in 0..spans.size {
+    every i in 0..j { spans[i].high < spans[j].low }
+  }
+}
+
+// A class starts at the key after the one before it ended, or that key would be in no class.
+proof fn span_has_edges(tally: Tally, limits: Limits, spans: [Span], at: Int) {
+  require meaning.is_division(tally.source, spans, limits), 0 <= at < spans.size
+
+  spec start = index_of(tally, spans[at].low)
+  spec end = if at + 1 < spans.size { index_of(tally, spans[at + 1].low) } else { tally.keys.size }
+  claim is_allowed(tally, limits, start, end) and (at > 0 or start == 0)
+  claim tally.keys.get(start) == spans[at].low and tally.keys.get(end - 1) == spans[at].high
+
+  unfold meaning.is_division(tally.source, spans, limits)
+  spans_rise(spans)
+  tally.has_every_key()
+  prove every span in spans { tally.keys.has(span.low) and tally.keys.has(span.high) }
+  after = index_of(tally, spans[at].high) + 1
+  if after < tally.keys.size { key_is_covered(tally, limits, spans, after) }
+  key_is_covered(tally, limits, spans, 0)
+  prove end == after
+  tally.adds_up(start, end)
+}
+
+proof fn key_is_covered(tally: Tally, limits: Limits, spans: [Span], at: Int) {
+  require meaning.is_division(tally.source, spans, limits), 0 <= at < tally.keys.size
+  claim any span in spans { span.low <= tally.keys[at] <= span.high }
+
+  unfold meaning.is_division(tally.source, spans, limits)
+  tally.has_every_key()
+  prove meaning.has_key(tally.source, tally.keys[at])
+}
+
+proof fn spans_have_edges(tally: Tally, limits: Limits, spans: [Span]) {
+  require meaning.is_division(tally.source, spans, limits)
+  claim 1 <= spans.size <= tally.keys.size
+  claim is_division(tally, limits, edges_of(tally, spans))
+  claim has_spans(tally, edges_of(tally, spans), spans)
+
+  edges = edges_of(tally, spans)
+  prove spans.size > 0 by { unfold meaning.is_division(tally.source, spans, limits) }
+  span_has_edges(tally, limits, spans, 0)
+  prove every i in 1..edges.size {
+    is_allowed(tally, limits, edges[i - 1], edges[i])
+      and spans[i - 1].low == tally.keys[edges[i - 1]]
+      and spans[i - 1].high == tally.keys[edges[i] - 1]
+  } by {
+    span_has_edges(tally, limits, spans, i - 1)
+  }
+
+  path_has_prefix(tally, limits, edges, spans.size)
+}
+
+pub proof fn edges_have_spans(tally: Tally, limits: Limits, edges: [Int], spans: [Span]) {
+  require is_division(tally, limits, edges), has_spans(tally, edges, spans), edges.size > 1
+  claim meaning.is_division(tally.source, spans, limits)
+
+  tally.has_every_key()
+  prove every i, span in spans { meaning.is_allowed(tally.source, span, limits) } by {
+    prove is_allowed(tally, limits, edges[i], edges[i + 1])
+    tally.adds_up(edges[i], edges[i + 1])
+  }
+
+  prove every at, key in tally.keys {
+    any span in spans { span.low <= key <= span.high }
+  } by {
+    edges_cover(tally, edges, spans, at, spans.size)
+  }
+}
+
+proof fn edges_cover(tally: Tally, edges: [Int], spans: [Span], at: Int, count: Int) {
+  require has_spans(tally, edges, spans), 0 <= count <= spans.size, edges[0] <= at < edges[count]
+  decreases count
+  claim at < tally.keys.size and any span in spans { span.low <= tally.keys[at] <= span.high }
+
+  if at < edges[count - 1] {
+    edges_cover(tally, edges, spans, at, count - 1)
+  } else {
+    prove spans[count - 1].low <= tally.keys[at] <= spans[count - 1].high
+  }
+}
+
+pub proof fn classes_need_keys(tally: Tally, limits: Limits) {
+  claim every count: Int {
+    if meaning.can_divide(tally.source, count, limits) { 1 <= count <= tally.keys.size }
+  }
+
+  prove every spans: List<Span> {
+    if meaning.is_division(tally.source, spans, limits) { 1 <= spans.size <= tally.keys.size }
+  } by {
+    spans_have_edges(tally, limits, spans)
+  }
+}
+
+pub proof fn possible_counts_are_found(
+  tally: Tally,
+  limits: Limits,
+  found: [List<Int>],
+  fewest: Int,
+  most: Int,
+) {
+  require has_every_count(tally, limits, found, fewest, most), most <= tally.keys.size
+  claim every count in fewest..=most {
+    if meaning.can_divide(tally.source, count, limits) {
+      any edges in found { edges.size == count + 1 }
+    }
+  }
+
+  prove every spans: List<Span> {
+    if meaning.is_division(tally.source, spans, limits) and fewest <= spans.size <= most {
+      any edges in found { edges.size == spans.size + 1 }
+    }
+  } by {
+    spans_have_edges(tally, limits, spans)
+    has_count_of(tally, limits, found, fewest, most, edges_of(tally, spans))
+  }
+}
