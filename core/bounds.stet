@@ -2,6 +2,11 @@
 
 pub data Bounds { low: i128, high: i128 }
 
+// Says that top / bottom is within the bounds.
+pub spec fn Bounds.has_ratio(self, top: Int, bottom: Int) -> Bool {
+  @low * bottom <= top <= @high * bottom
+}
+
 pub fn Bounds.exactly(value: i128) -> Bounds { Bounds { low: value, high: value } }
 
 pub fn Bounds.add(self, other: Bounds) -> Bounds {

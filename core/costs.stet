@@ -52,6 +52,17 @@ pub spec fn Costs.unit(self) -> Int {
   meaning.cost_unit(@tally.source, @chosen_measure())
 }
 
+// Says that the bounds hold the score of classes that cover `start..end` and have this cost.
+pub spec fn Costs.is_score(self, bounds: Bounds, start: Int, end: Int, cost: Int) -> Bool {
+  opaque
+
+  if @measure is :mean(sums) {
+    bounds.has_ratio(sums.true_score(@tally, start, end, cost), sums.score_unit(@tally))
+  } else {
+    bounds.has_ratio(cost, @unit())
+  }
+}
+
 pub fn Costs.new(tally: Tally, measure: Measure) -> Costs {
   claim identical(result.tally, tally) and result.chosen_measure() == measure
 
@@ -93,11 +104,10 @@ pub fn Costs.representative(self, start: Int, end: Int) -> Fraction {
 }
 
 pub fn Costs.exact(self, start: Int, end: Int) -> Cost {
-  claim if start < end {
-    result.numerator.value() * @unit() == @of(start, end) * result.denominator
-  }
+  require 0 <= start < end <= @tally.keys.size
+  claim result.numerator.value() * @unit() == @of(start, end) * result.denominator
 
-  proof if 0 <= start < end <= @tally.keys.size {
+  proof {
     unfold @of(start, end)
     @tally.adds_up(start, end)
     if @tally.weight(start, end) == 0 {
@@ -126,6 +136,10 @@ pub fn Costs.exact(self, start: Int, end: Int) -> Cost {
 // Returns bounds on a class's score, which is quick to work out. Of two divisions of the same keys,
 // the one whose scores have the lower sum is the cheaper.
 pub fn Costs.score(self, start: Int, end: Int) -> Bounds {
+  require 0 <= start < end <= @tally.keys.size
+  claim @is_score(result, start, end, @of(start, end))
+
+  proof unfold @of(start, end)
   match @measure {
     :mean(sums) => sums.score(@tally, start, end)
     :median => Bounds.exactly(distance_from_median(@tally, start, end))

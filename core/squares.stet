@@ -63,8 +63,24 @@ pub fn Squares.cost_times_weight(self, tally: Tally, start: Int, end: Int) -> In
 
 // Returns bounds on -S^2 / W, scaled. Q is left out, since its sum is the same in every division.
 pub fn Squares.score(self, tally: Tally, start: Int, end: Int) -> Bounds {
+  proved require @is_for(tally) and 0 <= start < end <= tally.keys.size
+
+  spec cost = meaning.cost(tally.source, tally.keys[start], tally.keys[end - 1], :mean)
+  claim result.has_ratio(@true_score(tally, start, end, cost), @score_unit(tally))
+
   weight = tally.weight(start, end)
+  proof @has_score(tally, start, end)
   if weight == 0 { return Bounds.exactly(0) }
 
-  Bounds.of_square_over(tally.moment(start, end, @center).abs() * @magnifier, weight, @shift).neg()
+  value = tally.moment(start, end, @center).abs() * @magnifier
+  square = Bounds.of_square_over(value, weight, @shift)
+  proof bounds_rescale(
+    square,
+    value * value,
+    weight,
+    1 << @shift,
+    meaning.cost_unit(tally.source, :mean),
+    -@true_score(tally, start, end, cost),
+  )
+  square.neg()
 }

@@ -1,5 +1,7 @@
 // Adds up exact costs, for the comparisons that bounds can't settle.
 
+part proofs/subtotal
+
 import big { Integer }
 import ./costs { Cost }
 
@@ -8,33 +10,51 @@ import ./costs { Cost }
 pub type Subtotal { pub readonly count: Size, numerator: Integer, denominator: Integer }
   claim @denominator.value() > 0
 
+// Says that the subtotal's value is top / bottom.
+pub spec fn Subtotal.is_ratio(self, top: Int, bottom: Int) -> Bool {
+  bottom > 0 and @numerator.value() * bottom == top * @denominator.value()
+}
+
+pub spec fn Subtotal.is_sum(self, before: Subtotal, cost: Cost) -> Bool {
+  // a/b + c/d is (a*d + c*b) / (b*d).
+  numerator = before.numerator.value() * cost.denominator
+    + cost.numerator.value() * before.denominator.value()
+  @count == before.count + 1 and @is_ratio(numerator, before.denominator.value() * cost.denominator)
+}
+
+pub spec fn Subtotal.is_zero(self) -> Bool { @numerator.value() == 0 }
+
+pub spec fn Subtotal.is_below(self, other: Subtotal) -> Bool {
+  @numerator.value() * other.denominator.value() < other.numerator.value() * @denominator.value()
+}
+
 pub fn Subtotal.new() -> Subtotal {
+  claim result.count == 0 and result.is_zero()
+
   Subtotal { count: 0, numerator: Integer.from_int(0), denominator: Integer.from_int(1) }
 }
 
 pub fn Subtotal.plus(self, cost: Cost) -> Subtotal {
-  // a/b + c/d is (a*d + c*b) / (b*d).
-  spec numerator =
-    @numerator.value() * cost.denominator + cost.numerator.value() * @denominator.value()
-  claim result.numerator.value() * @denominator.value() * cost.denominator
-    == numerator * result.denominator.value()
+  claim result.is_sum(self, cost)
 
   (quotient, remainder) = divide(@denominator, cost.denominator)
   common = cost.denominator.gcd(remainder)
   our_factor = cost.denominator / common
   their_factor = quotient.mul_int(our_factor).add_int(remainder / common)
   prove their_factor.value() * common == @denominator.value()
-  Subtotal {
+  prove their_factor.value() * cost.denominator == @denominator.value() * our_factor
+  sum = Subtotal {
     count: @count + 1,
     numerator: @numerator.mul_int(our_factor).add(cost.numerator.mul(their_factor)),
     denominator: @denominator.mul_int(our_factor),
   }
+
+  proof sum.has_common_denominator(self, cost, our_factor, their_factor.value())
+  sum
 }
 
 pub fn Subtotal.is_less(self, other: Subtotal) -> Bool {
-  claim result
-    == (@numerator.value() * other.denominator.value()
-      < other.numerator.value() * @denominator.value())
+  claim result == @is_below(other)
 
   @numerator.mul(other.denominator).compare(other.numerator.mul(@denominator)) < 0
 }

@@ -9,3 +9,39 @@ pub proof fn Costs.quadrangle(self, a: Int, b: Int, c: Int, d: Int) {
   keys = @tally.keys
   meaning.quadrangle(@tally.source, @chosen_measure(), keys[a], keys[b], keys[c - 1], keys[d - 1])
 }
+
+pub proof fn Costs.nothing_scores_zero(self) { claim @is_score(Bounds.exactly(0), 0, 0, 0) }
+
+pub proof fn Costs.scores_add(
+  self,
+  first: Bounds,
+  last: Bounds,
+  sum: Bounds,
+  start: Int,
+  end: Int,
+  first_cost: Int,
+  last_cost: Int,
+) {
+  require @is_score(first, 0, start, first_cost), @is_score(last, start, end, last_cost)
+  require sum.low == first.low + last.low, sum.high == first.high + last.high
+  claim @is_score(sum, 0, end, first_cost + last_cost)
+}
+
+pub proof fn Costs.scores_compare(
+  self,
+  ours: Bounds,
+  theirs: Bounds,
+  end: Int,
+  our_cost: Int,
+  their_cost: Int,
+) {
+  require @is_score(ours, 0, end, our_cost), @is_score(theirs, 0, end, their_cost)
+  claim if ours.is_less(theirs) is some(is_less) { is_less == (our_cost < their_cost) }
+
+  unfold @is_score(ours, 0, end, our_cost)
+  unfold @is_score(theirs, 0, end, their_cost)
+  unit = if @measure is :mean(sums) { sums.score_unit(@tally) } else { @unit() }
+  if @measure is :mean(sums) { sums.score_follows_cost(@tally, end, our_cost, their_cost) }
+  scaling_keeps_order(ours.high, theirs.low, unit)
+  scaling_keeps_order(ours.low, theirs.high, unit)
+}

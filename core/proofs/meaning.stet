@@ -88,9 +88,9 @@ pub proof fn mean_is_exact(items: [Item], low: Int, high: Int) {
   }
 }
 
-proof fn weightless_totals(items: [Item], low: Int, high: Int) {
+pub proof fn weightless_totals(items: [Item], low: Int, high: Int) {
   require weight(items, low, high) == 0
-  claim moment(items, low, high) == 0
+  claim moment(items, low, high) == 0 and squares(items, low, high) == 0
 }
 
 proof fn weightless_is_free_around(

@@ -79,3 +79,64 @@ proof fn Squares.has_cost(self, tally: Tally, start: Int, end: Int) {
     == meaning.squares(tally.source, low, high) * tally.weight(start, end)
       - meaning.moment(tally.source, low, high) * meaning.moment(tally.source, low, high)
 }
+
+// The score of any classes that cover the keys `start..end` and have this cost, times `score_unit`.
+pub spec fn Squares.true_score(self, tally: Tally, start: Int, end: Int, cost: Int) -> Int {
+  squares = squares_below(tally, @center, end) - squares_below(tally, @center, start)
+  (cost - squares * meaning.cost_unit(tally.source, :mean)) * @magnifier * @magnifier
+}
+
+pub spec fn Squares.score_unit(self, tally: Tally) -> Int {
+  claim result > 0
+
+  meaning.cost_unit(tally.source, :mean) * (1 << max(@shift, 0))
+}
+
+pub proof fn Squares.score_follows_cost(self, tally: Tally, end: Int, lower: Int, higher: Int) {
+  require @is_for(tally)
+  claim (lower < higher) == (@true_score(tally, 0, end, lower) < @true_score(tally, 0, end, higher))
+
+  unfold @is_for(tally)
+  scaling_keeps_order(lower, higher, @magnifier * @magnifier)
+}
+
+// A class's score is -S^2 / W, scaled.
+proof fn Squares.has_score(self, tally: Tally, start: Int, end: Int) {
+  require @is_for(tally), 0 <= start < end <= tally.keys.size
+
+  spec low = tally.keys[start]
+  spec high = tally.keys[end - 1]
+  spec moment = meaning.moment_about(tally.source, low, high, @center)
+  spec score = @true_score(tally, start, end, meaning.cost(tally.source, low, high, :mean))
+  claim if tally.weight(start, end) == 0 { score == 0 }
+  claim -score * tally.weight(start, end)
+    == moment * moment * @magnifier * @magnifier * meaning.cost_unit(tally.source, :mean)
+
+  unfold @is_for(tally)
+  @has_cost(tally, start, end)
+  if tally.weight(start, end) == 0 {
+    tally.adds_up(start, end)
+    squares_of_class(tally, @center, start, end)
+    meaning.weightless_is_free(tally.source, low, high, :mean)
+    meaning.weightless_totals(tally.source, low, high)
+  }
+}
+
+// Restates bounds on square / (weight * divisor) as bounds on top / (unit * divisor).
+proof fn bounds_rescale(
+  bounds: Bounds,
+  square: Int,
+  weight: Int,
+  divisor: Int,
+  unit: Int,
+  top: Int,
+) {
+  require weight > 0, unit > 0, top * weight == square * unit
+  require bounds.has_ratio(square, weight * divisor)
+  claim bounds.has_ratio(top, unit * divisor)
+
+  scaling_keeps_order(bounds.low * weight * divisor, square, unit)
+  scaling_keeps_order(bounds.high * weight * divisor, square, unit)
+  scaling_keeps_order(bounds.low * unit * divisor, top, weight)
+  scaling_keeps_order(bounds.high * unit * divisor, top, weight)
+}
