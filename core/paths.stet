@@ -4,6 +4,7 @@
 
 part proofs/paths, proofs/spans
 
+import ./costs { Costs }
 import ./meaning { Span }
 import ./sizes { Limits, is_allowed }
 import ./tally { Tally }
@@ -16,6 +17,16 @@ pub spec fn is_path(tally: Tally, limits: Limits, edges: [Int]) -> Bool {
 
 pub spec fn is_division(tally: Tally, limits: Limits, edges: [Int]) -> Bool {
   is_path(tally, limits, edges) and edges.last() == tally.keys.size
+}
+
+// What a path's classes cost together, multiplied by `costs.unit()`.
+pub spec fn cost(costs: Costs, edges: [Int]) -> Int {
+  opaque
+
+  claim if edges.size < 2 { result == 0 }
+
+  if edges.size < 2 { return 0 }
+  cost(costs, edges[..edges.size - 1]) + costs.of(edges[edges.size - 2], edges[edges.size - 1])
 }
 
 // Says that the edges and the spans describe the same classes.

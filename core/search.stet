@@ -5,6 +5,8 @@
 // never earlier, and a layer over n keys takes n log n comparisons and not n^2. Size limits keep
 // that true, since if they allow a..d and b..c, they allow the other two.
 
+part proofs/table
+
 import ./bounds { Bounds }
 import ./costs { Costs }
 import ./paths { is_division }
@@ -51,7 +53,9 @@ pub fn cheapest_edges(costs: Costs, limits: Limits, fewest: Int, most: Int) -> L
 
   size = costs.tally.keys.size
   var table = Table(), found = List<List<Int>>()
+  proof first_row_is_free(costs, table)
   for count in 1..=most {
+    invariant table.has_costs(costs)
     invariant table.layers.size == count and is_chain(costs.tally, limits, table.layers)
     invariant every edges in found {
       fewest <= edges.size - 1 < count and is_division(costs.tally, limits, edges)
@@ -177,6 +181,8 @@ fn Table.new() -> Table {
 // solved, and looks only between their parents.
 fn Table.add_layer(edit self, costs: Costs, take ends: List<Int>, windows: [Window]) {
   require windows.size == ends.size
+  proved require @has_costs(costs)
+  claim @has_costs(costs)
   claim @layers.size == old @layers.size + 1 and @layers[..@layers.size - 1] == old @layers
   claim @layers[@layers.size - 1].ends == old ends
   claim every row, window in windows {
@@ -185,16 +191,22 @@ fn Table.add_layer(edit self, costs: Costs, take ends: List<Int>, windows: [Wind
 
   var parents = List.filled(ends.size, 0), scores = List.filled(ends.size, Bounds.exactly(0))
   for pass in reverse 0..ends.size.bit_width() {
+    invariant @layers == old @layers and @has_costs(costs)
     invariant every i, window in windows {
-      if (i + 1) % (1 << pass) == 0 { window.first <= parents[i] <= window.last }
+      if (i + 1) % (1 << pass) == 0 {
+        window.first <= parents[i] <= window.last
+          and is_extended_score(costs, @layers, parents[i], ends[i], scores[i])
+      }
     }
 
     gap = 1 << pass
     for row in gap - 1..ends.size by 2 * gap {
+      invariant @layers == old @layers and @has_costs(costs)
       invariant (row + 1) % (2 * gap) == gap
       invariant every i, window in windows {
         if (i + 1) % (2 * gap) == 0 or (i < row and (i + 1) % (2 * gap) == gap) {
           window.first <= parents[i] <= window.last
+            and is_extended_score(costs, @layers, parents[i], ends[i], scores[i])
         }
       }
 
@@ -205,28 +217,62 @@ fn Table.add_layer(edit self, costs: Costs, take ends: List<Int>, windows: [Wind
     }
   }
 
+  spec inherited = @subtotals
   @scores = scores
   @subtotals = parents.map(parent => @subtotals[parent])
   @layers.push(Layer { ends, parents })
+  proof layer_has_costs(costs, old @layers, inherited, self)
 }
 
 // Returns the row that's cheapest to extend to `end`, with the new score. The first wins a tie.
 fn Table.best_parent(edit self, costs: Costs, end: Int, window: Window) -> (Int, Bounds) {
-  claim window.first <= result.0 <= window.last and @layers == old @layers
+  proved require @has_costs(costs)
+  claim @layers == old @layers and @has_costs(costs)
+  claim is_best_parent(costs, @layers, end, window.first, window.last, result.0)
+  claim is_extended_score(costs, @layers, result.0, end, result.1)
 
-  starts = @layers[@layers.size - 1].ends
-  var best = window.first, best_score = @scores[best].add(costs.score(starts[best], end))
+  var best = window.first, best_score = @extended_score(costs, best, end)
   for row in window.first + 1..=window.last {
-    score = @scores[row].add(costs.score(starts[row], end))
+    invariant @layers == old @layers and @has_costs(costs)
+    invariant is_best_parent(costs, @layers, end, window.first, row - 1, best)
+    invariant is_extended_score(costs, @layers, best, end, best_score)
+
+    spec our_cost = extended_cost(costs, @layers, row, end)
+    spec best_cost = extended_cost(costs, @layers, best, end)
+    score = @extended_score(costs, row, end)
+    proof costs.scores_compare(score, best_score, end, our_cost, best_cost)
     is_cheaper = score.is_less(best_score) else {
       ours = exact_cost(costs, @layers, row, end, edit @subtotals[row])
-      ours.is_less(exact_cost(costs, @layers, best, end, edit @subtotals[best]))
+      theirs = exact_cost(costs, @layers, best, end, edit @subtotals[best])
+      proof ours.compares_numerators(theirs, our_cost, best_cost, costs.unit())
+      ours.is_less(theirs)
     }
 
+    prove is_cheaper == (our_cost < best_cost)
     if is_cheaper { (best, best_score) = (row, score) }
   }
 
   (best, best_score)
+}
+
+// Returns the score of extending a row of the last layer to `end`.
+inline fn Table.extended_score(self, costs: Costs, row: Int, end: Int) -> Bounds {
+  proved require has_scores(costs, @layers, @scores)
+  claim is_extended_score(costs, @layers, row, end, result)
+
+  start = @layers[@layers.size - 1].ends[row]
+  added = costs.score(start, end)
+  score = @scores[row].add(added)
+  proof costs.scores_add(
+    @scores[row],
+    added,
+    score,
+    start,
+    end,
+    row_cost(costs, @layers, row),
+    costs.of(start, end),
+  )
+  score
 }
 
 // Returns the cost of extending a row of the last layer to `end`. On the way, it completes that
@@ -238,15 +284,40 @@ fn exact_cost(
   end: Int,
   edit subtotal: Frozen<Subtotal>,
 ) -> Subtotal {
+  spec edges = path(layers, row)
+  proved require is_subtotal(costs, edges, subtotal)
+  claim is_subtotal(costs, edges, subtotal)
+  claim result.is_ratio(extended_cost(costs, layers, row, end), costs.unit())
+
   var child = row
+  spec var total = paths.cost(costs, edges[..subtotal.count + 1])
   for layer in reverse subtotal.count + 1..layers.size {
+    invariant edges[..layer] == path(layers[..layer], child)
+    invariant subtotal.count == (old subtotal).count + layers.size - layer
+      and subtotal.is_ratio(total, costs.unit())
+    invariant total - paths.cost(costs, edges[..(old subtotal).count + 1])
+      == paths.cost(costs, edges) - paths.cost(costs, edges[..layer])
+
     parent = layers[layer].parents[child]
-    cost = costs.exact(layers[layer - 1].ends[parent], layers[layer].ends[child])
-    subtotal = Frozen.of(subtotal.plus(cost))
+    (start, next) = (layers[layer - 1].ends[parent], layers[layer].ends[child])
+    cost = costs.exact(start, next)
+    longer = subtotal.plus(cost)
+    proof {
+      path_steps_back(layers, edges, layer, child)
+      paths.cost_grows(costs, edges, layer)
+      longer.adds_numerators(subtotal, cost, total, costs.of(start, next), costs.unit())
+    }
+
+    spec total += costs.of(start, next)
+    subtotal = Frozen.of(longer)
     child = parent
   }
 
-  subtotal.plus(costs.exact(layers[layers.size - 1].ends[row], end))
+  start = layers[layers.size - 1].ends[row]
+  cost = costs.exact(start, end)
+  extended = subtotal.plus(cost)
+  proof extended.adds_numerators(subtotal, cost, total, costs.of(start, end), costs.unit())
+  extended
 }
 
 // Returns the edges of the division in the last row of the last layer.

@@ -11,6 +11,15 @@ pub proof fn path_has_prefix(tally: Tally, limits: Limits, edges: [Int], count: 
   prove every i in count..edges.size { edges[count] <= edges[i] - (i - count) }
 }
 
+pub proof fn cost_grows(costs: Costs, edges: [Int], count: Int) {
+  require 0 < count < edges.size
+  claim cost(costs, edges[..count + 1])
+    == cost(costs, edges[..count]) + costs.of(edges[count - 1], edges[count])
+
+  unfold cost(costs, edges[..count + 1])
+  prove edges[..count + 1][..count] == edges[..count]
+}
+
 // Gives the path that `has_every_end` promises for a rival's first `count` classes.
 pub proof fn prefix_ends_in(
   tally: Tally,

@@ -1,0 +1,141 @@
+// What the table's rows stand for, and why comparing two of them is exact.
+
+part of search
+
+// The edges of a row of the last layer.
+spec fn path(layers: [Layer], row: Int) -> [Int] {
+  opaque
+
+  claim result.size == layers.size
+  claim if layers.last() is some(layer) and 0 <= row < layer.ends.size {
+    result.last() == layer.ends[row]
+  }
+
+  layer = layers.last() else return []
+  if not 0 <= row < layer.ends.size { return range_list(0, layers.size) }
+  path(layers[..layers.size - 1], layer.parents[row]) + [layer.ends[row]]
+}
+
+spec fn last_ends(layers: [Layer]) -> [Int] {
+  if layers.last() is some(layer) { layer.ends } else { [] }
+}
+
+spec fn row_cost(costs: Costs, layers: [Layer], row: Int) -> Int {
+  paths.cost(costs, path(layers, row))
+}
+
+// What a row of the last layer costs with one more class, which ends at `end`.
+spec fn extended_cost(costs: Costs, layers: [Layer], row: Int, end: Int) -> Int {
+  row_cost(costs, layers, row) + costs.of(last_ends(layers).get(row) else 0, end)
+}
+
+// Says that no row in the window is cheaper to extend than `parent`, and no earlier one as cheap.
+spec fn is_best_parent(
+  costs: Costs,
+  layers: [Layer],
+  end: Int,
+  first: Int,
+  last: Int,
+  parent: Int,
+) -> Bool {
+  first <= parent <= last and every row in first..=last {
+    extended_cost(costs, layers, parent, end) + (if row < parent { 1 } else { 0 })
+      <= extended_cost(costs, layers, row, end)
+  }
+}
+
+spec fn is_extended_score(
+  costs: Costs,
+  layers: [Layer],
+  row: Int,
+  end: Int,
+  score: Bounds,
+) -> Bool {
+  costs.is_score(score, 0, end, extended_cost(costs, layers, row, end))
+}
+
+spec fn is_subtotal(costs: Costs, edges: [Int], subtotal: Subtotal) -> Bool {
+  subtotal.count < edges.size
+    and subtotal.is_ratio(paths.cost(costs, edges[..subtotal.count + 1]), costs.unit())
+}
+
+spec fn has_scores(costs: Costs, layers: [Layer], scores: [Bounds]) -> Bool {
+  scores.size == last_ends(layers).size and every row, end in last_ends(layers) {
+    costs.is_score(scores[row], 0, end, row_cost(costs, layers, row))
+  }
+}
+
+spec fn has_subtotals(costs: Costs, layers: [Layer], subtotals: [Frozen<Subtotal>]) -> Bool {
+  subtotals.size == last_ends(layers).size
+    and every row, subtotal in subtotals { is_subtotal(costs, path(layers, row), subtotal) }
+}
+
+spec fn Table.has_costs(self, costs: Costs) -> Bool {
+  has_scores(costs, @layers, @scores) and has_subtotals(costs, @layers, @subtotals)
+}
+
+proof fn first_row_is_free(costs: Costs, table: Table) {
+  require table.layers == [Layer { ends: [0], parents: [0] }], table.scores == [Bounds.exactly(0)]
+  require table.subtotals.size == 1, table.subtotals[0].count == 0, table.subtotals[0].is_zero()
+  claim table.has_costs(costs) and path(table.layers, 0) == [0]
+
+  costs.nothing_scores_zero()
+}
+
+// One step back along a row's path, from layer `count` to its parent in the layer before.
+proof fn path_steps_back(layers: [Layer], edges: [Int], count: Int, child: Int) {
+  require 0 <= count < layers.size, 0 <= child < layers[count].ends.size, edges.size == layers.size
+  require edges[..count + 1] == path(layers[..count + 1], child)
+  claim edges[count] == layers[count].ends[child]
+  claim edges[..count] == path(layers[..count], layers[count].parents[child])
+
+  unfold path(layers[..count + 1], child)
+  prove layers[..count + 1][..count] == layers[..count]
+}
+
+// Each new row's path is its parent's with one more edge, so it can inherit the parent's subtotal.
+proof fn row_is_added(costs: Costs, layers: [Layer], layer: Layer, row: Int) {
+  require 0 <= row < layer.ends.size, 0 <= layer.parents[row] < last_ends(layers).size
+
+  spec parent = layer.parents[row]
+  claim path(layers + [layer], row) == path(layers, parent) + [layer.ends[row]]
+  claim row_cost(costs, layers + [layer], row)
+    == extended_cost(costs, layers, parent, layer.ends[row])
+
+  unfold path(layers + [layer], row)
+  prove (layers + [layer])[..layers.size] == layers
+  paths.cost_grows(costs, path(layers + [layer], row), layers.size)
+  prove path(layers + [layer], row)[..layers.size] == path(layers, parent)
+}
+
+proof fn layer_has_costs(
+  costs: Costs,
+  layers: [Layer],
+  inherited: [Frozen<Subtotal>],
+  table: Table,
+) {
+  require table.layers.size == layers.size + 1, table.layers[..layers.size] == layers
+
+  spec layer = table.layers[layers.size]
+
+  require has_subtotals(costs, layers, inherited)
+  require table.scores.size == layer.ends.size, table.subtotals.size == layer.ends.size
+  require every row, parent in layer.parents {
+    0 <= parent < inherited.size
+      and identical(table.subtotals[row], inherited[parent])
+      and is_extended_score(costs, layers, parent, layer.ends[row], table.scores[row])
+  }
+
+  claim table.has_costs(costs)
+
+  prove table.layers == layers + [layer]
+  prove every row, end in layer.ends {
+    costs.is_score(table.scores[row], 0, end, row_cost(costs, table.layers, row))
+      and is_subtotal(costs, path(table.layers, row), table.subtotals[row])
+  } by {
+    row_is_added(costs, layers, layer, row)
+    count = table.subtotals[row].count
+    prove is_subtotal(costs, path(layers, layer.parents[row]), inherited[layer.parents[row]])
+    prove path(table.layers, row)[..count + 1] == path(layers, layer.parents[row])[..count + 1]
+  }
+}
