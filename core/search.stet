@@ -5,7 +5,7 @@
 // never earlier, and a layer over n keys takes n log n comparisons and not n^2. Size limits keep
 // that true, since if they allow a..d and b..c, they allow the other two.
 
-part proofs/table
+part proofs/narrowing, proofs/table
 
 import ./bounds { Bounds }
 import ./costs { Costs }
@@ -56,6 +56,8 @@ pub fn cheapest_edges(costs: Costs, limits: Limits, fewest: Int, most: Int) -> L
   proof first_row_is_free(costs, table)
   for count in 1..=most {
     invariant table.has_costs(costs)
+    invariant is_rising(last_ends(table.layers))
+      and every end in last_ends(table.layers) { end >= 0 }
     invariant table.layers.size == count and is_chain(costs.tally, limits, table.layers)
     invariant every edges in found {
       fewest <= edges.size - 1 < count and is_division(costs.tally, limits, edges)
@@ -132,15 +134,22 @@ fn reachable_ends(
   last_end: Int,
 ) -> (List<Int>, List<Window>) {
   proved require 0 <= first_end and last_end <= tally.keys.size
-  proved require starts.is_sorted() and every start in starts { start >= 0 }
-  claim result.0.is_sorted() and every end in result.0 { first_end <= end <= last_end }
+  proved require is_rising(starts) and every start in starts { start >= 0 }
+  claim is_rising(result.0) and every end in result.0 { first_end <= end <= last_end }
   claim are_allowed(tally, limits, starts, result.0, result.1)
+  claim windows_slide(tally, starts, result.0, result.1)
   claim paths.has_every_step(tally, limits, starts, result.0, first_end, last_end)
 
   var ends = List<Int>(), windows = List<Window>(), first = 0, next = 0
   for end in first_end..=last_end {
-    invariant ends.is_sorted() and every earlier in ends { first_end <= earlier < end }
+    invariant is_rising(ends) and every earlier in ends { first_end <= earlier < end }
     invariant are_allowed(tally, limits, starts, ends, windows)
+    invariant every j, window in windows {
+      window.first <= first and window.last < next and every i in 0..j {
+        windows[i].first <= window.first and windows[i].last <= window.last
+      }
+    }
+
     invariant paths.has_every_step(tally, limits, starts, ends, first_end, end - 1)
     invariant first == 0
       or (starts[first - 1] < end and is_too_large(tally, limits, starts[first - 1], end))
@@ -181,12 +190,13 @@ fn Table.new() -> Table {
 // solved, and looks only between their parents.
 fn Table.add_layer(edit self, costs: Costs, take ends: List<Int>, windows: [Window]) {
   require windows.size == ends.size
-  proved require @has_costs(costs)
+  proved require @has_costs(costs) and windows_slide(costs.tally, last_ends(@layers), ends, windows)
   claim @has_costs(costs)
   claim @layers.size == old @layers.size + 1 and @layers[..@layers.size - 1] == old @layers
   claim @layers[@layers.size - 1].ends == old ends
   claim every row, window in windows {
-    window.first <= @layers[@layers.size - 1].parents[row] <= window.last
+    parent = @layers[@layers.size - 1].parents[row]
+    is_best_parent(costs, old @layers, (old ends)[row], window.first, window.last, parent)
   }
 
   var parents = List.filled(ends.size, 0), scores = List.filled(ends.size, Bounds.exactly(0))
@@ -194,8 +204,7 @@ fn Table.add_layer(edit self, costs: Costs, take ends: List<Int>, windows: [Wind
     invariant @layers == old @layers and @has_costs(costs)
     invariant every i, window in windows {
       if (i + 1) % (1 << pass) == 0 {
-        window.first <= parents[i] <= window.last
-          and is_extended_score(costs, @layers, parents[i], ends[i], scores[i])
+        is_solved(costs, @layers, ends[i], window, parents[i], scores[i])
       }
     }
 
@@ -205,8 +214,7 @@ fn Table.add_layer(edit self, costs: Costs, take ends: List<Int>, windows: [Wind
       invariant (row + 1) % (2 * gap) == gap
       invariant every i, window in windows {
         if (i + 1) % (2 * gap) == 0 or (i < row and (i + 1) % (2 * gap) == gap) {
-          window.first <= parents[i] <= window.last
-            and is_extended_score(costs, @layers, parents[i], ends[i], scores[i])
+          is_solved(costs, @layers, ends[i], window, parents[i], scores[i])
         }
       }
 
@@ -214,6 +222,7 @@ fn Table.add_layer(edit self, costs: Costs, take ends: List<Int>, windows: [Wind
       if row >= gap { first = max(first, parents[row - gap]) }
       if row + gap < ends.size { last = min(last, parents[row + gap]) }
       (parents[row], scores[row]) = @best_parent(costs, ends[row], Window { first, last })
+      proof narrowing_is_safe(costs, @layers, ends, windows, parents, scores, row, gap)
     }
   }
 
