@@ -29,6 +29,32 @@ pub spec fn cost(costs: Costs, edges: [Int]) -> Int {
   cost(costs, edges[..edges.size - 1]) + costs.of(edges[edges.size - 2], edges[edges.size - 1])
 }
 
+// Says that our path costs less, or as much with the lower edge at the last place where they
+// differ.
+pub spec fn wins(costs: Costs, ours: [Int], theirs: [Int]) -> Bool {
+  cost(costs, ours) < cost(costs, theirs)
+    or (cost(costs, ours) == cost(costs, theirs)
+      and ours.size == theirs.size
+      and every i in 0..ours.size {
+        ours[i] <= theirs[i] or any j in i + 1..ours.size { ours[j] != theirs[j] }
+      })
+}
+
+// Says that this path wins against every other that has as many classes and covers the same keys.
+pub spec fn is_cheapest(costs: Costs, limits: Limits, edges: [Int]) -> Bool {
+  opaque
+
+  claim if result { is_path(costs.tally, limits, edges) }
+
+  is_path(costs.tally, limits, edges) and every rival: List<Int> {
+    if is_path(costs.tally, limits, rival)
+        and rival.size == edges.size
+        and rival.last() == edges.last() {
+      wins(costs, edges, rival)
+    }
+  }
+}
+
 // Says that the edges and the spans describe the same classes.
 pub spec fn has_spans(tally: Tally, edges: [Int], spans: [Span]) -> Bool {
   edges.size == spans.size + 1 and every i, span in spans {

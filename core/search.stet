@@ -5,7 +5,7 @@
 // never earlier, and a layer over n keys takes n log n comparisons and not n^2. Size limits keep
 // that true, since if they allow a..d and b..c, they allow the other two.
 
-part proofs/narrowing, proofs/table
+part proofs/cheapest, proofs/narrowing, proofs/table
 
 import ./bounds { Bounds }
 import ./costs { Costs }
@@ -26,26 +26,14 @@ type Table { layers: List<Layer>, scores: List<Bounds>, subtotals: List<Frozen<S
 // The rows `first..=last` of a layer, which a new class may follow.
 data Window { first: Int, last: Int } where first <= last
 
-// Says that each row of `layer` adds a class that the limits allow to a row of `before`.
-spec fn follows(tally: Tally, limits: Limits, before: Layer, layer: Layer) -> Bool {
-  every row, parent in layer.parents {
-    0 <= parent < before.ends.size
-      and is_allowed(tally, limits, before.ends[parent], layer.ends[row])
-  }
-}
-
-spec fn is_chain(tally: Tally, limits: Limits, layers: [Layer]) -> Bool {
-  layers.size > 0
-    and layers[0].ends == [0]
-    and every i in 1..layers.size { follows(tally, limits, layers[i - 1], layers[i]) }
-}
-
 // Returns the edges of the cheapest division for each number of classes in `fewest..=most` that the
 // limits allow. Class i is `edges[i]..edges[i + 1]`.
 pub fn cheapest_edges(costs: Costs, limits: Limits, fewest: Int, most: Int) -> List<List<Int>> {
   require 1 <= fewest <= most <= costs.tally.keys.size
   claim every edges in result {
-    fewest <= edges.size - 1 <= most and is_division(costs.tally, limits, edges)
+    fewest <= edges.size - 1 <= most
+      and is_division(costs.tally, limits, edges)
+      and paths.is_cheapest(costs, limits, edges)
   }
 
   claim paths.has_every_count(costs.tally, limits, result, fewest, most)
@@ -53,14 +41,22 @@ pub fn cheapest_edges(costs: Costs, limits: Limits, fewest: Int, most: Int) -> L
 
   size = costs.tally.keys.size
   var table = Table(), found = List<List<Int>>()
-  proof first_row_is_free(costs, table)
+  spec var last_start = size - fewest
+  proof {
+    first_row_is_free(costs, table)
+    first_layer_is_best(costs, limits, table.layers, last_start)
+  }
+
   for count in 1..=most {
-    invariant table.has_costs(costs)
+    invariant table.layers.size == count and table.has_costs(costs)
+    invariant last_start == size - max(fewest - count + 1, 0)
+    invariant is_best_layer(costs, limits, table.layers, last_start)
     invariant is_rising(last_ends(table.layers))
       and every end in last_ends(table.layers) { end >= 0 }
-    invariant table.layers.size == count and is_chain(costs.tally, limits, table.layers)
     invariant every edges in found {
-      fewest <= edges.size - 1 < count and is_division(costs.tally, limits, edges)
+      fewest <= edges.size - 1 < count
+        and is_division(costs.tally, limits, edges)
+        and paths.is_cheapest(costs, limits, edges)
     }
 
     invariant every j in 0..found.size {
@@ -68,31 +64,16 @@ pub fn cheapest_edges(costs: Costs, limits: Limits, fewest: Int, most: Int) -> L
     }
 
     invariant paths.has_every_count(costs.tally, limits, found, fewest, count - 1)
-    invariant paths.has_every_end(
-      costs.tally,
-      limits,
-      table.layers[count - 1].ends,
-      count - 1,
-      count - 1,
-      size - max(fewest - count + 1, 0),
-    )
 
     // The final layer ends at the last key. Others leave a key for each class that must follow.
     first_end = if count == most { size } else { count }
     last_end = size - max(fewest - count, 0)
     starts = table.layers[count - 1].ends
     (ends, windows) = reachable_ends(costs.tally, limits, starts, first_end, last_end)
+    spec (layers, reached, before) = (table.layers, ends, found)
     proof {
-      paths.ends_grow(
-        costs.tally,
-        limits,
-        starts,
-        ends,
-        count,
-        size - max(fewest - count + 1, 0),
-        first_end,
-        last_end,
-      )
+      unfold is_best_layer(costs, limits, layers, last_start)
+      paths.ends_grow(costs.tally, limits, starts, ends, count, last_start, first_end, last_end)
       if ends.is_empty() {
         paths.counts_run_out(costs.tally, limits, found, fewest, count, most, first_end)
       }
@@ -100,8 +81,11 @@ pub fn cheapest_edges(costs: Costs, limits: Limits, fewest: Int, most: Int) -> L
 
     furthest = ends.last() else break
 
-    spec (reached, before) = (ends, found)
     table.add_layer(costs, ends, windows)
+    prove table.layers == layers + [table.layers[count]]
+    proof layer_is_cheapest(costs, limits, layers, last_start, windows, table.layers[count])
+    spec last_start = last_end
+
     if furthest == size { found.push(table.last_edges()) }
     proof paths.counts_grow(costs.tally, limits, before, found, fewest, reached, count, first_end)
   }
@@ -110,19 +94,22 @@ pub fn cheapest_edges(costs: Costs, limits: Limits, fewest: Int, most: Int) -> L
   found
 }
 
-// Says that the limits allow a class from each start in a window to that window's end.
-spec fn are_allowed(
+// Says that the window has just the starts from which the limits allow a class to `end`.
+spec fn is_window(tally: Tally, limits: Limits, starts: [Int], end: Int, window: Window) -> Bool {
+  0 <= window.first and window.last < starts.size and every i, start in starts {
+    is_allowed(tally, limits, start, end) == (window.first <= i <= window.last)
+  }
+}
+
+spec fn are_windows(
   tally: Tally,
   limits: Limits,
   starts: [Int],
   ends: [Int],
   windows: [Window],
 ) -> Bool {
-  ends.size == windows.size and every row, window in windows {
-    0 <= window.first
-      and window.last < starts.size
-      and every i in window.first..=window.last { is_allowed(tally, limits, starts[i], ends[row]) }
-  }
+  ends.size == windows.size
+    and every row, window in windows { is_window(tally, limits, starts, ends[row], window) }
 }
 
 // Returns the places in `first_end..=last_end` where one more class can end, each with its window.
@@ -136,14 +123,14 @@ fn reachable_ends(
   proved require 0 <= first_end and last_end <= tally.keys.size
   proved require is_rising(starts) and every start in starts { start >= 0 }
   claim is_rising(result.0) and every end in result.0 { first_end <= end <= last_end }
-  claim are_allowed(tally, limits, starts, result.0, result.1)
+  claim are_windows(tally, limits, starts, result.0, result.1)
   claim windows_slide(tally, starts, result.0, result.1)
   claim paths.has_every_step(tally, limits, starts, result.0, first_end, last_end)
 
   var ends = List<Int>(), windows = List<Window>(), first = 0, next = 0
   for end in first_end..=last_end {
     invariant is_rising(ends) and every earlier in ends { first_end <= earlier < end }
-    invariant are_allowed(tally, limits, starts, ends, windows)
+    invariant are_windows(tally, limits, starts, ends, windows)
     invariant every j, window in windows {
       window.first <= first and window.last < next and every i in 0..j {
         windows[i].first <= window.first and windows[i].last <= window.last
@@ -332,31 +319,18 @@ fn exact_cost(
 // Returns the edges of the division in the last row of the last layer.
 fn Table.last_edges(self) -> List<Int> {
   require not @layers.is_empty()
-  claim result.size == @layers.size and result.last() == @layers[@layers.size - 1].ends.last()
-  claim @layers[0].ends.has(result[0])
-  claim every i in 1..result.size {
-    has_class(@layers[i - 1], @layers[i], result[i - 1], result[i])
-  }
+  claim result == path(@layers, last_ends(@layers).size - 1)
 
   var edges = List.filled(@layers.size, 0), row = @layers[@layers.size - 1].ends.size - 1
+  spec whole = path(@layers, row)
   for count, layer in reverse @layers {
-    invariant if count == @layers.size {
-      row == @layers[count - 1].ends.size - 1
-    } else {
-      edges.last() == @layers[@layers.size - 1].ends.last()
-        and any child, parent in @layers[count].parents {
-          parent == row and @layers[count].ends[child] == edges[count]
-        }
-    }
+    invariant whole[..count] == path(@layers[..count], row)
+    invariant every i in count..edges.size { edges[i] == whole[i] }
 
     edges[count] = layer.ends[row]
+    proof path_steps_back(@layers, whole, count, row)
     row = layer.parents[row]
   }
 
   edges
-}
-
-// Says that some row of `layer` adds the class `start..end`.
-spec fn has_class(before: Layer, layer: Layer, start: Int, end: Int) -> Bool {
-  any row, parent in layer.parents { before.ends.get(parent) == start and layer.ends[row] == end }
 }

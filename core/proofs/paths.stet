@@ -20,6 +20,15 @@ pub proof fn cost_grows(costs: Costs, edges: [Int], count: Int) {
   prove edges[..count + 1][..count] == edges[..count]
 }
 
+pub proof fn cheapest_wins(costs: Costs, limits: Limits, edges: [Int], rival: [Int]) {
+  require is_cheapest(costs, limits, edges), is_path(costs.tally, limits, rival)
+  require rival.size == edges.size, rival.last() == edges.last()
+  claim wins(costs, edges, rival)
+
+  path_has_prefix(costs.tally, limits, rival, 0)
+  unfold is_cheapest(costs, limits, edges)
+}
+
 // Gives the path that `has_every_end` promises for a rival's first `count` classes.
 pub proof fn prefix_ends_in(
   tally: Tally,

@@ -1,0 +1,132 @@
+// The dynamic program's argument: a cheapest path is a cheapest shorter path with one more class.
+
+part of search
+
+// Says that the last layer has a row wherever its number of classes can end, up to `last_end`, and
+// that each row's path is the cheapest to there.
+spec fn is_best_layer(costs: Costs, limits: Limits, layers: [Layer], last_end: Int) -> Bool {
+  opaque
+
+  ends = last_ends(layers)
+  count = layers.size - 1
+  count >= 0
+    and paths.has_every_end(costs.tally, limits, ends, count, count, last_end)
+    and has_cheapest_rows(costs, limits, layers)
+}
+
+spec fn has_cheapest_rows(costs: Costs, limits: Limits, layers: [Layer]) -> Bool {
+  every row in 0..last_ends(layers).size { paths.is_cheapest(costs, limits, path(layers, row)) }
+}
+
+proof fn first_layer_is_best(costs: Costs, limits: Limits, layers: [Layer], last_end: Int) {
+  require layers == [Layer { ends: [0], parents: [0] }]
+  claim is_best_layer(costs, limits, layers, last_end)
+
+  prove path(layers, 0) == [0]
+  prove paths.is_cheapest(costs, limits, [0])
+}
+
+// A rival's last class starts at some row. That row's path is as good as the rest of the rival, and
+// the best parent is as good as that row.
+proof fn best_parent_wins(
+  costs: Costs,
+  limits: Limits,
+  layers: [Layer],
+  last_start: Int,
+  window: Window,
+  parent: Int,
+  rival: [Int],
+) {
+  spec starts = last_ends(layers)
+  spec count = layers.size
+
+  require is_best_layer(costs, limits, layers, last_start), is_rising(starts)
+  require paths.is_path(costs.tally, limits, rival),
+    rival.size == count + 1,
+    rival[count] <= last_start + 1
+  require is_window(costs.tally, limits, starts, rival[count], window)
+  require is_best_parent(costs, layers, rival[count], window.first, window.last, parent)
+
+  claim paths.wins(costs, path(layers, parent) + [rival[count]], rival)
+
+  unfold is_best_layer(costs, limits, layers, last_start)
+  paths.path_has_prefix(costs.tally, limits, rival, count - 1)
+  paths.prefix_ends_in(costs.tally, limits, starts, count - 1, count - 1, last_start, rival)
+  row = starts.find_where(start => start == rival[count - 1]) else 0
+  prove starts[row] == rival[count - 1]
+    and is_allowed(costs.tally, limits, starts[row], rival[count])
+  paths.cheapest_wins(costs, limits, path(layers, row), rival[..count])
+
+  ours = path(layers, parent) + [rival[count]]
+  prove ours[..count] == path(layers, parent)
+    and ours[..count + 1] == ours
+    and rival[..count + 1] == rival
+  paths.cost_grows(costs, ours, count)
+  paths.cost_grows(costs, rival, count)
+  prove ours[count - 1] == starts[parent]
+  cases row == parent
+}
+
+proof fn layer_is_cheapest(
+  costs: Costs,
+  limits: Limits,
+  layers: [Layer],
+  last_start: Int,
+  windows: [Window],
+  layer: Layer,
+) {
+  require is_best_layer(costs, limits, layers, last_start), is_rising(last_ends(layers))
+  require are_windows(costs.tally, limits, last_ends(layers), layer.ends, windows)
+  require every row, window in windows {
+    layer.ends[row] <= last_start + 1
+      and is_best_parent(
+        costs,
+        layers,
+        layer.ends[row],
+        window.first,
+        window.last,
+        layer.parents[row],
+      )
+  }
+
+  claim has_cheapest_rows(costs, limits, layers + [layer])
+
+  prove every row, parent in layer.parents {
+    paths.is_cheapest(costs, limits, path(layers + [layer], row))
+  } by {
+    row_is_added(costs, layers, layer, row)
+    row_is_cheapest(costs, limits, layers, last_start, windows[row], parent, layer.ends[row])
+  }
+}
+
+proof fn row_is_cheapest(
+  costs: Costs,
+  limits: Limits,
+  layers: [Layer],
+  last_start: Int,
+  window: Window,
+  parent: Int,
+  end: Int,
+) {
+  require is_best_layer(costs, limits, layers, last_start), is_rising(last_ends(layers))
+  require end <= last_start + 1, is_window(costs.tally, limits, last_ends(layers), end, window)
+  require is_best_parent(costs, layers, end, window.first, window.last, parent)
+  claim paths.is_cheapest(costs, limits, path(layers, parent) + [end])
+
+  edges = path(layers, parent) + [end]
+  prove paths.is_cheapest(costs, limits, path(layers, parent)) by {
+    unfold is_best_layer(costs, limits, layers, last_start)
+  }
+
+  prove is_allowed(costs.tally, limits, last_ends(layers)[parent], end)
+  prove paths.is_path(costs.tally, limits, edges)
+  prove every rival: List<Int> {
+    if paths.is_path(costs.tally, limits, rival)
+        and rival.size == edges.size
+        and rival.last() == end {
+      paths.wins(costs, edges, rival)
+    }
+  } by {
+    best_parent_wins(costs, limits, layers, last_start, window, parent, rival)
+  }
+}
