@@ -112,6 +112,9 @@ pub fn Values.divide(self, count: Int, measure: Measure, limits: Limits = Limits
     result.classes.size == count and @is_valid(result, measure, limits)
   }
 
+  // No other division into that many classes, within the limits, costs less.
+  claim if succeeds { @is_cheapest(result, measure, limits) }
+
   // A request is only refused if no division meets it.
   claim if meaning.can_divide(@items(), count, limits) { succeeds }
 
@@ -129,7 +132,9 @@ pub fn Values.compare(
 ) -> List<Choice> fails Problem {
   claim if succeeds {
     every choice in result {
-      choice.division.classes.size <= max_count and @is_valid(choice.division, measure, limits)
+      choice.division.classes.size <= max_count
+        and @is_valid(choice.division, measure, limits)
+        and @is_cheapest(choice.division, measure, limits)
     }
   }
 
@@ -217,6 +222,10 @@ spec fn Values.is_valid(self, division: Division, measure: Measure, limits: Limi
     }
 }
 
+spec fn Values.is_cheapest(self, division: Division, measure: Measure, limits: Limits) -> Bool {
+  meaning.is_cheapest(@items(), spans_of(division.classes), measure, limits)
+}
+
 // Says that each choice has one class more than the one before, and that its gain is what it saves
 // over that one. The first has no gain.
 spec fn has_gains(choices: [Choice]) -> Bool {
@@ -255,7 +264,9 @@ fn Values.cheapest_divisions(
 ) -> List<Division> fails Problem {
   claim if succeeds {
     every division in result {
-      fewest <= division.classes.size <= most and @is_valid(division, measure, limits)
+      fewest <= division.classes.size <= most
+        and @is_valid(division, measure, limits)
+        and @is_cheapest(division, measure, limits)
     }
   }
 
@@ -280,7 +291,12 @@ fn Values.cheapest_divisions(
   proof paths.possible_counts_are_found(@tally, limits, found, fewest, min(most, key_count))
   if found.is_empty() { fail :limits_unmet }
 
-  found.map(edges => @division(class_costs, edges))
+  divisions = found.map(edges => @division(class_costs, edges))
+  prove every i, division in divisions { @is_cheapest(division, measure, limits) } by {
+    paths.spans_are_cheapest(class_costs, limits, found[i], spans_of(division.classes))
+  }
+
+  divisions
 }
 
 fn Values.division(self, class_costs: Costs, edges: [Int]) -> Division {
@@ -288,7 +304,7 @@ fn Values.division(self, class_costs: Costs, edges: [Int]) -> Division {
   proved require identical(class_costs.tally, @tally)
 
   spec measure = class_costs.chosen_measure()
-  claim result.classes.size == edges.size - 1
+  claim paths.has_spans(@tally, edges, spans_of(result.classes))
   claim every limits: Limits {
     if paths.is_division(@tally, limits, edges) { @is_valid(result, measure, limits) }
   }

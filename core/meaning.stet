@@ -150,3 +150,26 @@ pub spec fn can_divide(items: [Item], classes: Int, limits: Limits) -> Bool {
 pub spec fn total_cost(items: [Item], spans: [Span], measure: Measure) -> Int {
   spans.sum(span => cost(items, span.low, span.high, measure))
 }
+
+// Says that no other division into that many classes, within the limits, costs less. If one costs
+// the same, then in the last class that starts at another key, it starts higher.
+pub spec fn is_cheapest(items: [Item], spans: [Span], measure: Measure, limits: Limits) -> Bool {
+  opaque
+
+  every rival: List<Span> {
+    if rival.size == spans.size and is_division(items, rival, limits) {
+      wins(items, spans, rival, measure)
+    }
+  }
+}
+
+pub spec fn wins(items: [Item], ours: [Span], theirs: [Span], measure: Measure) -> Bool {
+  saving = total_cost(items, theirs, measure) - total_cost(items, ours, measure)
+  saving > 0 or (saving == 0 and starts_no_higher(ours, theirs))
+}
+
+pub spec fn starts_no_higher(ours: [Span], theirs: [Span]) -> Bool {
+  ours.size == theirs.size and every i in 0..ours.size {
+    ours[i].low <= theirs[i].low or any j in i + 1..ours.size { ours[j].low != theirs[j].low }
+  }
+}

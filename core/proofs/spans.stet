@@ -141,3 +141,46 @@ pub proof fn possible_counts_are_found(
     has_count_of(tally, limits, found, fewest, most, edges_of(tally, spans))
   }
 }
+
+proof fn spans_cost_the_same(costs: Costs, edges: [Int], spans: [Span]) {
+  require has_spans(costs.tally, edges, spans)
+  decreases spans.size
+  claim meaning.total_cost(costs.tally.source, spans, costs.chosen_measure()) == cost(costs, edges)
+
+  if spans.size > 0 {
+    spans_cost_the_same(costs, edges[..spans.size], spans[..spans.size - 1])
+    unfold cost(costs, edges)
+    unfold costs.of(edges[spans.size - 1], edges[spans.size])
+  }
+}
+
+proof fn spans_win(costs: Costs, edges: [Int], spans: [Span], rival_edges: [Int], rival: [Span]) {
+  require has_spans(costs.tally, edges, spans), has_spans(costs.tally, rival_edges, rival)
+  require edges.size == rival_edges.size,
+    edges.last() == rival_edges.last(),
+    wins(costs, edges, rival_edges)
+  claim meaning.wins(costs.tally.source, spans, rival, costs.chosen_measure())
+
+  spans_cost_the_same(costs, edges, spans)
+  spans_cost_the_same(costs, rival_edges, rival)
+  prove every i in 0..spans.size {
+    (edges[i] <= rival_edges[i]) == (spans[i].low <= rival[i].low)
+      and (edges[i] == rival_edges[i]) == (spans[i].low == rival[i].low)
+  }
+}
+
+pub proof fn spans_are_cheapest(costs: Costs, limits: Limits, edges: [Int], spans: [Span]) {
+  require is_division(costs.tally, limits, edges), is_cheapest(costs, limits, edges)
+  require has_spans(costs.tally, edges, spans)
+  claim meaning.is_cheapest(costs.tally.source, spans, costs.chosen_measure(), limits)
+
+  prove every rival: List<Span> {
+    if rival.size == spans.size and meaning.is_division(costs.tally.source, rival, limits) {
+      meaning.wins(costs.tally.source, spans, rival, costs.chosen_measure())
+    }
+  } by {
+    spans_have_edges(costs.tally, limits, rival)
+    cheapest_wins(costs, limits, edges, edges_of(costs.tally, rival))
+    spans_win(costs, edges, spans, edges_of(costs.tally, rival), rival)
+  }
+}
