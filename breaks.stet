@@ -163,8 +163,61 @@ pub fn Values.compare(
 // Returns the keys at which a new class starts, which are one fewer than the classes.
 pub fn Division.breaks(self) -> List<Int> {
   require not @classes.is_empty()
+  claim result.size == @classes.size - 1 and every i, key in result { key == @classes[i + 1].low }
 
   @classes[1..].map(class => class.low)
+}
+
+// The same items in another order get the same breaks, and aren't refused.
+pub proof fn divide_ignores_order(
+  a: Values,
+  b: Values,
+  count: Int,
+  measure: Measure,
+  limits: Limits,
+) {
+  require is_permutation(a.items(), b.items())
+  claim if a.divide(count, measure, limits) returns _ and b.divide(count, measure, limits) fails _ {
+    false
+  }
+
+  claim if a.divide(count, measure, limits) returns ours
+      and b.divide(count, measure, limits) returns theirs {
+    theirs.breaks() == ours.breaks()
+  }
+
+  if a.divide(count, measure, limits) returns ours { same_breaks(a, b, ours, measure, limits) }
+}
+
+pub proof fn compare_ignores_order(
+  a: Values,
+  b: Values,
+  most: Int,
+  measure: Measure,
+  limits: Limits,
+) {
+  require is_permutation(a.items(), b.items())
+  claim if a.compare(most, measure, limits) returns _ and b.compare(most, measure, limits) fails _ {
+    false
+  }
+
+  claim if a.compare(most, measure, limits) returns ours
+      and b.compare(most, measure, limits) returns theirs {
+    every choice in ours {
+      any other in theirs { other.division.breaks() == choice.division.breaks() }
+    }
+  }
+
+  if a.compare(most, measure, limits) returns ours {
+    same_breaks(a, b, ours[0].division, measure, limits)
+    if b.compare(most, measure, limits) returns theirs {
+      prove every choice in ours {
+        any other in theirs { other.division.breaks() == choice.division.breaks() }
+      } by {
+        same_breaks(a, b, choice.division, measure, limits)
+      }
+    }
+  }
 }
 
 // The keys and weights that the caller gave, in their order.

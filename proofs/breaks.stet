@@ -49,3 +49,27 @@ proof fn Values.has_members_by_rank(self, start: Int, end: Int) {
 spec fn Values.weight_within(self, position: Int, low: Int, high: Int) -> Int {
   if @items().get(position) is some(item) and low <= item.key <= high { item.weight } else { 0 }
 }
+
+proof fn same_breaks(a: Values, b: Values, ours: Division, measure: Measure, limits: Limits) {
+  require is_permutation(a.items(), b.items())
+  require a.is_valid(ours, measure, limits), a.is_cheapest(ours, measure, limits)
+  claim ours.classes.size > 0 and meaning.can_divide(b.items(), ours.classes.size, limits)
+  claim every theirs: Division {
+    if theirs.classes.size == ours.classes.size
+        and b.is_valid(theirs, measure, limits)
+        and b.is_cheapest(theirs, measure, limits) {
+      every i in 0..ours.classes.size { ours.classes[i].low == theirs.classes[i].low }
+    }
+  } by {
+    meaning.cheapest_ignores_order(
+      a.items(),
+      b.items(),
+      spans_of(ours.classes),
+      spans_of(theirs.classes),
+      measure,
+      limits,
+    )
+  }
+
+  meaning.division_ignores_order(a.items(), b.items(), spans_of(ours.classes), measure, limits)
+}
