@@ -296,6 +296,7 @@ spec fn has_gains(choices: [Choice]) -> Bool {
 
 fn Values.from_entries(take entries: List<Entry>) -> Values {
   proved require every i, entry in entries { entry.position == i }
+  proved require entries.sum(entry => entry.weight) <= Int.max_value()
   claim result.items() == (old entries).map(entry => entry.item())
 
   prove entries.map(entry => Int(entry.position)) == range_list(0, entries.size)

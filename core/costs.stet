@@ -2,6 +2,8 @@
 
 part proofs/costs
 
+must only panic explicitly
+
 import big { Integer }
 import ../fraction { Fraction }
 import ./bounds { Bounds }
@@ -56,11 +58,21 @@ pub spec fn Costs.unit(self) -> Int {
 pub spec fn Costs.is_score(self, bounds: Bounds, start: Int, end: Int, cost: Int) -> Bool {
   opaque
 
+  if not 0 <= start <= end <= @tally.keys.size { return false }
   if @measure is :mean(sums) {
     bounds.has_ratio(sums.true_score(@tally, start, end, cost), sums.score_unit(@tally))
+      and sums.has_room(@tally, bounds, start, end)
   } else {
     bounds.has_ratio(cost, @unit())
+      and 0 <= bounds.low <= bounds.high <= most_distance(@tally, start, end)
   }
+}
+
+// No two keys are further apart than 2^64 - 1.
+spec fn most_distance(tally: Tally, start: Int, end: Int) -> Int {
+  require 0 <= start <= end <= tally.keys.size
+
+  tally.weight(start, end) * ((1 << 64) - 1)
 }
 
 pub fn Costs.new(tally: Tally, measure: Measure) -> Costs {
@@ -150,13 +162,20 @@ pub fn Costs.score(self, start: Int, end: Int) -> Bounds {
 fn whole_cost(cost: i128) -> Cost { Cost { numerator: Integer.from_i128(cost), denominator: 1 } }
 
 fn distance_from_median(tally: Tally, start: Int, end: Int) -> i128 {
+  require 0 <= start < end <= tally.keys.size
+  claim 0 <= result <= most_distance(tally, start, end)
   claim result * meaning.cost_unit(tally.source, :median)
     == meaning.cost(tally.source, tally.keys[start], tally.keys[end - 1], :median)
 
   middle = tally.median(start, end)
   median = tally.keys[middle]
   proof {
-    if middle > start { tally.skips_no_key(middle) }
+    tally.moment_fits(middle, end, median)
+    if middle > start {
+      tally.skips_no_key(middle)
+      tally.moment_fits(start, middle, median)
+    }
+
     left = if middle > start { tally.keys[middle - 1] } else { median - 1 }
     meaning.cost_from_median(tally.source, tally.keys[start], left, tally.keys[end - 1])
   }
@@ -165,13 +184,14 @@ fn distance_from_median(tally: Tally, start: Int, end: Int) -> i128 {
 }
 
 fn distance_to_maximum(tally: Tally, start: Int, end: Int) -> i128 {
-  claim if start < end {
-    result * meaning.cost_unit(tally.source, :maximum)
-      == meaning.cost(tally.source, tally.keys[start], tally.keys[end - 1], :maximum)
-  }
+  require 0 <= start < end <= tally.keys.size
+  claim 0 <= result <= most_distance(tally, start, end)
+  claim result * meaning.cost_unit(tally.source, :maximum)
+    == meaning.cost(tally.source, tally.keys[start], tally.keys[end - 1], :maximum)
 
-  proof if 0 <= start < end <= tally.keys.size {
+  proof {
     meaning.cost_to_maximum(tally.source, tally.keys[start], tally.keys[end - 1])
+    tally.moment_fits(start, end, tally.keys[end - 1])
   }
 
   -tally.moment(start, end, tally.keys[end - 1])

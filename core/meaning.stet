@@ -107,6 +107,8 @@ pub spec fn cost_around(
 pub spec fn cost(items: [Item], low: Int, high: Int, measure: Measure) -> Int {
   opaque
 
+  claim result >= 0
+
   cost_around(items, low, high, measure, parts(items), representative(items, low, high, measure))
 }
 

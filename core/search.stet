@@ -258,6 +258,7 @@ inline fn Table.extended_score(self, costs: Costs, row: Int, end: Int) -> Bounds
 
   start = @layers[@layers.size - 1].ends[row]
   added = costs.score(start, end)
+  proof costs.scores_fit(@scores[row], added, start, end, row_cost(costs, @layers, row))
   score = @scores[row].add(added)
   proof costs.scores_add(
     @scores[row],

@@ -3,7 +3,9 @@
 // Take a class of weight W, and measure its keys from any fixed center. If S is the sum of
 // weight * key, and Q is the sum of weight * key^2, then the class costs Q - S^2 / W.
 
-part proofs/squares
+part proofs/room, proofs/squares
+
+must only panic explicitly
 
 import big { Integer }
 import ./bounds { Bounds }
@@ -22,6 +24,7 @@ pub fn Squares.new(tally: Tally) -> Squares {
 
   size = tally.keys.size
   weight = tally.weight(0, size)
+  proof if size > 0 { tally.moment_fits(0, size, 0) }
   center = if weight == 0 { 0 } else { Int(tally.moment(0, size, origin: 0) / weight) }
 
   var below = List<Integer>(), total = Integer.from_int(0)
@@ -38,6 +41,11 @@ pub fn Squares.new(tally: Tally) -> Squares {
   below.push(total)
 
   // No cost is negative, so a division's sum of S^2 / W is at most Q for all the keys.
+  proof {
+    squares_are_limited(tally, center)
+    scale_fits(total, total.magnitude.bit_length())
+  }
+
   spare_bits = score_bits - total.magnitude.bit_length()
   Squares {
     center,
@@ -49,14 +57,12 @@ pub fn Squares.new(tally: Tally) -> Squares {
 
 // Returns a class's cost times its weight, which is a whole number.
 pub fn Squares.cost_times_weight(self, tally: Tally, start: Int, end: Int) -> Integer {
-  proved require @is_for(tally)
-  claim if start < end {
-    result.value() * meaning.cost_unit(tally.source, :mean)
-      == meaning.cost(tally.source, tally.keys[start], tally.keys[end - 1], :mean)
-        * tally.weight(start, end)
-  }
+  proved require @is_for(tally) and 0 <= start < end <= tally.keys.size
+  claim result.value() * meaning.cost_unit(tally.source, :mean)
+    == meaning.cost(tally.source, tally.keys[start], tally.keys[end - 1], :mean)
+      * tally.weight(start, end)
 
-  proof if 0 <= start < end <= tally.keys.size { @has_cost(tally, start, end) }
+  proof @has_cost(tally, start, end)
   moment = Integer.from_i128(tally.moment(start, end, @center))
   @below[end].sub(@below[start]).mul_int(tally.weight(start, end)).sub(moment.mul(moment))
 }
@@ -67,11 +73,17 @@ pub fn Squares.score(self, tally: Tally, start: Int, end: Int) -> Bounds {
 
   spec cost = meaning.cost(tally.source, tally.keys[start], tally.keys[end - 1], :mean)
   claim result.has_ratio(@true_score(tally, start, end, cost), @score_unit(tally))
+  claim @has_room(tally, result, start, end)
 
   weight = tally.weight(start, end)
-  proof @has_score(tally, start, end)
+  proof {
+    @has_score(tally, start, end)
+    squares_grow(tally, @center, start, end)
+  }
+
   if weight == 0 { return Bounds.exactly(0) }
 
+  proof @square_fits(tally, start, end)
   value = tally.moment(start, end, @center).abs() * @magnifier
   square = Bounds.of_square_over(value, weight, @shift)
   proof bounds_rescale(
@@ -82,5 +94,6 @@ pub fn Squares.score(self, tally: Tally, start: Int, end: Int) -> Bounds {
     meaning.cost_unit(tally.source, :mean),
     -@true_score(tally, start, end, cost),
   )
+  proof @class_has_room(tally, start, end, square, value)
   square.neg()
 }

@@ -5,6 +5,8 @@
 
 part proofs/tally
 
+must only panic explicitly
+
 import ./meaning { Item }
 
 pub type Weight = Int where it >= 0
@@ -35,7 +37,7 @@ pub type Tally {
   }
 
 pub fn Tally.new(entries: [Entry], source: ProofOnly<List<Item>>) -> Tally {
-  require entries.sum(entry => entry.weight) <= Int.max_value()
+  proved require entries.sum(entry => entry.weight) <= Int.max_value()
   proved require every j in 0..entries.size {
     every i in 0..j { entries[i].key <= entries[j].key }
   }
@@ -55,6 +57,8 @@ pub fn Tally.new(entries: [Entry], source: ProofOnly<List<Item>>) -> Tally {
       every i in 0..j { keys[i] < keys[j] }
     }
 
+    invariant totals.weight == entries[..at].sum(done => done.weight)
+    invariant -totals.weight * (1 << 63) <= totals.moment <= totals.weight * (1 << 63)
     invariant is_tally_of(sorted[..at], keys, below + [totals])
 
     if keys.last() != entry.key {
@@ -64,6 +68,8 @@ pub fn Tally.new(entries: [Entry], source: ProofOnly<List<Item>>) -> Tally {
     }
 
     spec before = totals
+    prove entries[..at + 1].sum(done => done.weight) <= Int.max_value()
+    prove -entry.weight * (1 << 63) <= entry.weight * entry.key <= entry.weight * (1 << 63)
     totals.items += 1
     totals.weight += entry.weight
     totals.moment += i128(entry.weight) * entry.key
@@ -84,25 +90,39 @@ pub spec fn Tally.has_key_at(self, rank: Int, key: Int) -> Bool {
   }
 }
 
-pub fn Tally.items(self, start: Int, end: Int) -> Int { @below[end].items - @below[start].items }
+pub fn Tally.items(self, start: Int, end: Int) -> Int {
+  require 0 <= start <= end <= @keys.size
 
-pub fn Tally.weight(self, start: Int, end: Int) -> Int { @below[end].weight - @below[start].weight }
+  @below[end].items - @below[start].items
+}
+
+pub fn Tally.weight(self, start: Int, end: Int) -> Int {
+  require 0 <= start <= end <= @keys.size
+
+  @below[end].weight - @below[start].weight
+}
 
 // Returns the sum of weight * (key - origin) over a class.
 pub fn Tally.moment(self, start: Int, end: Int, origin: Int) -> i128 {
+  require 0 <= start <= end <= @keys.size
   claim if start < end {
     result == meaning.moment_about(@source, @keys[start], @keys[end - 1], origin)
   }
 
   claim if start == end { result == 0 }
 
-  proof if 0 <= start < end <= @keys.size { @adds_up(start, end) }
+  proof if start < end {
+    @adds_up(start, end)
+    @moment_fits(start, end, origin)
+    @moment_fits(start, end, 0)
+  }
+
   @below[end].moment - @below[start].moment - i128(@weight(start, end)) * origin
 }
 
 // Returns the index of the lowest key that has at least half of a class's weight at or below it.
 pub fn Tally.median(self, start: Int, end: Int) -> Int {
-  require start < end
+  require 0 <= start < end <= @keys.size
   claim start <= result < end
   claim @keys[result] == meaning.median(@source, @keys[start], @keys[end - 1])
 

@@ -12,6 +12,15 @@ pub proof fn Costs.quadrangle(self, a: Int, b: Int, c: Int, d: Int) {
 
 pub proof fn Costs.nothing_scores_zero(self) { claim @is_score(Bounds.exactly(0), 0, 0, 0) }
 
+pub proof fn Costs.scores_fit(self, first: Bounds, last: Bounds, start: Int, end: Int, cost: Int) {
+  require @is_score(first, 0, start, cost), @is_score(last, start, end, @of(start, end))
+  claim first.can_add(last)
+
+  unfold @is_score(first, 0, start, cost)
+  unfold @is_score(last, start, end, @of(start, end))
+  if @measure is :mean(sums) { sums.sum_fits(@tally, first, last, start, end) }
+}
+
 pub proof fn Costs.scores_add(
   self,
   first: Bounds,

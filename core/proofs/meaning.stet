@@ -119,7 +119,7 @@ pub proof fn weightless_is_free(items: [Item], low: Int, high: Int, measure: Mea
   )
 }
 
-proof fn squares_expand(items: [Item], low: Int, high: Int, scale: Int, point: Int) {
+pub proof fn squares_expand(items: [Item], low: Int, high: Int, scale: Int, point: Int) {
   decreases items.size
   claim cost_around(items, low, high, :mean, scale, point)
     == scale * scale * squares(items, low, high)
@@ -215,4 +215,25 @@ pub proof fn cost_to_maximum(items: [Item], low: Int, high: Int) {
     == -cost_unit(items, :maximum) * moment_about(items, low, high, high)
 
   distances_to_maximum(items, low, high, parts(items))
+}
+
+pub proof fn cost_is_positive(
+  items: [Item],
+  low: Int,
+  high: Int,
+  measure: Measure,
+  scale: Int,
+  point: Int,
+) {
+  claim cost_around(items, low, high, measure, scale, point) >= 0
+}
+
+pub proof fn squares_are_limited(items: [Item], low: Int, high: Int) {
+  decreases items.size
+  claim squares(items, low, high) <= weight(items, low, high) * (1 << 126)
+
+  if items.last() is some(item) {
+    squares_are_limited(items[..items.size - 1], low, high)
+    mul_monotonic(item.key * item.key, 1 << 126, item.weight)
+  }
 }

@@ -78,7 +78,7 @@ proof fn nearer_costs_less(item_weight: Int, near: Int, far: Int, measure: Measu
   }
 }
 
-proof fn moment_is_in_range(items: [Item], low: Int, high: Int) {
+pub proof fn moment_is_in_range(items: [Item], low: Int, high: Int) {
   decreases items.size
   claim weight(items, low, high) * low
     <= moment(items, low, high)

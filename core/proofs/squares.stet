@@ -23,8 +23,7 @@ spec fn squares_below(tally: Tally, center: Int, end: Int) -> Int {
 pub spec fn Squares.is_for(self, tally: Tally) -> Bool {
   opaque
 
-  @magnifier > 0
-    and @shift >= 0
+  is_scale(squares_below(tally, @center, tally.keys.size), @magnifier, @shift)
     and @below.size == tally.keys.size + 1
     and every i, sum in @below { sum.value() == squares_below(tally, @center, i) }
 }

@@ -120,3 +120,17 @@ proof fn Tally.has_median_at(self, start: Int, middle: Int, end: Int) {
 
   meaning.median_is_unique(@source, @keys[start], @keys[end - 1], @keys[middle])
 }
+
+pub proof fn Tally.moment_fits(self, start: Int, end: Int, origin: Int) {
+  require 0 <= start < end <= @keys.size, Int.min_value() <= origin <= Int.max_value()
+
+  spec moment = meaning.moment_about(@source, @keys[start], @keys[end - 1], origin)
+  spec weight = @weight(start, end)
+  claim weight * (@keys[start] - origin) <= moment <= weight * (@keys[end - 1] - origin)
+  claim -weight * ((1 << 64) - 1) <= moment <= weight * ((1 << 64) - 1)
+
+  @adds_up(start, end)
+  meaning.moment_is_in_range(@source, @keys[start], @keys[end - 1])
+  mul_monotonic(1 - (1 << 64), @keys[start] - origin, weight)
+  mul_monotonic(@keys[end - 1] - origin, (1 << 64) - 1, weight)
+}
