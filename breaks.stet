@@ -7,6 +7,9 @@ pub module
 
 part proofs/breaks
 
+// This covers core/ too: every index, sum and conversion is proved to fit.
+must only panic explicitly
+
 import ./core/costs { Costs }
 import ./core/meaning
 import ./core/paths
@@ -316,6 +319,7 @@ fn Values.cheapest_divisions(
   fewest: Int,
   most: Int,
 ) -> List<Division> fails Problem {
+  require fewest == 1 or fewest == most
   claim if succeeds {
     every division in result {
       fewest <= division.classes.size <= most
@@ -356,6 +360,7 @@ fn Values.cheapest_divisions(
 fn Values.division(self, class_costs: Costs, edges: [Int]) -> Division {
   require edges.first() == 0, edges.size > 1
   proved require identical(class_costs.tally, @tally)
+  proved require every i in 1..edges.size { 0 <= edges[i - 1] < edges[i] <= @tally.keys.size }
 
   spec measure = class_costs.chosen_measure()
   claim paths.has_spans(@tally, edges, spans_of(result.classes))

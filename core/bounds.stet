@@ -1,7 +1,5 @@
 // Whole-number bounds on an exact value. They settle nearly every comparison without big numbers.
 
-must only panic explicitly
-
 pub data Bounds { low: i128, high: i128 }
 
 // Says that top / bottom is within the bounds.

@@ -2,8 +2,6 @@
 
 part proofs/costs
 
-must only panic explicitly
-
 import big { Integer }
 import ../fraction { Fraction }
 import ./bounds { Bounds }

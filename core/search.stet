@@ -86,7 +86,7 @@ pub fn cheapest_edges(costs: Costs, limits: Limits, fewest: Int, most: Int) -> L
     proof layer_is_cheapest(costs, limits, layers, last_start, windows, table.layers[count])
     spec last_start = last_end
 
-    if furthest == size { found.push(table.last_edges()) }
+    if furthest == size { found.push(table.last_edges(proof_only(costs.tally))) }
     proof paths.counts_grow(costs.tally, limits, before, found, fewest, reached, count, first_end)
   }
 
@@ -208,9 +208,16 @@ fn Table.add_layer(edit self, costs: Costs, take ends: List<Int>, windows: [Wind
       var first = windows[row].first, last = windows[row].last
       if row >= gap { first = max(first, parents[row - gap]) }
       if row + gap < ends.size { last = min(last, parents[row + gap]) }
+      proof narrowing_leaves_a_row(costs, @layers, ends, windows, parents, scores, row, gap)
       (parents[row], scores[row]) = @best_parent(costs, ends[row], Window { first, last })
       proof narrowing_is_safe(costs, @layers, ends, windows, parents, scores, row, gap)
     }
+  }
+
+  prove every row, parent in parents {
+    can_extend(costs.tally, @layers, parent, parent, ends[row])
+  } by {
+    window_can_extend(costs.tally, @layers, ends, windows, row)
   }
 
   spec inherited = @subtotals
@@ -223,6 +230,7 @@ fn Table.add_layer(edit self, costs: Costs, take ends: List<Int>, windows: [Wind
 // Returns the row that's cheapest to extend to `end`, with the new score. The first wins a tie.
 fn Table.best_parent(edit self, costs: Costs, end: Int, window: Window) -> (Int, Bounds) {
   proved require @has_costs(costs)
+    and can_extend(costs.tally, @layers, window.first, window.last, end)
   claim @layers == old @layers and @has_costs(costs)
   claim is_best_parent(costs, @layers, end, window.first, window.last, result.0)
   claim is_extended_score(costs, @layers, result.0, end, result.1)
@@ -254,6 +262,7 @@ fn Table.best_parent(edit self, costs: Costs, end: Int, window: Window) -> (Int,
 // Returns the score of extending a row of the last layer to `end`.
 inline fn Table.extended_score(self, costs: Costs, row: Int, end: Int) -> Bounds {
   proved require has_scores(costs, @layers, @scores)
+    and can_extend(costs.tally, @layers, row, row, end)
   claim is_extended_score(costs, @layers, row, end, result)
 
   start = @layers[@layers.size - 1].ends[row]
@@ -282,6 +291,7 @@ fn exact_cost(
   edit subtotal: Frozen<Subtotal>,
 ) -> Subtotal {
   spec edges = path(layers, row)
+  proved require is_chain(costs.tally, layers) and can_extend(costs.tally, layers, row, row, end)
   proved require is_subtotal(costs, edges, subtotal)
   claim is_subtotal(costs, edges, subtotal)
   claim result.is_ratio(extended_cost(costs, layers, row, end), costs.unit())
@@ -289,6 +299,7 @@ fn exact_cost(
   var child = row
   spec var total = paths.cost(costs, edges[..subtotal.count + 1])
   for layer in reverse subtotal.count + 1..layers.size {
+    invariant 0 <= child < layers[layer - 1].ends.size
     invariant edges[..layer] == path(layers[..layer], child)
     invariant subtotal.count == (old subtotal).count + layers.size - layer
       and subtotal.is_ratio(total, costs.unit())
@@ -318,13 +329,14 @@ fn exact_cost(
 }
 
 // Returns the edges of the division in the last row of the last layer.
-fn Table.last_edges(self) -> List<Int> {
-  require not @layers.is_empty()
+fn Table.last_edges(self, tally: ProofOnly<Tally>) -> List<Int> {
+  proved require is_chain(tally, @layers) and not last_ends(@layers).is_empty()
   claim result == path(@layers, last_ends(@layers).size - 1)
 
   var edges = List.filled(@layers.size, 0), row = @layers[@layers.size - 1].ends.size - 1
   spec whole = path(@layers, row)
   for count, layer in reverse @layers {
+    invariant count == 0 or 0 <= row < @layers[count - 1].ends.size
     invariant whole[..count] == path(@layers[..count], row)
     invariant every i in count..edges.size { edges[i] == whole[i] }
 

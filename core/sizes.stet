@@ -24,11 +24,15 @@ pub proof fn allows_between(tally: Tally, limits: Limits, a: Int, b: Int, c: Int
 
 // A class with no keys is too small whatever the limits say.
 pub fn is_too_small(tally: Tally, limits: Limits, start: Int, end: Int) -> Bool {
+  require 0 <= start and end <= tally.keys.size
+
   start >= end
     or tally.items(start, end) < limits.min_items
     or tally.weight(start, end) < limits.min_weight
 }
 
 pub fn is_too_large(tally: Tally, limits: Limits, start: Int, end: Int) -> Bool {
+  require 0 <= start <= end <= tally.keys.size
+
   tally.items(start, end) > limits.max_items or tally.weight(start, end) > limits.max_weight
 }

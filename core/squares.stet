@@ -5,8 +5,6 @@
 
 part proofs/room, proofs/squares
 
-must only panic explicitly
-
 import big { Integer }
 import ./bounds { Bounds }
 import ./meaning

@@ -35,6 +35,7 @@ pub fn Subtotal.new() -> Subtotal {
 }
 
 pub fn Subtotal.plus(self, cost: Cost) -> Subtotal {
+  proved require @count < 1 << 56
   claim result.is_sum(self, cost)
 
   (quotient, remainder) = divide(@denominator, cost.denominator)

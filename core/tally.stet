@@ -5,8 +5,6 @@
 
 part proofs/tally
 
-must only panic explicitly
-
 import ./meaning { Item }
 
 pub type Weight = Int where it >= 0

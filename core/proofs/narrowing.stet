@@ -166,3 +166,52 @@ proof fn narrowing_is_safe(
     later_parents_lose(costs, layers, ends, windows, after, parents[after], row)
   }
 }
+
+proof fn window_can_extend(
+  tally: Tally,
+  layers: [Layer],
+  ends: [Int],
+  windows: [Window],
+  row: Int,
+) {
+  require windows_slide(tally, last_ends(layers), ends, windows)
+  require 0 <= row < ends.size, ends.size == windows.size
+  claim can_extend(tally, layers, windows[row].first, windows[row].last, ends[row])
+
+  unfold windows_slide(tally, last_ends(layers), ends, windows)
+}
+
+// The parents on either side are in order, so there's always a row between them to try.
+proof fn narrowing_leaves_a_row(
+  costs: Costs,
+  layers: [Layer],
+  ends: [Int],
+  windows: [Window],
+  parents: [Int],
+  scores: [Bounds],
+  row: Int,
+  gap: Int,
+) {
+  require windows_slide(costs.tally, last_ends(layers), ends, windows)
+  require 0 <= row < ends.size, gap > 0
+  require ends.size == windows.size, ends.size == parents.size, ends.size == scores.size
+
+  spec (before, after) = (row - gap, row + gap)
+
+  require before < 0
+    or is_solved(costs, layers, ends[before], windows[before], parents[before], scores[before])
+  require after >= ends.size
+    or is_solved(costs, layers, ends[after], windows[after], parents[after], scores[after])
+
+  claim before < 0 or parents[before] <= windows[row].last
+  claim after >= ends.size or parents[after] >= windows[row].first
+  claim before < 0 or after >= ends.size or parents[before] <= parents[after]
+  claim can_extend(costs.tally, layers, windows[row].first, windows[row].last, ends[row])
+
+  window_can_extend(costs.tally, layers, ends, windows, row)
+  unfold windows_slide(costs.tally, last_ends(layers), ends, windows)
+  if before >= 0 and after < ends.size {
+    earlier_parents_lose(costs, layers, ends, windows, before, parents[before], after)
+    unfold is_solved(costs, layers, ends[after], windows[after], parents[after], scores[after])
+  }
+}

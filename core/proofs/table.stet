@@ -70,8 +70,28 @@ spec fn has_subtotals(costs: Costs, layers: [Layer], subtotals: [Frozen<Subtotal
     and every row, subtotal in subtotals { is_subtotal(costs, path(layers, row), subtotal) }
 }
 
+// Says that each row adds a class of the tally's keys to a row of the layer before.
+spec fn follows(tally: Tally, before: Layer, layer: Layer) -> Bool {
+  every row, parent in layer.parents {
+    before.ends.get(parent) is some(start) and 0 <= start < layer.ends[row] <= tally.keys.size
+  }
+}
+
+spec fn is_chain(tally: Tally, layers: [Layer]) -> Bool {
+  layers.size > 0 and every i in 1..layers.size { follows(tally, layers[i - 1], layers[i]) }
+}
+
+// Says that a class can run from the end of each row in the window to `end`.
+spec fn can_extend(tally: Tally, layers: [Layer], first: Int, last: Int, end: Int) -> Bool {
+  0 <= first
+    and last < last_ends(layers).size
+    and every row in first..=last { 0 <= last_ends(layers)[row] < end <= tally.keys.size }
+}
+
 spec fn Table.has_costs(self, costs: Costs) -> Bool {
-  has_scores(costs, @layers, @scores) and has_subtotals(costs, @layers, @subtotals)
+  is_chain(costs.tally, @layers)
+    and has_scores(costs, @layers, @scores)
+    and has_subtotals(costs, @layers, @subtotals)
 }
 
 proof fn first_row_is_free(costs: Costs, table: Table) {
@@ -119,6 +139,7 @@ proof fn layer_has_costs(
   spec layer = table.layers[layers.size]
 
   require has_subtotals(costs, layers, inherited)
+  require is_chain(costs.tally, layers), follows(costs.tally, layers[layers.size - 1], layer)
   require table.scores.size == layer.ends.size, table.subtotals.size == layer.ends.size
   require every row, parent in layer.parents {
     0 <= parent < inherited.size
