@@ -5,7 +5,7 @@
 
 pub module
 
-part proofs/breaks
+part promises, proofs/breaks
 
 // This covers core/ too: every index, sum and conversion is proved to fit.
 must only panic explicitly
@@ -169,132 +169,6 @@ pub fn Division.breaks(self) -> List<Int> {
   claim result.size == @classes.size - 1 and every i, key in result { key == @classes[i + 1].low }
 
   @classes[1..].map(class => class.low)
-}
-
-// The same items in another order get the same breaks, and aren't refused.
-pub proof fn divide_ignores_order(
-  a: Values,
-  b: Values,
-  count: Int,
-  measure: Measure,
-  limits: Limits,
-) {
-  require is_permutation(a.items(), b.items())
-  claim if a.divide(count, measure, limits) returns _ and b.divide(count, measure, limits) fails _ {
-    false
-  }
-
-  claim if a.divide(count, measure, limits) returns ours
-      and b.divide(count, measure, limits) returns theirs {
-    theirs.breaks() == ours.breaks()
-  }
-
-  if a.divide(count, measure, limits) returns ours { same_breaks(a, b, ours, measure, limits) }
-}
-
-pub proof fn compare_ignores_order(
-  a: Values,
-  b: Values,
-  most: Int,
-  measure: Measure,
-  limits: Limits,
-) {
-  require is_permutation(a.items(), b.items())
-  claim if a.compare(most, measure, limits) returns _ and b.compare(most, measure, limits) fails _ {
-    false
-  }
-
-  claim if a.compare(most, measure, limits) returns ours
-      and b.compare(most, measure, limits) returns theirs {
-    every choice in ours {
-      any other in theirs { other.division.breaks() == choice.division.breaks() }
-    }
-  }
-
-  if a.compare(most, measure, limits) returns ours {
-    same_breaks(a, b, ours[0].division, measure, limits)
-    if b.compare(most, measure, limits) returns theirs {
-      prove every choice in ours {
-        any other in theirs { other.division.breaks() == choice.division.breaks() }
-      } by {
-        same_breaks(a, b, choice.division, measure, limits)
-      }
-    }
-  }
-}
-
-// The keys and weights that the caller gave, in their order.
-spec fn Values.items(self) -> [meaning.Item] { @tally.source }
-
-// Says that the class has just the items in its range, which starts and ends at their keys, and
-// that it reports their weight, representative and cost.
-spec fn Values.is_class(self, class: Class, measure: Measure) -> Bool {
-  opaque
-
-  items = @items()
-  (every position in class.members { 0 <= position < items.size })
-    and (every position, item in items {
-      class.members.has(position) == (class.low <= item.key <= class.high)
-    })
-    and class.members.size == meaning.count(items, class.low, class.high)
-    and meaning.has_key(items, class.low)
-    and meaning.has_key(items, class.high)
-    and class.weight == class.members.sum(position => @weight_at(position))
-    and class.weight == meaning.weight(items, class.low, class.high)
-    and class.representative.is_ratio(
-      meaning.representative(items, class.low, class.high, measure),
-      meaning.parts(items),
-    )
-    and class.cost.is_ratio(
-      meaning.cost(items, class.low, class.high, measure),
-      meaning.cost_unit(items, measure),
-    )
-}
-
-spec fn Values.weight_at(self, position: Int) -> Int {
-  if @items().get(position) is some(item) { item.weight } else { 0 }
-}
-
-spec fn spans_of(classes: [Class]) -> [meaning.Span] {
-  classes.map(class => meaning.Span { low: class.low, high: class.high })
-}
-
-// Says that each item is in one class, whose range has its key, and that the classes meet the
-// limits. Their ranges don't overlap, so equal keys share a class.
-spec fn Values.is_valid(self, division: Division, measure: Measure, limits: Limits) -> Bool {
-  classes = division.classes
-  classes.flat_map(class => class.members) == @positions
-    and meaning.is_division(@items(), spans_of(classes), limits)
-    and division.cost.is_ratio(
-      meaning.total_cost(@items(), spans_of(classes), measure),
-      meaning.cost_unit(@items(), measure),
-    )
-    and (every i in 1..classes.size { classes[i - 1].high < classes[i].low })
-    and every class in classes {
-      class.low <= class.high
-        and @is_class(class, measure)
-        and limits.min_items <= class.members.size <= limits.max_items
-        and limits.min_weight <= class.weight <= limits.max_weight
-    }
-}
-
-spec fn Values.is_cheapest(self, division: Division, measure: Measure, limits: Limits) -> Bool {
-  meaning.is_cheapest(@items(), spans_of(division.classes), measure, limits)
-}
-
-// Says that each choice has one class more than the one before, and that its gain is what it saves
-// over that one. The first has no gain.
-spec fn has_gains(choices: [Choice]) -> Bool {
-  every i, choice in choices {
-    if i == 0 {
-      choice.gain is none
-    } else {
-      fewer = choices[i - 1].division
-      choice.division.classes.size == fewer.classes.size + 1
-        and choice.gain is some(gain)
-        and gain.is_sum(fewer.cost, choice.division.cost, -1)
-    }
-  }
 }
 
 fn Values.from_entries(take entries: List<Entry>) -> Values {
