@@ -120,6 +120,8 @@ pub fn Values.divide(self, count: Int, measure: Measure, limits: Limits = Limits
 
   // A request is only refused if no division meets it.
   claim if meaning.can_divide(@items(), count, limits) { succeeds }
+  claim if fails problem { @is_reason(problem, count, count) }
+  claim terminates
 
   var divisions = @cheapest_divisions(measure, limits, count, count)
   divisions.remove(0)
@@ -149,6 +151,8 @@ pub fn Values.compare(
   }
 
   claim if succeeds { not result.is_empty() and has_gains(result) }
+  claim if fails problem { @is_reason(problem, 1, max_count) }
+  claim terminates
 
   var choices = List<Choice>()
   divisions = @cheapest_divisions(measure, limits, 1, max_count)
@@ -212,6 +216,8 @@ fn Values.cheapest_divisions(
       succeeds and any division in result { division.classes.size == count }
     }
   }
+
+  claim if fails problem { @is_reason(problem, fewest, most) }
 
   proof paths.classes_need_keys(@tally, limits)
   key_count = @tally.keys.size

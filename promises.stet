@@ -76,6 +76,16 @@ spec fn has_gains(choices: [Choice]) -> Bool {
   }
 }
 
+// Says that this is the problem to report when no count in `fewest..=most` has a division.
+spec fn Values.is_reason(self, problem: Problem, fewest: Int, most: Int) -> Bool {
+  match problem {
+    :no_classes => most < 1
+    :too_few_keys(distinct) => most >= 1 and distinct == @tally.keys.size and distinct < fewest
+    :limits_unmet => most >= 1 and fewest <= @tally.keys.size
+    :negative_weight(_) | :too_heavy => false
+  }
+}
+
 // The same items in another order get the same breaks, and aren't refused.
 pub proof fn divide_ignores_order(
   a: Values,
