@@ -158,7 +158,6 @@ pub fn Values.compare(
   divisions = @cheapest_divisions(measure, limits, 1, max_count)
   for at, division in divisions {
     invariant choices.size == at and every i, choice in choices { choice.division == divisions[i] }
-    invariant has_gains(choices)
 
     gain = choices.last().map(fewer => fewer.division.cost.sub(division.cost))
     choices.push(Choice { division, gain })

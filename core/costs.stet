@@ -118,7 +118,6 @@ pub fn Costs.exact(self, start: Int, end: Int) -> Cost {
   claim result.numerator.value() * @unit() == @of(start, end) * result.denominator
 
   proof {
-    unfold @of(start, end)
     @tally.adds_up(start, end)
     if @tally.weight(start, end) == 0 {
       meaning.weightless_is_free(
@@ -149,7 +148,6 @@ pub fn Costs.score(self, start: Int, end: Int) -> Bounds {
   require 0 <= start < end <= @tally.keys.size
   claim @is_score(result, start, end, @of(start, end))
 
-  proof unfold @of(start, end)
   match @measure {
     :mean(sums) => sums.score(@tally, start, end)
     :median => Bounds.exactly(distance_from_median(@tally, start, end))
@@ -169,10 +167,7 @@ fn distance_from_median(tally: Tally, start: Int, end: Int) -> i128 {
   median = tally.keys[middle]
   proof {
     tally.moment_fits(middle, end, median)
-    if middle > start {
-      tally.skips_no_key(middle)
-      tally.moment_fits(start, middle, median)
-    }
+    if middle > start { tally.moment_fits(start, middle, median) }
 
     left = if middle > start { tally.keys[middle - 1] } else { median - 1 }
     meaning.cost_from_median(tally.source, tally.keys[start], left, tally.keys[end - 1])

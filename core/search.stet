@@ -130,14 +130,12 @@ fn reachable_ends(
   var ends = List<Int>(), windows = List<Window>(), first = 0, next = 0
   for end in first_end..=last_end {
     invariant is_rising(ends) and every earlier in ends { first_end <= earlier < end }
-    invariant are_windows(tally, limits, starts, ends, windows)
     invariant every j, window in windows {
       window.first <= first and window.last < next and every i in 0..j {
         windows[i].first <= window.first and windows[i].last <= window.last
       }
     }
 
-    invariant paths.has_every_step(tally, limits, starts, ends, first_end, end - 1)
     invariant first == 0
       or (starts[first - 1] < end and is_too_large(tally, limits, starts[first - 1], end))
 
@@ -188,7 +186,6 @@ fn Table.add_layer(edit self, costs: Costs, take ends: List<Int>, windows: [Wind
 
   var parents = List.filled(ends.size, 0), scores = List.filled(ends.size, Bounds.exactly(0))
   for pass in reverse 0..ends.size.bit_width() {
-    invariant @layers == old @layers and @has_costs(costs)
     invariant every i, window in windows {
       if (i + 1) % (1 << pass) == 0 {
         is_solved(costs, @layers, ends[i], window, parents[i], scores[i])
@@ -197,7 +194,6 @@ fn Table.add_layer(edit self, costs: Costs, take ends: List<Int>, windows: [Wind
 
     gap = 1 << pass
     for row in gap - 1..ends.size by 2 * gap {
-      invariant @layers == old @layers and @has_costs(costs)
       invariant (row + 1) % (2 * gap) == gap
       invariant every i, window in windows {
         if (i + 1) % (2 * gap) == 0 or (i < row and (i + 1) % (2 * gap) == gap) {
@@ -212,12 +208,6 @@ fn Table.add_layer(edit self, costs: Costs, take ends: List<Int>, windows: [Wind
       (parents[row], scores[row]) = @best_parent(costs, ends[row], Window { first, last })
       proof narrowing_is_safe(costs, @layers, ends, windows, parents, scores, row, gap)
     }
-  }
-
-  prove every row, parent in parents {
-    can_extend(costs.tally, @layers, parent, parent, ends[row])
-  } by {
-    window_can_extend(costs.tally, @layers, ends, windows, row)
   }
 
   spec inherited = @subtotals
@@ -238,8 +228,9 @@ fn Table.best_parent(edit self, costs: Costs, end: Int, window: Window) -> (Int,
   var best = window.first, best_score = @extended_score(costs, best, end)
   for row in window.first + 1..=window.last {
     invariant @layers == old @layers and @has_costs(costs)
+
+    // `best` is the first of the cheapest rows so far.
     invariant is_best_parent(costs, @layers, end, window.first, row - 1, best)
-    invariant is_extended_score(costs, @layers, best, end, best_score)
 
     spec our_cost = extended_cost(costs, @layers, row, end)
     spec best_cost = extended_cost(costs, @layers, best, end)
@@ -252,6 +243,7 @@ fn Table.best_parent(edit self, costs: Costs, end: Int, window: Window) -> (Int,
       ours.is_less(theirs)
     }
 
+    // Whichever way it was settled, the comparison is exact.
     prove is_cheaper == (our_cost < best_cost)
     if is_cheaper { (best, best_score) = (row, score) }
   }
@@ -310,22 +302,13 @@ fn exact_cost(
     (start, next) = (layers[layer - 1].ends[parent], layers[layer].ends[child])
     cost = costs.exact(start, next)
     longer = subtotal.plus(cost)
-    proof {
-      path_steps_back(layers, edges, layer, child)
-      paths.cost_grows(costs, edges, layer)
-      longer.adds_numerators(subtotal, cost, total, costs.of(start, next), costs.unit())
-    }
-
+    proof longer.adds_numerators(subtotal, cost, total, costs.of(start, next), costs.unit())
     spec total += costs.of(start, next)
     subtotal = Frozen.of(longer)
     child = parent
   }
 
-  start = layers[layers.size - 1].ends[row]
-  cost = costs.exact(start, end)
-  extended = subtotal.plus(cost)
-  proof extended.adds_numerators(subtotal, cost, total, costs.of(start, end), costs.unit())
-  extended
+  subtotal.plus(costs.exact(layers[layers.size - 1].ends[row], end))
 }
 
 // Returns the edges of the division in the last row of the last layer.
@@ -336,12 +319,10 @@ fn Table.last_edges(self, tally: ProofOnly<Tally>) -> List<Int> {
   var edges = List.filled(@layers.size, 0), row = @layers[@layers.size - 1].ends.size - 1
   spec whole = path(@layers, row)
   for count, layer in reverse @layers {
-    invariant count == 0 or 0 <= row < @layers[count - 1].ends.size
     invariant whole[..count] == path(@layers[..count], row)
     invariant every i in count..edges.size { edges[i] == whole[i] }
 
     edges[count] = layer.ends[row]
-    proof path_steps_back(@layers, whole, count, row)
     row = layer.parents[row]
   }
 

@@ -74,10 +74,7 @@ pub fn Squares.score(self, tally: Tally, start: Int, end: Int) -> Bounds {
   claim @has_room(tally, result, start, end)
 
   weight = tally.weight(start, end)
-  proof {
-    @has_score(tally, start, end)
-    squares_grow(tally, @center, start, end)
-  }
+  proof @has_score(tally, start, end)
 
   if weight == 0 { return Bounds.exactly(0) }
 

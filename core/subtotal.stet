@@ -44,14 +44,11 @@ pub fn Subtotal.plus(self, cost: Cost) -> Subtotal {
   their_factor = quotient.mul_int(our_factor).add_int(remainder / common)
   prove their_factor.value() * common == @denominator.value()
   prove their_factor.value() * cost.denominator == @denominator.value() * our_factor
-  sum = Subtotal {
+  Subtotal {
     count: @count + 1,
     numerator: @numerator.mul_int(our_factor).add(cost.numerator.mul(their_factor)),
     denominator: @denominator.mul_int(our_factor),
   }
-
-  proof sum.has_common_denominator(self, cost, our_factor, their_factor.value())
-  sum
 }
 
 pub fn Subtotal.is_less(self, other: Subtotal) -> Bool {

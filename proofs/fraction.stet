@@ -13,20 +13,8 @@ pub proof fn Fraction.adds_numerators(
   require @is_sum(a, b, 1), a.is_ratio(a_top, bottom), b.is_ratio(b_top, bottom)
   claim @is_ratio(a_top + b_top, bottom)
 
-  unfold a.is_ratio(a_top, bottom)
-  unfold b.is_ratio(b_top, bottom)
   top = a.numerator.value() * b.denominator.value() + b.numerator.value() * a.denominator.value()
   product = a.denominator.value() * b.denominator.value()
-  multiply_both_sides(
-    a.numerator.value() * bottom,
-    a_top * a.denominator.value(),
-    b.denominator.value(),
-  )
-  multiply_both_sides(
-    b.numerator.value() * bottom,
-    b_top * b.denominator.value(),
-    a.denominator.value(),
-  )
   @has_equal_ratio(top, product, a_top + b_top, bottom)
 }
 

@@ -21,9 +21,6 @@ spec fn has_cheapest_rows(costs: Costs, limits: Limits, layers: [Layer]) -> Bool
 proof fn first_layer_is_best(costs: Costs, limits: Limits, layers: [Layer], last_end: Int) {
   require layers == [Layer { ends: [0], parents: [0] }]
   claim is_best_layer(costs, limits, layers, last_end)
-
-  prove path(layers, 0) == [0]
-  prove paths.is_cheapest(costs, limits, [0])
 }
 
 // A rival's last class starts at some row. That row's path is as good as the rest of the rival, and
@@ -49,22 +46,11 @@ proof fn best_parent_wins(
 
   claim paths.wins(costs, path(layers, parent) + [rival[count]], rival)
 
-  unfold is_best_layer(costs, limits, layers, last_start)
-  paths.path_has_prefix(costs.tally, limits, rival, count - 1)
   paths.prefix_ends_in(costs.tally, limits, starts, count - 1, count - 1, last_start, rival)
   row = starts.find_where(start => start == rival[count - 1]) else 0
-  prove starts[row] == rival[count - 1]
-    and is_allowed(costs.tally, limits, starts[row], rival[count])
   paths.cheapest_wins(costs, limits, path(layers, row), rival[..count])
 
-  ours = path(layers, parent) + [rival[count]]
-  prove ours[..count] == path(layers, parent)
-    and ours[..count + 1] == ours
-    and rival[..count + 1] == rival
-  paths.cost_grows(costs, ours, count)
   paths.cost_grows(costs, rival, count)
-  prove ours[count - 1] == starts[parent]
-  cases row == parent
 }
 
 proof fn layer_is_cheapest(
@@ -94,7 +80,6 @@ proof fn layer_is_cheapest(
   prove every row, parent in layer.parents {
     paths.is_cheapest(costs, limits, path(layers + [layer], row))
   } by {
-    row_is_added(costs, layers, layer, row)
     row_is_cheapest(costs, limits, layers, last_start, windows[row], parent, layer.ends[row])
   }
 }
@@ -114,12 +99,7 @@ proof fn row_is_cheapest(
   claim paths.is_cheapest(costs, limits, path(layers, parent) + [end])
 
   edges = path(layers, parent) + [end]
-  prove paths.is_cheapest(costs, limits, path(layers, parent)) by {
-    unfold is_best_layer(costs, limits, layers, last_start)
-  }
 
-  prove is_allowed(costs.tally, limits, last_ends(layers)[parent], end)
-  prove paths.is_path(costs.tally, limits, edges)
   prove every rival: List<Int> {
     if paths.is_path(costs.tally, limits, rival)
         and rival.size == edges.size

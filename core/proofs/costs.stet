@@ -10,14 +10,10 @@ pub proof fn Costs.quadrangle(self, a: Int, b: Int, c: Int, d: Int) {
   meaning.quadrangle(@tally.source, @chosen_measure(), keys[a], keys[b], keys[c - 1], keys[d - 1])
 }
 
-pub proof fn Costs.nothing_scores_zero(self) { claim @is_score(Bounds.exactly(0), 0, 0, 0) }
-
 pub proof fn Costs.scores_fit(self, first: Bounds, last: Bounds, start: Int, end: Int, cost: Int) {
   require @is_score(first, 0, start, cost), @is_score(last, start, end, @of(start, end))
   claim first.can_add(last)
 
-  unfold @is_score(first, 0, start, cost)
-  unfold @is_score(last, start, end, @of(start, end))
   if @measure is :mean(sums) { sums.sum_fits(@tally, first, last, start, end) }
 }
 
@@ -48,9 +44,5 @@ pub proof fn Costs.scores_compare(
   claim if ours.is_less(theirs) is some(is_less) { is_less == (our_cost < their_cost) }
 
   unfold @is_score(ours, 0, end, our_cost)
-  unfold @is_score(theirs, 0, end, their_cost)
-  unit = if @measure is :mean(sums) { sums.score_unit(@tally) } else { @unit() }
   if @measure is :mean(sums) { sums.score_follows_cost(@tally, end, our_cost, their_cost) }
-  scaling_keeps_order(ours.high, theirs.low, unit)
-  scaling_keeps_order(ours.low, theirs.high, unit)
 }

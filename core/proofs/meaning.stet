@@ -19,38 +19,14 @@ pub proof fn totals_split(items: [Item], low: Int, left: Int, right: Int, high: 
   claim squares(items, low, high) == squares(items, low, left) + squares(items, right, high)
 }
 
-pub proof fn totals_ignore_order(a: [Item], b: [Item], low: Int, high: Int) {
-  require is_permutation(a, b)
-  claim count(a, low, high) == count(b, low, high)
-  claim weight(a, low, high) == weight(b, low, high)
-  claim moment(a, low, high) == moment(b, low, high)
-}
-
-pub proof fn counted_key_is_there(items: [Item], key: Int) {
-  require count(items, key, key) > 0
-  claim has_key(items, key)
-}
-
 pub proof fn totals_of_one_key(items: [Item], key: Int) {
   claim moment(items, key, key) == weight(items, key, key) * key
   claim squares(items, key, key) == weight(items, key, key) * key * key
 }
 
-pub proof fn gap_has_no_weight(items: [Item], low: Int, left: Int, right: Int) {
-  require is_gap(items, left, right)
-  claim weight(items, low, right - 1) == weight(items, low, left)
-}
-
-proof fn weight_grows(items: [Item], low: Int, near: Int, far: Int) {
-  claim if near <= far { weight(items, low, near) <= weight(items, low, far) }
-}
-
 pub proof fn median_is_unique(items: [Item], low: Int, high: Int, key: Int) {
   require is_median(items, low, high, key)
   claim median(items, low, high) == key
-
-  weight_grows(items, low, key, median(items, low, high) - 1)
-  weight_grows(items, low, median(items, low, high), key - 1)
 }
 
 // n! / factor.
@@ -65,7 +41,6 @@ proof fn factorial_has_factor(n: Int, factor: Int) {
   decreases n
   claim factorial_without(n, factor) * factor == factorial(n)
 
-  unfold factorial(n)
   if n > factor { factorial_has_factor(n - 1, factor) }
 }
 
@@ -76,15 +51,9 @@ pub proof fn mean_is_exact(items: [Item], low: Int, high: Int) {
 
   total = items.sum(item => item.weight)
   class_weight = weight(items, low, high)
-  unfold representative(items, low, high, :mean)
-  if class_weight == 0 {
-    weightless_totals(items, low, high)
-  } else {
-    prove class_weight <= total
+  if class_weight > 0 {
     factorial_has_factor(total, class_weight)
-    unfold parts(items)
     division_is_unique(parts(items), class_weight, factorial_without(total, class_weight), 0)
-    prove parts(items) / class_weight * class_weight == parts(items)
   }
 }
 
@@ -93,30 +62,9 @@ pub proof fn weightless_totals(items: [Item], low: Int, high: Int) {
   claim moment(items, low, high) == 0 and squares(items, low, high) == 0
 }
 
-proof fn weightless_is_free_around(
-  items: [Item],
-  low: Int,
-  high: Int,
-  measure: Measure,
-  scale: Int,
-  point: Int,
-) {
-  require weight(items, low, high) == 0
-  claim cost_around(items, low, high, measure, scale, point) == 0
-}
-
 pub proof fn weightless_is_free(items: [Item], low: Int, high: Int, measure: Measure) {
   require weight(items, low, high) == 0
   claim cost(items, low, high, measure) == 0
-
-  weightless_is_free_around(
-    items,
-    low,
-    high,
-    measure,
-    parts(items),
-    representative(items, low, high, measure),
-  )
 }
 
 pub proof fn squares_expand(items: [Item], low: Int, high: Int, scale: Int, point: Int) {
@@ -139,24 +87,8 @@ pub proof fn cost_from_mean(items: [Item], low: Int, high: Int) {
     ) * cost_unit(items, :mean)
 
   mean = representative(items, low, high, :mean)
-  unfold cost(items, low, high, :mean)
-  unfold cost_unit(items, :mean)
   mean_is_exact(items, low, high)
   squares_expand(items, low, high, parts(items), mean)
-  variance_formula(
-    cost(items, low, high, :mean),
-    squares(items, low, high),
-    moment(items, low, high),
-    weight(items, low, high),
-    parts(items),
-    mean,
-  )
-}
-
-proof fn variance_formula(spread: Int, q: Int, s: Int, w: Int, scale: Int, mean: Int) {
-  require mean * w == s * scale
-  require spread == scale * scale * q - 2 * scale * mean * s + mean * mean * w
-  claim spread * w == (q * w - s * s) * (scale * scale)
 }
 
 // The sum of weight * (key - origin).
@@ -215,17 +147,6 @@ pub proof fn cost_to_maximum(items: [Item], low: Int, high: Int) {
     == -cost_unit(items, :maximum) * moment_about(items, low, high, high)
 
   distances_to_maximum(items, low, high, parts(items))
-}
-
-pub proof fn cost_is_positive(
-  items: [Item],
-  low: Int,
-  high: Int,
-  measure: Measure,
-  scale: Int,
-  point: Int,
-) {
-  claim cost_around(items, low, high, measure, scale, point) >= 0
 }
 
 pub proof fn squares_are_limited(items: [Item], low: Int, high: Int) {

@@ -88,7 +88,6 @@ proof fn earlier_parents_lose(
   claim every other in windows[row].first..parent {
     extended_cost(costs, layers, parent, ends[row]) < extended_cost(costs, layers, other, ends[row])
   } by {
-    unfold windows_slide(costs.tally, last_ends(layers), ends, windows)
     later_parent_gains(costs, layers, other, parent, ends[solved], ends[row])
   }
 }
@@ -117,7 +116,6 @@ proof fn later_parents_lose(
     extended_cost(costs, layers, parent, ends[row])
       <= extended_cost(costs, layers, other, ends[row])
   } by {
-    unfold windows_slide(costs.tally, last_ends(layers), ends, windows)
     later_parent_gains(costs, layers, parent, other, ends[row], ends[solved])
   }
 }
@@ -167,20 +165,6 @@ proof fn narrowing_is_safe(
   }
 }
 
-proof fn window_can_extend(
-  tally: Tally,
-  layers: [Layer],
-  ends: [Int],
-  windows: [Window],
-  row: Int,
-) {
-  require windows_slide(tally, last_ends(layers), ends, windows)
-  require 0 <= row < ends.size, ends.size == windows.size
-  claim can_extend(tally, layers, windows[row].first, windows[row].last, ends[row])
-
-  unfold windows_slide(tally, last_ends(layers), ends, windows)
-}
-
 // The parents on either side are in order, so there's always a row between them to try.
 proof fn narrowing_leaves_a_row(
   costs: Costs,
@@ -208,10 +192,7 @@ proof fn narrowing_leaves_a_row(
   claim before < 0 or after >= ends.size or parents[before] <= parents[after]
   claim can_extend(costs.tally, layers, windows[row].first, windows[row].last, ends[row])
 
-  window_can_extend(costs.tally, layers, ends, windows, row)
-  unfold windows_slide(costs.tally, last_ends(layers), ends, windows)
   if before >= 0 and after < ends.size {
     earlier_parents_lose(costs, layers, ends, windows, before, parents[before], after)
-    unfold is_solved(costs, layers, ends[after], windows[after], parents[after], scores[after])
   }
 }

@@ -6,9 +6,6 @@ proof fn cost_ignores_order(a: [Item], b: [Item], low: Int, high: Int, measure: 
   require is_permutation(a, b), low <= high
   claim cost(a, low, high, measure) == cost(b, low, high, measure)
 
-  totals_ignore_order(a, b, low, high)
-  totals_ignore_order(a, b, low, median(a, low, high))
-  totals_ignore_order(a, b, low, median(a, low, high) - 1)
   median_is_unique(b, low, high, median(a, low, high))
   prove parts(a) == parts(b)
   prove representative(a, low, high, measure) == representative(b, low, high, measure)
@@ -25,12 +22,10 @@ pub proof fn division_ignores_order(
   claim is_division(b, spans, limits)
   claim total_cost(a, spans, measure) == total_cost(b, spans, measure)
 
-  unfold is_division(a, spans, limits)
   prove every span in spans {
     is_allowed(b, span, limits)
       and cost(a, span.low, span.high, measure) == cost(b, span.low, span.high, measure)
   } by {
-    totals_ignore_order(a, b, span.low, span.high)
     cost_ignores_order(a, b, span.low, span.high, measure)
   }
 }
@@ -58,7 +53,5 @@ pub proof fn cheapest_ignores_order(
 
   division_ignores_order(a, b, ours, measure, limits)
   division_ignores_order(b, a, theirs, measure, limits)
-  prove wins(a, ours, theirs, measure) by { unfold is_cheapest(a, ours, measure, limits) }
-  prove wins(b, theirs, ours, measure) by { unfold is_cheapest(b, theirs, measure, limits) }
   tie_has_one_winner(ours, theirs, 0)
 }

@@ -1,4 +1,4 @@
-// Lemmas about which numbers of classes the limits allow.
+// Lemmas about paths, and about which numbers of classes the limits allow.
 
 part of paths
 
@@ -6,18 +6,12 @@ pub proof fn path_has_prefix(tally: Tally, limits: Limits, edges: [Int], count: 
   require is_path(tally, limits, edges), 0 <= count < edges.size
   claim is_path(tally, limits, edges[..count + 1])
   claim count <= edges[count] <= edges[edges.size - 1] - (edges.size - 1 - count)
-
-  prove every i in 0..edges.size { i <= edges[i] }
-  prove every i in count..edges.size { edges[count] <= edges[i] - (i - count) }
 }
 
 pub proof fn cost_grows(costs: Costs, edges: [Int], count: Int) {
   require 0 < count < edges.size
   claim cost(costs, edges[..count + 1])
     == cost(costs, edges[..count]) + costs.of(edges[count - 1], edges[count])
-
-  unfold cost(costs, edges[..count + 1])
-  prove edges[..count + 1][..count] == edges[..count]
 }
 
 pub proof fn cheapest_wins(costs: Costs, limits: Limits, edges: [Int], rival: [Int]) {
@@ -25,11 +19,10 @@ pub proof fn cheapest_wins(costs: Costs, limits: Limits, edges: [Int], rival: [I
   require rival.size == edges.size, rival.last() == edges.last()
   claim wins(costs, edges, rival)
 
-  path_has_prefix(costs.tally, limits, rival, 0)
   unfold is_cheapest(costs, limits, edges)
 }
 
-// Gives the path that `has_every_end` promises for a rival's first `count` classes.
+// A rival's first `count` classes are a path too, so `ends` has the place where they end.
 pub proof fn prefix_ends_in(
   tally: Tally,
   limits: Limits,
@@ -44,9 +37,6 @@ pub proof fn prefix_ends_in(
   claim ends.has(rival[count])
 
   path_has_prefix(tally, limits, rival, count)
-  unfold has_every_end(tally, limits, ends, count, first, last)
-  prefix = rival[..count + 1]
-  prove prefix[count] == rival[count]
 }
 
 pub proof fn ends_grow(
@@ -70,8 +60,6 @@ pub proof fn ends_grow(
     }
   } by {
     path_has_prefix(tally, limits, rival, count - 1)
-    prefix_ends_in(tally, limits, starts, count - 1, count - 1, last_start, rival)
-    prove is_allowed(tally, limits, rival[count - 1], rival[count])
   }
 }
 
@@ -95,18 +83,7 @@ pub proof fn counts_run_out(
       rival.size <= count
     }
   } by {
-    if rival.size > count {
-      path_has_prefix(tally, limits, rival, count)
-      prefix_ends_in(
-        tally,
-        limits,
-        [],
-        count,
-        first,
-        tally.keys.size - max(fewest - count, 0),
-        rival,
-      )
-    }
+    if rival.size > count { path_has_prefix(tally, limits, rival, count) }
   }
 }
 
@@ -125,9 +102,6 @@ pub proof fn counts_grow(
   require has_every_end(tally, limits, ends, count, first, tally.keys.size - max(fewest - count, 0))
   require not ends.has(tally.keys.size) or (found.last() is some(edges) and edges.size == count + 1)
   claim has_every_count(tally, limits, found, fewest, count)
-
-  unfold has_every_count(tally, limits, before, fewest, count - 1)
-  unfold has_every_end(tally, limits, ends, count, first, tally.keys.size - max(fewest - count, 0))
 }
 
 // If two numbers of classes are possible, so is each between.
@@ -149,25 +123,8 @@ pub proof fn counts_are_consecutive(
 
   require 1 <= fewest, most <= tally.keys.size
   claim every i in 1..found.size { found[i].size == found[i - 1].size + 1 } by {
-    between = spliced(found[i - 1], found[i], 0)
     splice_adds_class(tally, limits, found[i - 1], found[i], 0)
-    has_count_of(tally, limits, found, fewest, most, between)
   }
-}
-
-pub proof fn has_count_of(
-  tally: Tally,
-  limits: Limits,
-  found: [List<Int>],
-  fewest: Int,
-  most: Int,
-  rival: [Int],
-) {
-  require has_every_count(tally, limits, found, fewest, most), most <= tally.keys.size
-  require is_division(tally, limits, rival), fewest <= rival.size - 1 <= most
-  claim any edges in found { edges.size == rival.size }
-
-  unfold has_every_count(tally, limits, found, fewest, most)
 }
 
 // Follows the division with more classes until one of them lies within a class of the other, and
@@ -190,10 +147,8 @@ proof fn splice_adds_class(tally: Tally, limits: Limits, fewer: [Int], more: [In
   claim is_division(tally, limits, spliced(fewer, more, at))
   claim spliced(fewer, more, at).size == fewer.size + 1
 
-  prove is_allowed(tally, limits, more[at + 1], more[at + 2])
-  prove is_allowed(tally, limits, fewer[at], fewer[at + 1])
-
   if more[at + 2] <= fewer[at + 1] {
+    // The one new class is between two allowed ones in size.
     sizes.allows_between(tally, limits, fewer[at], more[at + 1], more[at + 2], fewer[at + 1])
   } else {
     splice_adds_class(tally, limits, fewer, more, at + 1)

@@ -20,13 +20,14 @@ pub proof fn quadrangle(
 
   outer = representative(items, outer_low, outer_high, measure)
   inner = representative(items, low, high, measure)
-  unfold cost(items, outer_low, outer_high, measure)
   unfold cost(items, low, high, measure)
   representative_is_in_range(items, outer_low, outer_high, measure)
   representative_is_in_range(items, low, high, measure)
   scaling_keeps_order(high, outer_high, parts(items))
   points_are_shared(items, measure, outer_low, low, high, outer_high, parts(items), outer, inner)
   representative_is_best(items, outer_low, high, measure, min(outer, inner))
+
+  // The same goes for the higher class.
   representative_is_best(items, low, outer_high, measure, max(outer, inner))
 }
 
@@ -61,8 +62,6 @@ proof fn points_are_shared(
       outer,
       inner,
     )
-    scaling_keeps_order(item.key, low, scale)
-    scaling_keeps_order(item.key, high, scale)
     nearer_costs_less(item.weight, scale * item.key - inner, scale * item.key - outer, measure)
   }
 }
@@ -72,10 +71,6 @@ proof fn nearer_costs_less(item_weight: Int, near: Int, far: Int, measure: Measu
   claim if 0 <= near <= far or far <= near <= 0 {
     item_weight * looseness(near, measure) <= item_weight * looseness(far, measure)
   }
-
-  prove if 0 <= near <= far or far <= near <= 0 {
-    looseness(near, measure) <= looseness(far, measure)
-  }
 }
 
 pub proof fn moment_is_in_range(items: [Item], low: Int, high: Int) {
@@ -84,11 +79,7 @@ pub proof fn moment_is_in_range(items: [Item], low: Int, high: Int) {
     <= moment(items, low, high)
     <= weight(items, low, high) * high
 
-  if items.last() is some(item) {
-    moment_is_in_range(items[..items.size - 1], low, high)
-    scaling_keeps_order(low, item.key, item.weight)
-    scaling_keeps_order(item.key, high, item.weight)
-  }
+  if items.last() is some(item) { moment_is_in_range(items[..items.size - 1], low, high) }
 }
 
 pub proof fn representative_is_in_range(items: [Item], low: Int, high: Int, measure: Measure) {
@@ -103,14 +94,6 @@ pub proof fn representative_is_in_range(items: [Item], low: Int, high: Int, meas
     mean_is_exact(items, low, high)
     moment_is_in_range(items, low, high)
     scaling_keeps_order(class_weight * low, moment(items, low, high), parts(items))
-    scaling_keeps_order(moment(items, low, high), class_weight * high, parts(items))
-    scaling_keeps_order(point, parts(items) * low, class_weight)
-    scaling_keeps_order(point, parts(items) * high, class_weight)
-  } else {
-    unfold representative(items, low, high, measure)
-    scaling_keeps_order(low, high, parts(items))
-    scaling_keeps_order(low, median(items, low, high), parts(items))
-    scaling_keeps_order(median(items, low, high), high, parts(items))
   }
 }
 
@@ -126,7 +109,6 @@ pub proof fn representative_is_best(
   claim cost(items, low, high, measure)
     <= cost_around(items, low, high, measure, parts(items), point)
 
-  unfold cost(items, low, high, measure)
   best = representative(items, low, high, measure)
   class_weight = weight(items, low, high)
   if measure is :mean {
@@ -135,15 +117,12 @@ pub proof fn representative_is_best(
     squares_expand(items, low, high, parts(items), point)
     mean_is_best(moment(items, low, high), class_weight, parts(items), best, point)
   } else {
-    unfold representative(items, low, high, measure)
     key = if measure is :median { median(items, low, high) } else { high }
 
     // The point moves away from the items up to `last`, and toward the others, or the reverse.
     last = if point >= best { key } else { key - 1 }
     moving_the_point(items, low, last, high, measure, parts(items), key, point)
-    prove (point - best) * (2 * weight(items, low, last) - class_weight) >= 0 by {
-      prove weight(items, low, low - 1) == 0
-    }
+    prove (point - best) * (2 * weight(items, low, last) - class_weight) >= 0
   }
 }
 
@@ -152,7 +131,6 @@ proof fn mean_is_best(s: Int, w: Int, scale: Int, mean: Int, point: Int) {
   claim mean * mean * w - 2 * scale * mean * s <= point * point * w - 2 * scale * point * s
 
   multiply_both_sides(mean * w, s * scale, point - mean)
-  mul_nonnegative((point - mean) * (point - mean), w)
 }
 
 proof fn moving_the_point(
@@ -179,11 +157,9 @@ proof fn moving_the_point(
       == weight(rest, low, last) + if low <= item.key <= last { item.weight } else { 0 }
     prove weight(items, low, high)
       == weight(rest, low, high) + if low <= item.key <= high { item.weight } else { 0 }
-    scaling_keeps_order(item.key, key, scale)
     extra = looseness(scale * item.key - point, measure)
       - looseness(scale * item.key - scale * key, measure)
     least = if item.key <= last { point - scale * key } else { scale * key - point }
     mul_monotonic(least, extra, item.weight)
-    cases low <= item.key <= high, item.key <= last
   }
 }

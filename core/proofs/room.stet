@@ -22,7 +22,6 @@ proof fn squares_are_positive(items: [meaning.Item], low: Int, high: Int, center
   claim squares_about(items, low, high, center) >= 0
 
   meaning.squares_expand(items, low, high, 1, center)
-  meaning.cost_is_positive(items, low, high, :mean, 1, center)
 }
 
 proof fn squares_grow(tally: Tally, center: Int, start: Int, end: Int) {
@@ -52,7 +51,6 @@ proof fn squares_are_limited(tally: Tally, center: Int) {
 
   squares_grow(tally, center, 0, size)
   if size > 0 {
-    unfold squares_below(tally, center, size)
     tally.adds_up(0, size)
     meaning.squares_are_limited(tally.source, tally.keys[0], tally.keys[size - 1])
     if weight > 0 {
@@ -68,12 +66,6 @@ proof fn squares_are_limited(tally: Tally, center: Int) {
 proof fn center_is_closer(moment: Int, weight: Int, center: Int) {
   require weight > 0, center == moment / weight
   claim center * center * weight <= 2 * center * moment
-
-  if moment >= 0 {
-    mul_nonnegative(center, 2 * moment - center * weight)
-  } else {
-    mul_nonnegative(-center, center * weight - 2 * moment)
-  }
 }
 
 proof fn scale_fits(sum: Integer, bits: Int) {
@@ -93,15 +85,12 @@ proof fn scale_fits(sum: Integer, bits: Int) {
     pow2_of_sum(score_bits, bits - score_bits)
     prove pow2(score_bits) == 1 << score_bits
       and pow2(bits - score_bits) == 1 << (bits - score_bits)
-    prove is_scale(total, 1, bits - score_bits)
   } else {
     pow2_of_sum(half, half)
     pow2_of_sum(bits, 2 * half)
     pow2_grows(bits + 2 * half, score_bits)
     mul_monotonic(total, pow2(bits), pow2(2 * half))
     prove pow2(score_bits) == 1 << score_bits and pow2(half) == 1 << half
-    multiply_both_sides(pow2(2 * half), (1 << half) * (1 << half), total)
-    prove is_scale(total, 1 << half, 0)
   }
 }
 
@@ -157,9 +146,7 @@ proof fn scaled_square_fits(
   claim value * value <= (1 << score_bits) * weight * (1 << shift)
   claim 0 <= value < weight * (1 << 64)
 
-  mul_monotonic(moment * moment, squares * weight, magnifier * magnifier)
   mul_monotonic(squares, total, magnifier * magnifier * weight)
-  mul_monotonic(total * magnifier * magnifier, (1 << score_bits) * (1 << shift), weight)
   product_grows(weight * (1 << 64), 1 << 64, value, value)
 }
 
@@ -198,9 +185,7 @@ pub proof fn Squares.sum_fits(
   require @has_room(tally, first, 0, start), @has_room(tally, last, start, end)
   claim first.can_add(last)
 
-  unfold @is_for(tally)
   squares_grow(tally, @center, end, tally.keys.size)
   total = squares_below(tally, @center, tally.keys.size)
   mul_monotonic(squares_below(tally, @center, end), total, @magnifier * @magnifier)
-  scaling_keeps_order(-(first.low + last.low + end), 1 << score_bits, 1 << @shift)
 }

@@ -37,14 +37,10 @@ proof fn span_has_edges(tally: Tally, limits: Limits, spans: [Span], at: Int) {
   claim is_allowed(tally, limits, start, end) and (at > 0 or start == 0)
   claim tally.keys.get(start) == spans[at].low and tally.keys.get(end - 1) == spans[at].high
 
-  unfold meaning.is_division(tally.source, spans, limits)
   spans_rise(spans)
   tally.has_every_key()
   prove every span in spans { tally.keys.has(span.low) and tally.keys.has(span.high) }
-  after = index_of(tally, spans[at].high) + 1
-  if after < tally.keys.size { key_is_covered(tally, limits, spans, after) }
   key_is_covered(tally, limits, spans, 0)
-  prove end == after
   tally.adds_up(start, end)
 }
 
@@ -52,9 +48,7 @@ proof fn key_is_covered(tally: Tally, limits: Limits, spans: [Span], at: Int) {
   require meaning.is_division(tally.source, spans, limits), 0 <= at < tally.keys.size
   claim any span in spans { span.low <= tally.keys[at] <= span.high }
 
-  unfold meaning.is_division(tally.source, spans, limits)
   tally.has_every_key()
-  prove meaning.has_key(tally.source, tally.keys[at])
 }
 
 proof fn spans_have_edges(tally: Tally, limits: Limits, spans: [Span]) {
@@ -64,7 +58,6 @@ proof fn spans_have_edges(tally: Tally, limits: Limits, spans: [Span]) {
   claim has_spans(tally, edges_of(tally, spans), spans)
 
   edges = edges_of(tally, spans)
-  prove spans.size > 0 by { unfold meaning.is_division(tally.source, spans, limits) }
   span_has_edges(tally, limits, spans, 0)
   prove every i in 1..edges.size {
     is_allowed(tally, limits, edges[i - 1], edges[i])
@@ -73,8 +66,6 @@ proof fn spans_have_edges(tally: Tally, limits: Limits, spans: [Span]) {
   } by {
     span_has_edges(tally, limits, spans, i - 1)
   }
-
-  path_has_prefix(tally, limits, edges, spans.size)
 }
 
 pub proof fn edges_have_spans(tally: Tally, limits: Limits, edges: [Int], spans: [Span]) {
@@ -83,7 +74,6 @@ pub proof fn edges_have_spans(tally: Tally, limits: Limits, edges: [Int], spans:
 
   tally.has_every_key()
   prove every i, span in spans { meaning.is_allowed(tally.source, span, limits) } by {
-    prove is_allowed(tally, limits, edges[i], edges[i + 1])
     tally.adds_up(edges[i], edges[i + 1])
   }
 
@@ -99,11 +89,7 @@ proof fn edges_cover(tally: Tally, edges: [Int], spans: [Span], at: Int, count: 
   decreases count
   claim at < tally.keys.size and any span in spans { span.low <= tally.keys[at] <= span.high }
 
-  if at < edges[count - 1] {
-    edges_cover(tally, edges, spans, at, count - 1)
-  } else {
-    prove spans[count - 1].low <= tally.keys[at] <= spans[count - 1].high
-  }
+  if at < edges[count - 1] { edges_cover(tally, edges, spans, at, count - 1) }
 }
 
 pub proof fn classes_need_keys(tally: Tally, limits: Limits) {
@@ -138,7 +124,6 @@ pub proof fn possible_counts_are_found(
     }
   } by {
     spans_have_edges(tally, limits, spans)
-    has_count_of(tally, limits, found, fewest, most, edges_of(tally, spans))
   }
 }
 
@@ -149,8 +134,6 @@ proof fn spans_cost_the_same(costs: Costs, edges: [Int], spans: [Span]) {
 
   if spans.size > 0 {
     spans_cost_the_same(costs, edges[..spans.size], spans[..spans.size - 1])
-    unfold cost(costs, edges)
-    unfold costs.of(edges[spans.size - 1], edges[spans.size])
   }
 }
 
@@ -162,7 +145,6 @@ proof fn spans_win(costs: Costs, edges: [Int], spans: [Span], rival_edges: [Int]
   claim meaning.wins(costs.tally.source, spans, rival, costs.chosen_measure())
 
   spans_cost_the_same(costs, edges, spans)
-  spans_cost_the_same(costs, rival_edges, rival)
   prove every i in 0..spans.size {
     (edges[i] <= rival_edges[i]) == (spans[i].low <= rival[i].low)
       and (edges[i] == rival_edges[i]) == (spans[i].low == rival[i].low)

@@ -33,10 +33,7 @@ proof fn squares_of_class(tally: Tally, center: Int, start: Int, end: Int) {
   claim squares_below(tally, center, end) - squares_below(tally, center, start)
     == squares_about(tally.source, tally.keys[start], tally.keys[end - 1], center)
 
-  unfold squares_below(tally, center, start)
-  unfold squares_below(tally, center, end)
   if start > 0 {
-    tally.skips_no_key(start)
     meaning.totals_split(
       tally.source,
       tally.keys[0],
@@ -74,9 +71,6 @@ proof fn Squares.has_cost(self, tally: Tally, start: Int, end: Int) {
   tally.adds_up(start, end)
   squares_of_class(tally, @center, start, end)
   meaning.cost_from_mean(tally.source, low, high)
-  prove (@below[end].value() - @below[start].value()) * tally.weight(start, end) - moment * moment
-    == meaning.squares(tally.source, low, high) * tally.weight(start, end)
-      - meaning.moment(tally.source, low, high) * meaning.moment(tally.source, low, high)
 }
 
 // The score of any classes that cover the keys `start..end` and have this cost, times `score_unit`.
@@ -94,9 +88,6 @@ pub spec fn Squares.score_unit(self, tally: Tally) -> Int {
 pub proof fn Squares.score_follows_cost(self, tally: Tally, end: Int, lower: Int, higher: Int) {
   require @is_for(tally)
   claim (lower < higher) == (@true_score(tally, 0, end, lower) < @true_score(tally, 0, end, higher))
-
-  unfold @is_for(tally)
-  scaling_keeps_order(lower, higher, @magnifier * @magnifier)
 }
 
 // A class's score is -S^2 / W, scaled.
@@ -134,8 +125,5 @@ proof fn bounds_rescale(
   require bounds.has_ratio(square, weight * divisor)
   claim bounds.has_ratio(top, unit * divisor)
 
-  scaling_keeps_order(bounds.low * weight * divisor, square, unit)
   scaling_keeps_order(bounds.high * weight * divisor, square, unit)
-  scaling_keeps_order(bounds.low * unit * divisor, top, weight)
-  scaling_keeps_order(bounds.high * unit * divisor, top, weight)
 }

@@ -2,20 +2,6 @@
 
 part of subtotal
 
-proof fn Subtotal.has_common_denominator(
-  self,
-  before: Subtotal,
-  cost: Cost,
-  ours: Int,
-  theirs: Int,
-) {
-  require @count == before.count + 1
-  require @numerator.value() == before.numerator.value() * ours + cost.numerator.value() * theirs
-  require @denominator.value() == before.denominator.value() * ours
-  require @denominator.value() == theirs * cost.denominator
-  claim @is_sum(before, cost)
-}
-
 pub proof fn Subtotal.adds_numerators(
   self,
   before: Subtotal,
@@ -28,10 +14,7 @@ pub proof fn Subtotal.adds_numerators(
   require cost.numerator.value() * bottom == cost_top * cost.denominator
   claim @is_ratio(before_top + cost_top, bottom)
 
-  unfold before.is_ratio(before_top, bottom)
   (numerator, denominator) = (before.numerator.value(), before.denominator.value())
-  multiply_both_sides(numerator * bottom, before_top * denominator, cost.denominator)
-  multiply_both_sides(cost.numerator.value() * bottom, cost_top * cost.denominator, denominator)
   top = numerator * cost.denominator + cost.numerator.value() * denominator
   @has_equal_ratio(top, denominator * cost.denominator, before_top + cost_top, bottom)
 }
@@ -50,12 +33,4 @@ pub proof fn Subtotal.compares_numerators(
 ) {
   require @is_ratio(top, bottom), other.is_ratio(other_top, bottom)
   claim @is_below(other) == (top < other_top)
-
-  unfold @is_ratio(top, bottom)
-  unfold other.is_ratio(other_top, bottom)
-  (ours, theirs) = (@denominator.value(), other.denominator.value())
-  multiply_both_sides(@numerator.value() * bottom, top * ours, theirs)
-  multiply_both_sides(other.numerator.value() * bottom, other_top * theirs, ours)
-  scaling_keeps_order(@numerator.value() * theirs, other.numerator.value() * ours, bottom)
-  scaling_keeps_order(top, other_top, ours * theirs)
 }

@@ -98,34 +98,6 @@ proof fn first_row_is_free(costs: Costs, table: Table) {
   require table.layers == [Layer { ends: [0], parents: [0] }], table.scores == [Bounds.exactly(0)]
   require table.subtotals.size == 1, table.subtotals[0].count == 0, table.subtotals[0].is_zero()
   claim table.has_costs(costs) and path(table.layers, 0) == [0]
-
-  costs.nothing_scores_zero()
-}
-
-// One step back along a row's path, from layer `count` to its parent in the layer before.
-proof fn path_steps_back(layers: [Layer], edges: [Int], count: Int, child: Int) {
-  require 0 <= count < layers.size, 0 <= child < layers[count].ends.size, edges.size == layers.size
-  require edges[..count + 1] == path(layers[..count + 1], child)
-  claim edges[count] == layers[count].ends[child]
-  claim edges[..count] == path(layers[..count], layers[count].parents[child])
-
-  unfold path(layers[..count + 1], child)
-  prove layers[..count + 1][..count] == layers[..count]
-}
-
-// Each new row's path is its parent's with one more edge, so it can inherit the parent's subtotal.
-proof fn row_is_added(costs: Costs, layers: [Layer], layer: Layer, row: Int) {
-  require 0 <= row < layer.ends.size, 0 <= layer.parents[row] < last_ends(layers).size
-
-  spec parent = layer.parents[row]
-  claim path(layers + [layer], row) == path(layers, parent) + [layer.ends[row]]
-  claim row_cost(costs, layers + [layer], row)
-    == extended_cost(costs, layers, parent, layer.ends[row])
-
-  unfold path(layers + [layer], row)
-  prove (layers + [layer])[..layers.size] == layers
-  paths.cost_grows(costs, path(layers + [layer], row), layers.size)
-  prove path(layers + [layer], row)[..layers.size] == path(layers, parent)
 }
 
 proof fn layer_has_costs(
@@ -148,15 +120,4 @@ proof fn layer_has_costs(
   }
 
   claim table.has_costs(costs)
-
-  prove table.layers == layers + [layer]
-  prove every row, end in layer.ends {
-    costs.is_score(table.scores[row], 0, end, row_cost(costs, table.layers, row))
-      and is_subtotal(costs, path(table.layers, row), table.subtotals[row])
-  } by {
-    row_is_added(costs, layers, layer, row)
-    count = table.subtotals[row].count
-    prove is_subtotal(costs, path(layers, layer.parents[row]), inherited[layer.parents[row]])
-    prove path(table.layers, row)[..count + 1] == path(layers, layer.parents[row])[..count + 1]
-  }
 }

@@ -28,10 +28,6 @@ proof fn empty_tally(below: [Totals]) {
 proof fn tally_takes_key(source: [Item], keys: [Int], below: [Totals], totals: Totals, key: Int) {
   require is_tally_of(source, keys, below + [totals]), not keys.has(key)
   claim is_tally_of(source, keys + [key], below + [totals] + [totals])
-
-  unfold is_tally_of(source, keys, below + [totals])
-  prove every item in source { item.key != key }
-  prove adds_key(source, key, totals, totals)
 }
 
 proof fn tally_takes_item(
@@ -48,43 +44,23 @@ proof fn tally_takes_item(
   require after.moment == before.moment + item.weight * item.key
   claim is_tally_of(source + [item], keys, below + [after])
 
-  unfold is_tally_of(source, keys, below + [before])
-  was = below + [before]
   now = below + [after]
-  prove every i, key in keys { adds_key(source + [item], key, now[i], now[i + 1]) } by {
-    prove adds_key(source, key, was[i], was[i + 1])
-    unfold adds_key(source, key, was[i], was[i + 1])
-    unfold adds_key(source + [item], key, now[i], now[i + 1])
-  }
+  prove every i, key in keys { adds_key(source + [item], key, now[i], now[i + 1]) }
 }
 
 proof fn tally_ignores_order(a: [Item], b: [Item], keys: [Int], below: [Totals]) {
   require is_permutation(a, b), is_tally_of(a, keys, below)
   claim is_tally_of(b, keys, below)
-
-  unfold is_tally_of(a, keys, below)
-  prove every i, key in keys { adds_key(b, key, below[i], below[i + 1]) } by {
-    meaning.totals_ignore_order(a, b, key, key)
-    prove adds_key(a, key, below[i], below[i + 1])
-  }
 }
 
 pub proof fn Tally.has_every_key(self) {
   claim every item in @source { @keys.has(item.key) }
   claim every key in @keys { meaning.has_key(@source, key) }
-
-  unfold is_tally_of(@source, @keys, @below)
-  prove every i, key in @keys { meaning.has_key(@source, key) } by {
-    prove adds_key(@source, key, @below[i], @below[i + 1])
-    meaning.counted_key_is_there(@source, key)
-  }
 }
 
 pub proof fn Tally.skips_no_key(self, at: Int) {
   require 0 < at < @keys.size
   claim meaning.is_gap(@source, @keys[at - 1], @keys[at])
-
-  @has_every_key()
 }
 
 pub proof fn Tally.adds_up(self, start: Int, end: Int) {
@@ -95,11 +71,10 @@ pub proof fn Tally.adds_up(self, start: Int, end: Int) {
   claim @below[end].moment - @below[start].moment
     == meaning.moment(@source, @keys[start], @keys[end - 1])
 
-  unfold is_tally_of(@source, @keys, @below)
   prove adds_key(@source, @keys[end - 1], @below[end - 1], @below[end])
+
   if end > start + 1 {
     @adds_up(start, end - 1)
-    @skips_no_key(end - 1)
     meaning.totals_split(@source, @keys[start], @keys[end - 2], @keys[end - 1], @keys[end - 1])
   }
 }
@@ -115,7 +90,6 @@ proof fn Tally.has_median_at(self, start: Int, middle: Int, end: Int) {
   if middle > start {
     @adds_up(start, middle)
     @skips_no_key(middle)
-    meaning.gap_has_no_weight(@source, @keys[start], @keys[middle - 1], @keys[middle])
   }
 
   meaning.median_is_unique(@source, @keys[start], @keys[end - 1], @keys[middle])
