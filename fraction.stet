@@ -4,6 +4,8 @@ pub module
 
 part proofs/fraction
 
+must only panic explicitly
+
 import big { Integer }
 
 // A fraction is always in its lowest terms, with a positive denominator, so `==` compares values.

@@ -47,6 +47,7 @@ pub fn Bounds.of_square_over(value: i128, divisor: Int, shift: Int) -> Bounds {
   claim result.low * divisor * (1 << shift) <= value * value
   claim result.high * divisor * (1 << shift) >= value * value
   claim 0 <= result.low <= result.high <= result.low + 1
+  claim never panics
 
   // value^2 / divisor is quotient * (value + remainder) + remainder^2 / divisor.
   (quotient, remainder) = divide(value, divisor)
