@@ -12,6 +12,5 @@
 5. The order of my items never changes the breaks.
 
 ## Other rules
-- Of the divisions that cost the same, the one whose last class starts lowest wins, then the one whose class before that starts lowest, and so on.
 - If several keys of a class are medians, the lowest represents it.
 - An item of weight 0 costs nothing, but is put in a class and counts as one of its items. A class that weighs nothing has its lowest key as its mean and its median.

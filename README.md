@@ -64,16 +64,30 @@ For a longer example, build demo/main.stet with `stet build demo/main.stet -o tm
 For n distinct keys and k classes, time grows as k n log n, and memory as k n. A million distinct keys in ten classes take from 2 to 17 seconds, depending on the measure and the data, and about 500 MB. bench/main.stet measures the time.
 
 ## What's proved
-These hold whenever a call returns an answer.
-- Every item is in exactly one class, and its key is in that class's range. The ranges rise and don't overlap, so equal keys share a class. (The proof covers the item types and key functions that this folder's programs use.)
-- `divide` returns the number of classes that you asked for, and `compare` never more than its maximum.
-- Each class's number of items, and the weight that it reports, are within your limits.
+These hold for every measure, any limits, and any keys and weights.
+- **No other division into that many consecutive classes, within your limits, costs less.** Of those that cost the same, you get the one whose last class starts lowest, then the class before that, and so on.
+- **A request is refused only if no division meets it,** and the Problem is the one that's listed above. `Values.weighted` fails just when a weight is negative or their sum is too large.
+- **Every item is in exactly one class.** A class has all the items from its `low` to its `high`, and those are keys of its members. The ranges rise and don't overlap, so equal keys share a class.
+- **You get the number of classes that you asked for, each within your limits.** A class's weight is the sum of its members' weights.
+- **Representatives, costs and totals are exactly those in the table of measures.** No whole number would represent a class at a lower cost, where under `:maximum` it can't be below the class's keys.
+- **`compare` lists every possible count up to its maximum, once and in rising order.** The counts are consecutive, and each gain is the cost with one class fewer, less its own.
+- **The same items in another order get the same breaks.**
+- **`divide` and `compare` always end, and no index or arithmetic in this package goes out of range.**
 
-Three steps of the arithmetic that compares costs are proved too: bounding a square, comparing bounds, and adding and comparing exact subtotals.
+The claims are at the top of each function in breaks.stet, with their terms in promises.stet. core/meaning.stet defines a cost and a division from the items alone, so read those three to check what's promised. The lemmas are in proofs/ and core/proofs/.
+
+### Where the proofs stop
+- They take Stet's own libraries at their word, for sorting and big integers. They don't rule out a panic inside those, or running out of memory.
+- What `Values.of` and `Values.weighted` record or refuse is proved for the item types and functions that this folder's programs use. All that follows from a `Values` is proved for any.
+- `gcd` on big integers isn't proved, so each time that a fraction is reduced, the common factor is checked at run time, and a wrong one panics. The other four calls of `panic` are for a zero divisor or an oversized remainder, which no input should cause.
+- `Fraction(a, b)` and `Fraction.from_big` check at run time that the denominator is positive, and `breaks()` that the division has a class.
 
 ## What's only tested
-- No other division costs less, and a request is refused only if no division meets it.
-- Each class's weight, representative and cost are right, and so are the gains.
-- The order of the items doesn't change the breaks.
+- A Fraction is in its lowest terms, so that `==` compares values. Its value, `add`, `sub` and `compare` are proved, but not its text, `to_fixed`, `to_float` or `to_int`.
+- A class's members are in order of key and then of position.
+- A limit that you leave out rules nothing out, and each Problem has the right message.
+- With no minimum size, a gain is never negative. With any limits, it's never larger than the one before.
 
-The tests compare whole answers with a model that tries every division of small inputs, and with the textbook algorithm on dozens of keys. They include exact ties, and the largest keys and weights. Indexes and overflow are checked at run time where they aren't proved.
+Time and memory are only measured.
+
+The tests also check the proved rules, in case a definition is wrong. They compare whole answers with a model that tries every division of small inputs, and with the textbook algorithm on dozens of keys, under limits on both items and weight. They include exact ties, and the largest keys and weights.

@@ -4,6 +4,7 @@
 // together cost no more than a..d and b..c. So when the last class ends later, its best start is
 // never earlier, and a layer over n keys takes n log n comparisons and not n^2. Size limits keep
 // that true, since if they allow a..d and b..c, they allow the other two.
+// proofs/quadrangle.stet and proofs/narrowing.stet prove these.
 
 part proofs/cheapest, proofs/narrowing, proofs/table
 
