@@ -70,6 +70,7 @@ expect plain([5, 5, 5, 6]).divide(each(3, Int.max_value()), :mean) fails :too_fe
 expect plain([]).divide(1, :mean) fails :too_few_keys(0)
 expect weighted([(1, 1), (2, -1)]) fails :negative_weight(1)
 expect weighted([(1, Int.max_value()), (2, 1)]) fails :too_heavy
+expect weighted([(1, Int.max_value()), (2, 1), (3, -1)]) fails :negative_weight(2)
 expect "{Problem.too_few_keys(1)}" == "too many classes for 1 distinct key"
 expect "{Problem.negative_weight(4)}" == "the item at position 4 has a negative weight"
 expect "{Problem.too_heavy}" == "the weights add up to more than 9223372036854775807"
