@@ -92,11 +92,13 @@ pub fn Values.weighted<Item>(items: [Item], key: fn(Item) -> Int, weight: fn(Ite
   }
 
   claim fails == (items.any(item => weight(item) < 0) or items.sum(weight) > Int.max_value())
-  claim if fails :negative_weight(position) {
-    items.get(position) is some(item) and weight(item) < 0
+  claim if fails problem {
+    match problem {
+      :negative_weight(position) => items.find_where(item => weight(item) < 0) == position
+      :too_heavy => items.all(item => weight(item) >= 0) and items.sum(weight) > Int.max_value()
+      :no_classes | :too_few_keys(_) | :limits_unmet => false
+    }
   }
-
-  claim if fails :too_heavy { items.sum(item => max(weight(item), 0)) > Int.max_value() }
 
   var entries = List<Entry>(), total = 0
   for position, item in items {
