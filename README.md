@@ -59,7 +59,7 @@ For a longer example, build demo/main.stet with `stet build demo/main.stet -o tm
 - **A Division** has its `classes` in rising order, their total `cost`, and `breaks()`, the lowest key of each class after the first.
 - **A Class** has its `low` and `high` keys, its `members` as positions in your list, and its `weight`, `representative` and `cost`.
 - **A Fraction** holds each cost, representative and gain exactly. It prints as `7` or `7/2`, and has `to_fixed(places)`, `to_float()`, `to_int()`, `add`, `sub` and `compare`.
-- **A Problem** is what a call fails with: `:negative_weight(position)`, `:too_heavy` if the weights' sum doesn't fit in an Int, `:no_classes` for a count below 1, `:too_few_keys(distinct)` or `:limits_unmet`. Any Int can be a key.
+- **A Problem** is what a call fails with: `:negative_weight(position)` for the first weight below 0, `:too_heavy` if there's none and the weights' sum doesn't fit in an Int, `:no_classes` for a count below 1, `:too_few_keys(distinct)` or `:limits_unmet`. Any Int can be a key.
 
 For n distinct keys and k classes, time grows as k n log n, and memory as k n. A million distinct keys in ten classes take from 2 to 17 seconds, depending on the measure and the data, and about 500 MB. bench/main.stet measures the time.
 

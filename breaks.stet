@@ -26,8 +26,8 @@ pub type Measure = costs.Measure
 // Bounds on each class: `min_items`, `max_items`, `min_weight` and `max_weight`, all optional.
 pub type Limits = sizes.Limits
 
-// - negative_weight: the item at that position weighs less than 0
-// - too_heavy: the weights add up to more than an Int holds
+// - negative_weight: the item at that position is the first that weighs less than 0
+// - too_heavy: no weight is negative, but they add up to more than an Int holds
 // - no_classes: fewer than one class was asked for
 // - too_few_keys: there are only that many distinct keys, and each class needs one
 // - limits_unmet: every division has a class that's too small or too large
@@ -100,13 +100,14 @@ pub fn Values.weighted<Item>(items: [Item], key: fn(Item) -> Int, weight: fn(Ite
     }
   }
 
-  var entries = List<Entry>(), total = 0
+  var entries = List<Entry>(), total = i128(0)
   for position, item in items {
     item_weight = Weight.of(weight(item)) else fail :negative_weight(position)
-    total = total.checked_add(item_weight) else fail :too_heavy
+    total += item_weight
     entries.push(Entry { key: key(item), weight: item_weight, position })
   }
 
+  if total > Int.max_value() { fail :too_heavy }
   Values.from_entries(entries)
 }
 
