@@ -1,6 +1,6 @@
-// Checks that time grows about in step with the number of classes.
+// Checks that time grows about in step with the number of classes, for each call and measure.
 
-import breaks { Values }
+import breaks { Limits, Measure, Values }
 import random
 import tasks
 
@@ -11,14 +11,51 @@ const many_classes = 512
 // How many times longer each of many classes may take than each of a few.
 const slack = 3
 
-// Only the second call is judged by its CPU time, so a busy machine can't make this false.
-fn keeps_pace(work: fn(Int)) -> Bool {
+// CPU time is sampled, so a shorter limit isn't reliable.
+const shortest_limit = 500ms
+
+// Large, unrelated weights give the longest exact totals, and weights of 0 give many ties.
+type Weights = equal | small | large | large_or_zero
+
+type Call = divide | divide_within_limits | compare
+
+fn sample(weights: Weights) -> Values {
+  var rng = random.new(1)
+  items = List.filled_by(
+    item_count,
+    _ => (
+      rng.below(1_000_000),
+      match weights {
+        :equal => 1
+        :small => rng.below(4)
+        :large_or_zero if rng.below(3) == 0 => 0
+        :large | :large_or_zero => rng.below(Int.max_value() / item_count)
+      },
+    ),
+  )
+
+  Values.weighted(items, item => item.0, item => item.1)
+}
+
+fn Call.run(self, values: Values, count: Int, measure: Measure) {
+  match self {
+    :divide => _ = values.divide(count, measure)
+    :divide_within_limits => _ = values.divide(count, measure, Limits { min_items: 2 })
+    :compare => _ = values.compare(count, measure)
+  }
+}
+
+// The few classes are timed by the clock and the many by CPU time, so a busy machine only helps.
+fn Call.keeps_pace(self, values: Values, measure: Measure) -> Bool {
   start = Clock.monotonic()
-  work(few_classes)
+  @run(values, few_classes, measure)
   allowed = (Clock.monotonic() - start) * (slack * many_classes / few_classes)
 
-  limits = tasks.Limits { cpu: :total(allowed) }
-  tasks.isolated(limits: limits, () => work(many_classes)) catch tasks.StopReport(_) {
+  limits = tasks.Limits { cpu: :total(max(allowed, shortest_limit)) }
+  tasks.isolated(
+    limits: limits,
+    () => @run(values, many_classes, measure),
+  ) catch tasks.StopReport(_) {
     return false
   }
 
@@ -26,20 +63,18 @@ fn keeps_pace(work: fn(Int)) -> Bool {
 }
 
 fn main() -> u8 {
-  var rng = random.new(1)
-  items = List.filled_by(item_count, _ => (rng.below(1_000_000), rng.below(1_000_000_000_000)))
-  heavy = Values.weighted(items, item => item.0, item => item.1)
-  sparse = Values.weighted(items, item => item.0, item => if item.0 % 3 == 0 { 0 } else { item.1 })
+  var has_failed = false
+  for weights in Weights.all {
+    values = sample(weights)
+    for measure in Measure.all {
+      for call in Call.all {
+        if not call.keeps_pace(values, measure) {
+          Log.line("{call.name} is too slow for the {measure.name} with {weights.name} weights")
+          has_failed = true
+        }
+      }
+    }
+  }
 
-  compares = keeps_pace(count => {
-    _ = heavy.compare(count, :mean) catch e { panic("{e}") }
-  })
-
-  divides = keeps_pace(count => {
-    _ = sparse.divide(count, :mean) catch e { panic("{e}") }
-  })
-
-  if not compares { Log.line("compare is too slow") }
-  if not divides { Log.line("divide is too slow with weights of 0") }
-  if compares and divides { 0 } else { 1 }
+  if has_failed { 1 } else { 0 }
 }
