@@ -15,6 +15,7 @@ import ./core/meaning
 import ./core/paths
 import ./core/search
 import ./core/sizes
+import ./core/subtotal { Subtotal }
 import ./core/tally { Entry, Tally, Weight }
 import ./fraction
 
@@ -250,9 +251,9 @@ fn Values.division(self, class_costs: Costs, edges: [Int]) -> Division {
     if paths.is_division(@tally, limits, edges) { @is_valid(result, measure, limits) }
   }
 
-  var classes = List<Class>(), cost = fraction.Fraction(0)
+  var classes = List<Class>(), cost = Subtotal()
   for i in 1..edges.size {
-    invariant classes.size == i - 1
+    invariant classes.size == i - 1 and cost.count == i - 1
     invariant classes.flat_map(done => done.members) == @positions[..@tally.items(0, edges[i - 1])]
     invariant every done in classes { @is_class(done, measure) }
     invariant cost.is_ratio(
@@ -267,11 +268,12 @@ fn Values.division(self, class_costs: Costs, edges: [Int]) -> Division {
     }
 
     class = @class(class_costs, edges[i - 1], edges[i])
+    added = class_costs.exact(edges[i - 1], edges[i])
     spec before = cost
-    cost = cost.add(class.cost)
+    cost = cost.plus(added)
     proof cost.adds_numerators(
       before,
-      class.cost,
+      added,
       meaning.total_cost(@items(), spans_of(classes), measure),
       meaning.cost(@items(), class.low, class.high, measure),
       class_costs.unit(),
@@ -287,7 +289,7 @@ fn Values.division(self, class_costs: Costs, edges: [Int]) -> Division {
     paths.edges_have_spans(@tally, limits, edges, spans_of(classes))
   }
 
-  Division { classes, cost }
+  Division { classes, cost: cost.fraction() }
 }
 
 fn Values.class(self, class_costs: Costs, start: Int, end: Int) -> Class {

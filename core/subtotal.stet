@@ -1,8 +1,9 @@
-// Adds up exact costs, for the comparisons that bounds can't settle.
+// Adds up exact costs, for a division's total and for the comparisons that bounds can't settle.
 
 part proofs/subtotal
 
 import big { Integer }
+import ../fraction { Fraction }
 import ./costs { Cost }
 
 // The cost of `count` classes. The denominator is the least common multiple of theirs, which is far
@@ -55,6 +56,18 @@ pub fn Subtotal.is_less(self, other: Subtotal) -> Bool {
   claim result == @is_below(other)
 
   @numerator.mul(other.denominator).compare(other.numerator.mul(@denominator)) < 0
+}
+
+pub fn Subtotal.fraction(self) -> Fraction {
+  claim every top: Int {
+    every bottom: Int {
+      if @is_ratio(top, bottom) { result.is_ratio(top, bottom) }
+    }
+  } by {
+    result.has_equal_ratio(@numerator.value(), @denominator.value(), top, bottom)
+  }
+
+  Fraction.from_big(@numerator, @denominator)
 }
 
 // Returns the quotient and the remainder.

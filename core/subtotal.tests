@@ -1,5 +1,3 @@
-import ../fraction { Fraction }
-
 type Denominator = Int where it > 0
 
 fn add_up(terms: [(Int, Denominator)]) -> (Subtotal, Fraction) {
