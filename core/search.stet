@@ -237,12 +237,7 @@ fn Table.best_parent(edit self, costs: Costs, end: Int, window: Window) -> (Int,
     spec best_cost = extended_cost(costs, @layers, best, end)
     score = @extended_score(costs, row, end)
     proof costs.scores_compare(score, best_score, end, our_cost, best_cost)
-    is_cheaper = score.is_less(best_score) else {
-      ours = exact_cost(costs, @layers, row, end, edit @subtotals[row])
-      theirs = exact_cost(costs, @layers, best, end, edit @subtotals[best])
-      proof ours.compares_numerators(theirs, our_cost, best_cost, costs.unit())
-      ours.is_less(theirs)
-    }
+    is_cheaper = score.is_less(best_score) else @is_cheaper_to_extend(costs, row, best, end)
 
     // Whichever way it was settled, the comparison is exact.
     prove is_cheaper == (our_cost < best_cost)
@@ -272,6 +267,57 @@ inline fn Table.extended_score(self, costs: Costs, row: Int, end: Int) -> Bounds
     costs.of(start, end),
   )
   score
+}
+
+// Compares the exact costs of extending two rows of the last layer to `end`.
+fn Table.is_cheaper_to_extend(edit self, costs: Costs, row: Int, rival: Int, end: Int) -> Bool {
+  proved require @has_costs(costs)
+    and can_extend(costs.tally, @layers, row, row, end)
+    and can_extend(costs.tally, @layers, rival, rival, end)
+
+  spec our_cost = extended_cost(costs, old @layers, row, end)
+  spec their_cost = extended_cost(costs, old @layers, rival, end)
+  claim @layers == old @layers and @has_costs(costs)
+  claim result == (our_cost < their_cost)
+
+  // Rows with one parent differ only in their last two classes. A key of weight 0 makes such rows
+  // tie, so this is too common to add up all of their classes.
+  parents = @layers[@layers.size - 1].parents
+  if @layers.size > 1 and parents[row] == parents[rival] {
+    spec common = row_cost(costs, @layers[..@layers.size - 1], parents[row])
+    ours = cost_after_parent(costs, @layers, row, end)
+    theirs = cost_after_parent(costs, @layers, rival, end)
+    proof ours.compares_numerators(theirs, our_cost - common, their_cost - common, costs.unit())
+    return ours.is_less(theirs)
+  }
+
+  ours = exact_cost(costs, @layers, row, end, edit @subtotals[row])
+  theirs = exact_cost(costs, @layers, rival, end, edit @subtotals[rival])
+  proof ours.compares_numerators(theirs, our_cost, their_cost, costs.unit())
+  ours.is_less(theirs)
+}
+
+// Returns the cost of a row's own class, and of one more that ends at `end`.
+fn cost_after_parent(costs: Costs, layers: [Layer], row: Int, end: Int) -> Subtotal {
+  proved require layers.size > 1
+  proved require is_chain(costs.tally, layers) and can_extend(costs.tally, layers, row, row, end)
+
+  spec parent_cost =
+    row_cost(costs, layers[..layers.size - 1], layers[layers.size - 1].parents[row])
+  claim result.is_ratio(extended_cost(costs, layers, row, end) - parent_cost, costs.unit())
+
+  layer = layers[layers.size - 1]
+  (start, middle) = (layers[layers.size - 2].ends[layer.parents[row]], layer.ends[row])
+  (own, added) = (costs.exact(start, middle), costs.exact(middle, end))
+  empty = Subtotal()
+  one = empty.plus(own)
+  both = one.plus(added)
+  proof {
+    one.adds_numerators(empty, own, 0, costs.of(start, middle), costs.unit())
+    both.adds_numerators(one, added, costs.of(start, middle), costs.of(middle, end), costs.unit())
+  }
+
+  both
 }
 
 // Returns the cost of extending a row of the last layer to `end`. On the way, it completes that
