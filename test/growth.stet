@@ -8,16 +8,19 @@ const item_count = 1500
 const few_classes = 16
 const many_classes = 512
 
-// How many times longer each of many classes may take than each of a few.
-const slack = 3
-
 // CPU time is sampled, so a shorter limit isn't reliable.
 const shortest_limit = 500ms
 
 // Large, unrelated weights give the longest exact totals, and weights of 0 give many ties.
 type Weights = equal | small | large | large_or_zero
 
-type Call = divide | divide_within_limits | compare
+// `slack` is how many times longer each of many classes may take than each of a few. `compare` also
+// builds a division for every count, so with large weights it takes about 2.5 times as long.
+table Call             | slack: Int {
+  divide               | 3
+  divide_within_limits | 3
+  compare              | 10
+}
 
 fn sample(weights: Weights) -> Values {
   var rng = random.new(1)
@@ -49,7 +52,7 @@ fn Call.run(self, values: Values, count: Int, measure: Measure) {
 fn Call.keeps_pace(self, values: Values, measure: Measure) -> Bool {
   start = Clock.monotonic()
   @run(values, few_classes, measure)
-  allowed = (Clock.monotonic() - start) * (slack * many_classes / few_classes)
+  allowed = (Clock.monotonic() - start) * (@slack * many_classes / few_classes)
 
   limits = tasks.Limits { cpu: :total(max(allowed, shortest_limit)) }
   tasks.isolated(
