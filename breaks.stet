@@ -71,6 +71,7 @@ pub type Values { tally: Tally, positions: List<Int> }
   }
   claim @positions.size == @tally.items(0, @tally.keys.size)
   claim is_permutation(@positions, range_list(0, @tally.source.size))
+  claim is_by_key(@tally.source, @positions)
 
 // Gives each item a weight of 1.
 pub fn Values.of<Item>(items: [Item], key: fn(Item) -> Int) -> Values {
@@ -186,6 +187,14 @@ fn Values.from_entries(take entries: List<Entry>) -> Values {
   prove entries.map(entry => Int(entry.position)) == range_list(0, entries.size)
   spec items = entries.map(entry => entry.item())
   entries.sort_by_int(entry => entry.key)
+  prove every j in 0..entries.size {
+    every i in 0..j {
+      if entries[i].key == entries[j].key { entries[i].position < entries[j].position }
+    }
+  } by {
+    tied_items_kept_order(entries, old entries, i, j, (a, b) => a.key < b.key)
+  }
+
   Values {
     tally: Tally(entries, proof_only(items)),
     positions: entries.map(entry => Int(entry.position)),

@@ -5,6 +5,19 @@ part of breaks
 // The keys and weights that the caller gave, in their order.
 spec fn Values.items(self) -> [meaning.Item] { @tally.source }
 
+// Says that the positions are in order of their items' keys, and then of position.
+spec fn is_by_key(items: [meaning.Item], positions: [Int]) -> Bool {
+  opaque
+
+  every j in 0..positions.size {
+    every i in 0..j {
+      items.get(positions[i]) is some(earlier)
+        and items.get(positions[j]) is some(later)
+        and (earlier.key < later.key or (earlier.key == later.key and positions[i] < positions[j]))
+    }
+  }
+}
+
 // Says that the class has just the items in its range, which starts and ends at their keys, and
 // that it reports their weight, representative and cost.
 spec fn Values.is_class(self, class: Class, measure: Measure) -> Bool {
@@ -15,6 +28,7 @@ spec fn Values.is_class(self, class: Class, measure: Measure) -> Bool {
     and (every position, item in items {
       class.members.has(position) == (class.low <= item.key <= class.high)
     })
+    and is_by_key(items, class.members)
     and class.members.size == meaning.count(items, class.low, class.high)
     and meaning.has_key(items, class.low)
     and meaning.has_key(items, class.high)
