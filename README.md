@@ -66,7 +66,7 @@ For n distinct keys and k classes, time grows as k n log n, and memory as k n. A
 ## What's proved
 These hold for every measure, any limits, and any keys and weights.
 - **No other division into that many consecutive classes, within your limits, costs less.** Of those that cost the same, you get the one whose last class starts lowest, then the class before that, and so on.
-- **A request is refused only if no division meets it,** and the Problem is the one that's listed above. `Values.weighted` fails just when a weight is negative or their sum is too large.
+- **A request is refused only if no division meets it,** and the Problem is the one that's listed above. A limit that you leave out rules nothing out, so with no limits you get any count from 1 to the number of distinct keys. `Values.weighted` fails just when a weight is negative or their sum is too large.
 - **Every item is in exactly one class.** A class has all the items from its `low` to its `high`, and those are keys of its members. The ranges rise and don't overlap, so equal keys share a class. Its members are in order of key and then of position.
 - **You get the number of classes that you asked for, each within your limits.** A class's weight is the sum of its members' weights.
 - **Representatives, costs and totals are exactly those in the table of measures.** No whole number would represent a class at a lower cost, where under `:maximum` it can't be below the class's keys.
@@ -84,7 +84,7 @@ The claims are at the top of each function in breaks.stet, with their terms in p
 
 ## What's only tested
 - A Fraction is in its lowest terms, so that `==` compares values. Its value, `add`, `sub` and `compare` are proved, but not its text, `to_fixed`, `to_float` or `to_int`.
-- A limit that you leave out rules nothing out, and each Problem has the right message.
+- Each Problem has the right message.
 - With no minimum size, a gain is never negative. With any limits, it's never larger than the one before.
 
 Time and memory are only measured.

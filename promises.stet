@@ -1,4 +1,4 @@
-// The terms that the claims in breaks.stet use, and the claims that compare two calls.
+// The terms that the claims in breaks.stet use, and the claims about defaults and about two calls.
 
 part of breaks
 
@@ -98,6 +98,32 @@ spec fn Values.is_reason(self, problem: Problem, fewest: Int, most: Int) -> Bool
     :limits_unmet => most >= 1 and fewest <= @tally.keys.size
     :negative_weight(_) | :too_heavy => false
   }
+}
+
+// A limit that's left out rules out no class.
+pub proof fn default_limits_allow(values: Values, low: Int, high: Int) {
+  require low <= high, meaning.has_key(values.items(), low), meaning.has_key(values.items(), high)
+  claim meaning.is_allowed(values.items(), meaning.Span { low, high }, Limits {})
+
+  values.tally.has_every_key()
+  if values.tally.keys.find(low) is some(first) and values.tally.keys.find(high) is some(last) {
+    values.tally.adds_up(first, last + 1)
+  }
+}
+
+// With no limits, a request is never refused if each class can have a key.
+pub proof fn enough_keys_suffice(values: Values, count: Int, measure: Measure) {
+  require 1 <= count <= values.tally.keys.size
+  claim not values.divide(count, measure) fails _
+  claim not values.compare(count, measure) fails _
+
+  // Each class but the last has one key.
+  keys = values.tally.keys
+  edges = range_list(0, count) + [keys.size]
+  spans = keys[..count - 1].map(key => meaning.Span { low: key, high: key })
+    + [meaning.Span { low: keys[count - 1], high: keys[keys.size - 1] }]
+  paths.edges_have_spans(values.tally, Limits {}, edges, spans)
+  prove meaning.can_divide(values.items(), count, Limits {})
 }
 
 // The same items in another order get the same breaks, and aren't refused.
