@@ -83,7 +83,7 @@ The claims are at the top of each function in breaks.stet, with their terms in p
 - `Fraction(a, b)` and `Fraction.from_big` check at run time that the denominator is positive, and `breaks()` that the division has a class.
 
 ## What's only tested
-- A Fraction is in its lowest terms, so that `==` compares values. Its value, `add`, `sub` and `compare` are proved, but not its text, `to_fixed`, `to_float` or `to_int`.
+- A Fraction is in its lowest terms, so that `==` compares values. Its value, `add`, `sub`, `compare` and any number that `to_int` returns are proved, but not its text, `to_fixed`, `to_float` or that `to_int` finds every whole number.
 - Each Problem has the right message.
 - With no minimum size, a gain is never negative. With any limits, it's never larger than the one before.
 

@@ -79,6 +79,8 @@ pub fn Fraction.compare(self, other: Fraction) -> Int {
 
 // Returns none unless the fraction is a whole number that fits in an Int.
 pub fn Fraction.to_int(self) -> Int? {
+  claim if result is some(whole) { @is_ratio(whole, 1) }
+
   if @is_whole() { @numerator.to_int() } else { none }
 }
 

@@ -30,3 +30,58 @@ test "a fraction is in its lowest terms" (a: i32, b: Denominator) {
   expect Fraction(a, b).numerator.to_int() == a / common
   expect Fraction(a, b).denominator.to_int() == b / common
 }
+
+// A cost's numerator and denominator can be many words long.
+data LongRatio { is_negative: Bool, top: List<u64>, bottom: List<u64> }
+
+fn positive(limbs: [u64]) -> Integer { big.Nat.from_limbs(limbs).to_integer().add_int(1) }
+
+fn LongRatio.fraction(self) -> Fraction {
+  numerator = Integer.from_sign_and_magnitude(@is_negative, big.Nat.from_limbs(@top))
+  Fraction.from_big(numerator, positive(@bottom))
+}
+
+fn distance(a: Fraction, b: Fraction) -> Fraction {
+  if a.compare(b) < 0 { b.sub(a) } else { a.sub(b) }
+}
+
+test "a long fraction is in its lowest terms" (ratio: LongRatio, factor: [u64]) {
+  fraction = ratio.fraction()
+  common = positive(factor)
+  expect Fraction.from_big(fraction.numerator.mul(common), fraction.denominator.mul(common))
+    == fraction
+
+  // This is Euclid's algorithm, so that the test doesn't rely on the library's `gcd`.
+  var a = fraction.numerator, b = fraction.denominator
+  while a.div_rem_floor(b) is some(division) { (a, b) = (b, division.remainder) }
+  expect a.to_int() == 1
+}
+
+test "a fraction's text has its value" (ratio: LongRatio) {
+  text = "{ratio.fraction()}"
+  (top, bottom) = text.cut('/')
+  expect Fraction.from_big(
+    try Integer.parse_decimal(top),
+    try Integer.parse_decimal(bottom else "1"),
+  ) == ratio.fraction()
+}
+
+test "to_fixed is within half of its last place" (ratio: LongRatio, places: u8) {
+  text = ratio.fraction().to_fixed(places)
+  expect (text.cut('.').1 else "").size == places
+
+  scale = Integer.from_int(10).pow(places)
+  written = Fraction.from_big(try Integer.parse_decimal(text.replace(".", "")), scale)
+  half_place = Fraction.from_big(Integer.from_int(1), scale.mul_int(2))
+  expect distance(written, ratio.fraction()).compare(half_place) <= 0
+}
+
+// Dividing two exact floats rounds to the nearest, and scaling by a power of 2 loses nothing.
+test "to_float is the nearest float" (a: i32, b: Denominator, shift: u8) {
+  fraction = Fraction.from_big(Integer.from_int(a).shl(shift), Integer.from_int(b))
+  expect fraction.to_float() == F64(a) / F64(b) * 2.0.powi(shift)
+}
+
+test "to_int finds every whole number" (whole: Int, bottom: [u64]) {
+  expect Fraction.from_big(positive(bottom).mul_int(whole), positive(bottom)).to_int() == whole
+}
