@@ -27,6 +27,16 @@ test "the lowest breaks win a tie" {
   expect plain([1, 2, 3, 4]).divide(3, each(Measure.all)).breaks() == [2, 3]
 }
 
+test "a key of weight 0 between two classes joins the higher one" {
+  values = weighted([(1, 1), (2, 1), (3, 0), (100, 1), (101, 1)])
+  expect values.divide(2, each(Measure.all)).breaks() == [3]
+}
+
+test "a key of weight 0 can be a class's maximum" {
+  division = weighted([(10, 5), (20, 5), (1000, 0)]).divide(2, :maximum)
+  expect division.classes.map(class => class.representative) == [Fraction(20), Fraction(1000)]
+}
+
 test "each limit keeps an outlier from having a class to itself" {
   values = weighted([(1, 2), (2, 2), (3, 2), (4, 2), (100, 2)])
   limits = each(
@@ -74,3 +84,5 @@ expect weighted([(1, Int.max_value()), (2, 1), (3, -1)]) fails :negative_weight(
 expect "{Problem.too_few_keys(1)}" == "too many classes for 1 distinct key"
 expect "{Problem.negative_weight(4)}" == "the item at position 4 has a negative weight"
 expect "{Problem.too_heavy}" == "the weights add up to more than 9223372036854775807"
+expect "{Problem.no_classes}" == "there has to be at least one class"
+expect "{Problem.limits_unmet}" == "no division into that many classes meets the size limits"

@@ -29,6 +29,22 @@ test "a user who stops at a small gain misses no larger one" (seed: u32, measure
   for i in 1..gains.size { expect gains[i].compare(gains[i - 1]) <= 0 }
 }
 
+type Minimum = Int where 0 <= it <= 40
+
+test "gains behave the same way under other limits" (
+  seed: u32,
+  measure: Measure,
+  items: (Minimum, u8),
+  weights: (Minimum, u8),
+) {
+  maximums = Limits { max_items: items.0 + items.1, max_weight: weights.0 + weights.1 }
+  limits = each(maximums, Limits { ..maximums, min_items: items.0, min_weight: weights.0 })
+  choices = compare(clumps(seed), measure, limits) catch :limits_unmet { [] }
+  gains = choices.filter_map(choice => choice.gain)
+  for i in 1..gains.size { expect gains[i].compare(gains[i - 1]) <= 0 }
+  if limits == maximums { expect gains.all(gain => gain.compare(Fraction(0)) >= 0) }
+}
+
 test "moving every key by the same amount changes no cost" (seed: u32, measure: Measure) {
   pairs = clumps(seed)
   offset = each(Int.min_value() + 300, Int.max_value() - 360)
