@@ -61,7 +61,9 @@ For a longer example, build demo/main.stet with `stet build demo/main.stet -o tm
 - **A Fraction** holds each cost, representative and gain exactly. It prints as `7` or `7/2`, and has `to_fixed(places)`, `to_float()`, `to_int()`, `add`, `sub` and `compare`.
 - **A Problem** is what a call fails with: `:negative_weight(position)` for the first weight below 0, `:too_heavy` if there's none and the weights' sum doesn't fit in an Int, `:no_classes` for a count below 1, `:too_few_keys(distinct)` or `:limits_unmet`. Any Int can be a key.
 
-For n distinct keys and k classes, time grows as k n log n, and memory as k n. A million distinct keys in ten classes take from 2 to 17 seconds, depending on the measure and the data, and about 500 MB. bench/main.stet measures the time.
+For n distinct keys and k classes, time grows as k n log n, with another factor of log n under `:median`, and memory as k n. A million distinct keys in ten classes take from 2 to 17 seconds, depending on the measure and the data, and about 500 MB. bench/main.stet measures the time. Two things cost more:
+- `compare` lists every item in each Choice, so a million items in 100 choices take 800 MB, however few their keys. Every count for 3,000 weighted items takes 6 seconds.
+- Under `:mean`, costs that tie or nearly tie are compared as big integers, which grow with each class if the weights vary. So with hundreds of classes, a key as far out as `Int.max_value()`, or a long repeating run of keys and weights, makes time grow as k² or k³. 5,000 weighted items in 400 classes then take up to 18 seconds and not 0.4.
 
 ## What's proved
 These hold for every measure, any limits, and any keys and weights.
@@ -74,19 +76,20 @@ These hold for every measure, any limits, and any keys and weights.
 - **The same items in another order get the same breaks.**
 - **`divide` and `compare` always end, and no index or arithmetic in this package goes out of range.**
 
-The claims are at the top of each function in breaks.stet, with their terms in promises.stet. core/meaning.stet defines a cost and a division from the items alone, so read those three to check what's promised. The lemmas are in proofs/ and core/proofs/.
+The claims are at the top of each function in breaks.stet, with their terms in promises.stet. core/meaning.stet defines a cost and a division from the items alone, so read those three to check what's promised. That no point represents a class better is `representative_is_best`, in core/proofs/quadrangle.stet. The other lemmas are in proofs/ and core/proofs/.
 
 ### Where the proofs stop
 - They take Stet's own libraries at their word, for sorting and big integers. They don't rule out a panic inside those, or running out of memory.
 - What `Values.of` and `Values.weighted` record or refuse is proved for the item types and functions that this folder's programs use. All that follows from a `Values` is proved for any.
 - `gcd` on big integers isn't proved, so each time that a fraction is reduced, the common factor is checked at run time, and a wrong one panics. The other four calls of `panic` are for a zero divisor or an oversized remainder, which no input should cause.
-- `Fraction(a, b)` and `Fraction.from_big` check at run time that the denominator is positive, and `breaks()` that the division has a class.
+- `Fraction(a, b)` and `Fraction.from_big` check at run time that the denominator is positive, `to_fixed` that its places aren't negative, and `breaks()` that the division has a class.
 
 ## What's only tested
 - A Fraction is in its lowest terms, so that `==` compares values. Its value, `add`, `sub`, `compare` and any number that `to_int` returns are proved, but not its text, `to_fixed`, `to_float` or that `to_int` finds every whole number.
 - Each Problem has the right message.
 - With no minimum size, a gain is never negative. With any limits, it's never larger than the one before.
+- Time grows about in step with the number of classes, up to 512 of them, on scattered keys (test/growth.stet).
 
-Time and memory are only measured.
+Memory, and the times above, are only measured.
 
 The tests also check the proved rules, in case a definition is wrong. They compare whole answers with a model that tries every division of small inputs, and with the textbook algorithm on dozens of keys, under limits on both items and weight. They include exact ties, and the largest keys and weights.
