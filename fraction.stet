@@ -2,8 +2,6 @@
 
 pub module
 
-part proofs/fraction
-
 must only panic explicitly
 
 import big { Integer }

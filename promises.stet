@@ -105,7 +105,6 @@ pub proof fn default_limits_allow(values: Values, low: Int, high: Int) {
   require low <= high, meaning.has_key(values.items(), low), meaning.has_key(values.items(), high)
   claim meaning.is_allowed(values.items(), meaning.Span { low, high }, Limits {})
 
-  values.tally.has_every_key()
   if values.tally.keys.find(low) is some(first) and values.tally.keys.find(high) is some(last) {
     values.tally.adds_up(first, last + 1)
   }
@@ -123,7 +122,6 @@ pub proof fn enough_keys_suffice(values: Values, count: Int, measure: Measure) {
   spans = keys[..count - 1].map(key => meaning.Span { low: key, high: key })
     + [meaning.Span { low: keys[count - 1], high: keys[keys.size - 1] }]
   paths.edges_have_spans(values.tally, Limits {}, edges, spans)
-  prove meaning.can_divide(values.items(), count, Limits {})
 }
 
 // The same items in another order get the same breaks, and aren't refused.

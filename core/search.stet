@@ -228,8 +228,6 @@ fn Table.best_parent(edit self, costs: Costs, end: Int, window: Window) -> (Int,
 
   var best = window.first, best_score = @extended_score(costs, best, end)
   for row in window.first + 1..=window.last {
-    invariant @layers == old @layers and @has_costs(costs)
-
     // `best` is the first of the cheapest rows so far.
     invariant is_best_parent(costs, @layers, end, window.first, row - 1, best)
 
@@ -293,7 +291,6 @@ fn Table.is_cheaper_to_extend(edit self, costs: Costs, row: Int, rival: Int, end
 
   ours = exact_cost(costs, @layers, row, end, edit @subtotals[row])
   theirs = exact_cost(costs, @layers, rival, end, edit @subtotals[rival])
-  proof ours.compares_numerators(theirs, our_cost, their_cost, costs.unit())
   ours.is_less(theirs)
 }
 

@@ -63,8 +63,6 @@ pub fn Subtotal.fraction(self) -> Fraction {
     every bottom: Int {
       if @is_ratio(top, bottom) { result.is_ratio(top, bottom) }
     }
-  } by {
-    result.has_equal_ratio(@numerator.value(), @denominator.value(), top, bottom)
   }
 
   Fraction.from_big(@numerator, @denominator)
