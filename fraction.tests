@@ -41,6 +41,8 @@ fn LongRatio.fraction(self) -> Fraction {
   Fraction.from_big(numerator, positive(@bottom))
 }
 
+fn parse(text: Str) -> Integer? { Integer.parse_decimal(text, max_digits: text.size) }
+
 fn distance(a: Fraction, b: Fraction) -> Fraction {
   if a.compare(b) < 0 { b.sub(a) } else { a.sub(b) }
 }
@@ -60,10 +62,7 @@ test "a long fraction is in its lowest terms" (ratio: LongRatio, factor: [u64]) 
 test "a fraction's text has its value" (ratio: LongRatio) {
   text = "{ratio.fraction()}"
   (top, bottom) = text.cut('/')
-  expect Fraction.from_big(
-    try Integer.parse_decimal(top),
-    try Integer.parse_decimal(bottom else "1"),
-  ) == ratio.fraction()
+  expect Fraction.from_big(try parse(top), try parse(bottom else "1")) == ratio.fraction()
 }
 
 test "to_fixed is within half of its last place" (ratio: LongRatio, places: u8) {
@@ -71,7 +70,7 @@ test "to_fixed is within half of its last place" (ratio: LongRatio, places: u8) 
   expect (text.cut('.').1 else "").size == places
 
   scale = Integer.from_int(10).pow(places)
-  written = Fraction.from_big(try Integer.parse_decimal(text.replace(".", "")), scale)
+  written = Fraction.from_big(try parse(text.replace(".", "")), scale)
   half_place = Fraction.from_big(Integer.from_int(1), scale.mul_int(2))
   expect distance(written, ratio.fraction()).compare(half_place) <= 0
 }
