@@ -1,18 +1,27 @@
 # Notes
 
 ## Open questions about the spec
-- **Is "distance from the mean" squared?** It is here, as in Fisher's and Jenks's natural breaks, since the mean is the point that makes squared distances smallest. Distances from the median and up to the maximum aren't squared. It matters: 0, 1, 4 and 8 get their one break at 4, and would get it at 8 with plain distances.
-- **What is a class's size?** The spec says "minimum class sizes" once and "size limits" once. A caller may set a minimum and a maximum, on both the number of items and their weight.
-- **Should an item of weight 0 count toward a class's maximum?** It does here, so a product with no orders still has to fit a box. Two boxes for lengths 10, 20 and an unordered 1000 are 20 and 1000. Ignoring it would give 10 and 20, and a caller can get that by leaving it out.
-- **Which class gets a key of weight 0 that lies between two?** Here it's the higher, where the limits allow, since the lowest breaks win a tie. So 1, 2, 100 and 101, with an empty district at 3, give a legend of 1 to 2 and 3 to 101. The alternative is the nearer class.
+None.
 
 ## Rules that must always hold
-1. No other division into that many consecutive classes, within my limits, costs less.
+1. No other division into that many consecutive classes, within my limits, pins and permitted values, costs less.
 2. Every item is in exactly one class, and items with equal keys are in the same one.
-3. I get the number of classes that I asked for, each within my limits, and I'm refused only if that can't be done.
+3. I get the number of classes that I asked for, each within my limits. I'm refused only if no such division exists, or my step is below 1.
 4. Costs, representatives and gains are exact, however large my keys and weights are.
 5. The order of my items never changes the breaks.
+6. Every pin is a break, every break is permitted, and each item lies on the side of each break that its class does.
 
 ## Other rules
+- The distance from the mean is squared. Distances from the median and up to the maximum aren't.
+- Size limits cover both the number of items and their weight, each with a minimum and a maximum.
 - If several keys of a class are medians, the lowest represents it.
 - An item of weight 0 costs nothing, but is put in a class and counts as one of its items. A class that weighs nothing has its lowest key as its mean and its median.
+- An item of weight 0 counts toward its class's maximum, so a product with no orders still has to fit a box.
+- An item of weight 0 between two classes joins the higher, where the limits, pins and permitted values allow.
+- A break at b puts the keys below b in lower classes, and the rest in higher ones. It needn't be a key, and every class still has an item.
+- A caller may permit the multiples of a step, including zero and negative ones, or the values of a list, but not both. An empty list permits none.
+- A pin is permitted even if it's off the step or the list. Order and repeats don't matter in pins or in a list.
+- The break reported between two classes is the pin there. With no pin, it's the step's or the list's value there that's nearest halfway between their keys, the higher on a tie. With none of those given, it's the higher class's lowest key.
+- A refusal is the first of these that applies: a step below 1; no classes or too few keys; the lowest pin that would leave a class empty; a count that the pins and permitted values rule out, with the fewest and the most that they allow; the size limits.
+- A comparison lists each count that's possible, and is refused for its count only if its maximum is below the fewest.
+- Any Int can be a pin or a listed value, and any positive one a step. Time doesn't depend on how many multiples lie between the keys.
