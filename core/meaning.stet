@@ -6,10 +6,17 @@
 part proofs/meaning, proofs/order, proofs/quadrangle
 
 import ./costs { Measure }
+import ./placing { Placement }
 import ./sizes { Limits }
 import ./tally { Weight }
 
 pub data Item { key: Int, weight: Weight }
+
+pub spec fn is_rising(numbers: [Int]) -> Bool {
+  every j in 0..numbers.size {
+    every i in 0..j { numbers[i] < numbers[j] }
+  }
+}
 
 pub spec fn has_key(items: [Item], key: Int) -> Bool {
   any item in items { item.key == key }
@@ -174,4 +181,57 @@ pub spec fn starts_no_higher(ours: [Span], theirs: [Span]) -> Bool {
   ours.size == theirs.size and every i in 0..ours.size {
     ours[i].low <= theirs[i].low or any j in i + 1..ours.size { ours[j].low != theirs[j].low }
   }
+}
+
+pub spec fn has_valid_step(placement: Placement) -> Bool {
+  not (placement.permitted is :step(step) and step < 1)
+}
+
+pub spec fn is_multiple(value: Int, step: Int) -> Bool {
+  opaque
+
+  step > 0 and value.floor_mod(step) == 0
+}
+
+// Says that a break may fall at this value.
+pub spec fn is_permitted(placement: Placement, value: Int) -> Bool {
+  placement.pins.has(value) or match placement.permitted {
+    :anywhere => true
+    :step(step) => is_multiple(value, step)
+    :list(values) => values.has(value)
+  }
+}
+
+// Says that a break may fall between neighboring keys.
+pub spec fn can_break(placement: Placement, below: Int, above: Int) -> Bool {
+  any value in below + 1..=above { is_permitted(placement, value) }
+}
+
+pub spec fn has_pin(placement: Placement, below: Int, above: Int) -> Bool {
+  any pin in placement.pins { below < pin <= above }
+}
+
+// Says that `value` is nearer halfway between the keys than `other`, or as near and no lower.
+pub spec fn is_nearer(value: Int, other: Int, below: Int, above: Int) -> Bool {
+  ours = max(2 * value - below - above, below + above - 2 * value)
+  theirs = max(2 * other - below - above, below + above - 2 * other)
+  ours < theirs or (ours == theirs and value >= other)
+}
+
+// Says that this is the break to report between a class's highest key and the next one's lowest.
+pub spec fn is_reported(placement: Placement, below: Int, above: Int, value: Int) -> Bool {
+  opaque
+
+  claim if result { below < value <= above and is_permitted(placement, value) }
+
+  below < value <= above
+    and if has_pin(placement, below, above) {
+      placement.pins.has(value)
+    } else if placement.permitted is :anywhere {
+      value == above
+    } else {
+      is_permitted(placement, value) and every other in below + 1..=above {
+        if is_permitted(placement, other) { is_nearer(value, other, below, above) }
+      }
+    }
 }

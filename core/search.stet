@@ -10,6 +10,7 @@ part proofs/cheapest, proofs/narrowing, proofs/table
 
 import ./bounds { Bounds }
 import ./costs { Costs }
+import ./meaning { is_rising }
 import ./paths { is_division }
 import ./sizes { Limits, is_allowed, is_too_large, is_too_small }
 import ./subtotal { Subtotal }

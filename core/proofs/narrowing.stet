@@ -2,12 +2,6 @@
 
 part of search
 
-spec fn is_rising(numbers: [Int]) -> Bool {
-  every j in 0..numbers.size {
-    every i in 0..j { numbers[i] < numbers[j] }
-  }
-}
-
 // Says that each window has starts for its end, and that a later end's window is never earlier.
 spec fn windows_slide(tally: Tally, starts: [Int], ends: [Int], windows: [Window]) -> Bool {
   opaque
