@@ -1,0 +1,59 @@
+// Where the pins and permitted values let a class end. Edge e is just after the first e keys. It's
+// open if a class may end there, and pinned if one has to, so the last edge is both.
+
+import ./meaning { is_rising }
+import ./placing { Marks, Placement }
+
+// With no size limits, the keys after edge e make from `fewest[e]` to `most[e]` classes. So those
+// count the pinned and the open edges after e.
+pub type Cuts { pub readonly fewest: List<Size>, pub readonly most: List<Size> }
+  where fewest.size == most.size and most.size > 0
+  claim @fewest[@key_count()] == 0 and @most[@key_count()] == 0
+  claim @key_count() == 0 or @fewest[@key_count() - 1] == 1
+  claim every e in 1..@most.size {
+    0 <= @fewest[e - 1] - @fewest[e] <= @most[e - 1] - @most[e] <= 1
+  }
+  claim every j in 0..@most.size {
+    every i in 0..j { @fewest[i] >= @fewest[j] and @most[i] >= @most[j] }
+  }
+
+pub fn Cuts.new(keys: [Int], marks: Marks) -> Cuts {
+  proved require is_rising(keys)
+  claim result.key_count() == keys.size and result.is_for(keys, marks.source)
+
+  var fewest = List<Size>.filled(keys.size + 1, 0), most = List<Size>.filled(keys.size + 1, 0)
+  for edge in reverse 1..keys.size + 1 {
+    is_last = edge == keys.size
+    is_pinned = is_last or marks.pin_between(keys[edge - 1], keys[edge]) is not none
+    is_open = is_last or marks.break_between(keys[edge - 1], keys[edge]) is not none
+    fewest[edge - 1] = fewest[edge] + if is_pinned { 1 } else { 0 }
+    most[edge - 1] = most[edge] + if is_open { 1 } else { 0 }
+  }
+
+  Cuts { fewest, most }
+}
+
+pub fn Cuts.key_count(self) -> Int { @most.size - 1 }
+
+pub fn Cuts.is_open(self, edge: Int) -> Bool {
+  require 0 < edge <= @key_count()
+
+  @most[edge - 1] > @most[edge]
+}
+
+// Says that a pinned edge is inside the class `start..end`.
+pub fn Cuts.crosses_pin(self, start: Int, end: Int) -> Bool {
+  require 0 <= start < end <= @key_count()
+
+  @fewest[start] > @fewest[end - 1]
+}
+
+// Says that an edge between two of the keys is open or pinned just where the placement has it so.
+pub spec fn Cuts.is_for(self, keys: [Int], placement: Placement) -> Bool {
+  opaque
+
+  @key_count() == keys.size and every e in 1..keys.size {
+    @is_open(e) == meaning.can_break(placement, keys[e - 1], keys[e])
+      and (@fewest[e - 1] > @fewest[e]) == meaning.has_pin(placement, keys[e - 1], keys[e])
+  }
+}
