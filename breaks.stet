@@ -11,8 +11,11 @@ part promises, proofs/breaks
 must only panic explicitly
 
 import ./core/costs { Costs }
+import ./core/cuts { Cuts }
 import ./core/meaning
 import ./core/paths
+import ./core/placing { Marks }
+import ./core/ruling { Rules }
 import ./core/search
 import ./core/sizes
 import ./core/subtotal { Subtotal }
@@ -231,19 +234,21 @@ fn Values.cheapest_divisions(
 
   claim if fails problem { @is_reason(problem, fewest, most) }
 
-  proof paths.classes_need_keys(@tally, limits)
+  marks = Marks.of(placing.Placement {}) else panic("there's no step")
+  rules = Rules { limits, cuts: Cuts(@tally.keys, marks) }
+  proof paths.classes_need_keys(@tally, rules)
   key_count = @tally.keys.size
   if most < 1 { fail :no_classes }
   if fewest > key_count { fail :too_few_keys(key_count) }
 
   class_costs = Costs(@tally, measure)
-  found = search.cheapest_edges(class_costs, limits, fewest, min(most, key_count))
-  proof paths.possible_counts_are_found(@tally, limits, found, fewest, min(most, key_count))
+  found = search.cheapest_edges(class_costs, rules, fewest, min(most, key_count))
+  proof paths.possible_counts_are_found(@tally, rules, found, fewest, min(most, key_count))
   if found.is_empty() { fail :limits_unmet }
 
   divisions = found.map(edges => @division(class_costs, edges))
   prove every i, division in divisions { @is_cheapest(division, measure, limits) } by {
-    paths.spans_are_cheapest(class_costs, limits, found[i], spans_of(division.classes))
+    paths.spans_are_cheapest(class_costs, rules, found[i], spans_of(division.classes))
   }
 
   divisions
@@ -256,8 +261,8 @@ fn Values.division(self, class_costs: Costs, edges: [Int]) -> Division {
 
   spec measure = class_costs.chosen_measure()
   claim paths.has_spans(@tally, edges, spans_of(result.classes))
-  claim every limits: Limits {
-    if paths.is_division(@tally, limits, edges) { @is_valid(result, measure, limits) }
+  claim every rules: Rules {
+    if paths.is_division(@tally, rules, edges) { @is_valid(result, measure, rules.limits) }
   }
 
   var classes = List<Class>(), cost = Subtotal()
@@ -290,12 +295,12 @@ fn Values.division(self, class_costs: Costs, edges: [Int]) -> Division {
     classes.push(class)
   }
 
-  prove every limits: Limits {
-    if paths.is_division(@tally, limits, edges) {
-      meaning.is_division(@items(), spans_of(classes), limits)
+  prove every rules: Rules {
+    if paths.is_division(@tally, rules, edges) {
+      meaning.is_division(@items(), spans_of(classes), rules.limits)
     }
   } by {
-    paths.edges_have_spans(@tally, limits, edges, spans_of(classes))
+    paths.edges_have_spans(@tally, rules, edges, spans_of(classes))
   }
 
   Division { classes, cost: cost.fraction() }

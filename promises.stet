@@ -121,7 +121,10 @@ pub proof fn enough_keys_suffice(values: Values, count: Int, measure: Measure) {
   edges = range_list(0, count) + [keys.size]
   spans = keys[..count - 1].map(key => meaning.Span { low: key, high: key })
     + [meaning.Span { low: keys[count - 1], high: keys[keys.size - 1] }]
-  paths.edges_have_spans(values.tally, Limits {}, edges, spans)
+  if Marks.of(placing.Placement {}) is some(marks) {
+    rules = Rules { limits: Limits {}, cuts: Cuts(keys, marks) }
+    paths.edges_have_spans(values.tally, rules, edges, spans)
+  }
 }
 
 // The same items in another order get the same breaks, and aren't refused.

@@ -6,17 +6,17 @@ part proofs/paths, proofs/spans
 
 import ./costs { Costs }
 import ./meaning { Span }
-import ./sizes { Limits, is_allowed }
+import ./ruling { Rules, is_allowed }
 import ./tally { Tally }
 
-// Says that the edges cover the first keys, with classes that the limits allow.
-pub spec fn is_path(tally: Tally, limits: Limits, edges: [Int]) -> Bool {
+// Says that the edges cover the first keys, with classes that the rules allow.
+pub spec fn is_path(tally: Tally, rules: Rules, edges: [Int]) -> Bool {
   edges.first() == 0
-    and every i in 1..edges.size { is_allowed(tally, limits, edges[i - 1], edges[i]) }
+    and every i in 1..edges.size { is_allowed(tally, rules, edges[i - 1], edges[i]) }
 }
 
-pub spec fn is_division(tally: Tally, limits: Limits, edges: [Int]) -> Bool {
-  is_path(tally, limits, edges) and edges.last() == tally.keys.size
+pub spec fn is_division(tally: Tally, rules: Rules, edges: [Int]) -> Bool {
+  is_path(tally, rules, edges) and edges.last() == tally.keys.size
 }
 
 // What a path's classes cost together, multiplied by `costs.unit()`.
@@ -41,13 +41,13 @@ pub spec fn wins(costs: Costs, ours: [Int], theirs: [Int]) -> Bool {
 }
 
 // Says that this path wins against every other that has as many classes and covers the same keys.
-pub spec fn is_cheapest(costs: Costs, limits: Limits, edges: [Int]) -> Bool {
+pub spec fn is_cheapest(costs: Costs, rules: Rules, edges: [Int]) -> Bool {
   opaque
 
-  claim if result { is_path(costs.tally, limits, edges) }
+  claim if result { is_path(costs.tally, rules, edges) }
 
-  is_path(costs.tally, limits, edges) and every rival: List<Int> {
-    if is_path(costs.tally, limits, rival)
+  is_path(costs.tally, rules, edges) and every rival: List<Int> {
+    if is_path(costs.tally, rules, rival)
         and rival.size == edges.size
         and rival.last() == edges.last() {
       wins(costs, edges, rival)
@@ -67,7 +67,7 @@ pub spec fn has_spans(tally: Tally, edges: [Int], spans: [Span]) -> Bool {
 // Says that `found` has a division for each number of classes in `fewest..=most` that has one.
 pub spec fn has_every_count(
   tally: Tally,
-  limits: Limits,
+  rules: Rules,
   found: [List<Int>],
   fewest: Int,
   most: Int,
@@ -75,7 +75,7 @@ pub spec fn has_every_count(
   opaque
 
   every rival: List<Int> {
-    if is_division(tally, limits, rival) and fewest <= rival.size - 1 <= most {
+    if is_division(tally, rules, rival) and fewest <= rival.size - 1 <= most {
       any edges in found { edges.size == rival.size }
     }
   }
@@ -84,7 +84,7 @@ pub spec fn has_every_count(
 // Says that `ends` has each place in `first..=last` where a path of `count` classes can end.
 pub spec fn has_every_end(
   tally: Tally,
-  limits: Limits,
+  rules: Rules,
   ends: [Int],
   count: Int,
   first: Int,
@@ -93,7 +93,7 @@ pub spec fn has_every_end(
   opaque
 
   every rival: List<Int> {
-    if is_path(tally, limits, rival) and rival.size == count + 1 and first <= rival[count] <= last {
+    if is_path(tally, rules, rival) and rival.size == count + 1 and first <= rival[count] <= last {
       ends.has(rival[count])
     }
   }
@@ -102,13 +102,13 @@ pub spec fn has_every_end(
 // Says that `ends` has each place in `first..=last` where a class from one of `starts` can end.
 pub spec fn has_every_step(
   tally: Tally,
-  limits: Limits,
+  rules: Rules,
   starts: [Int],
   ends: [Int],
   first: Int,
   last: Int,
 ) -> Bool {
   every end in first..=last {
-    ends.has(end) or every start in starts { not is_allowed(tally, limits, start, end) }
+    ends.has(end) or every start in starts { not is_allowed(tally, rules, start, end) }
   }
 }

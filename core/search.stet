@@ -2,8 +2,8 @@
 //
 // Each measure obeys the quadrangle inequality: for a <= b < c <= d, the classes a..c and b..d
 // together cost no more than a..d and b..c. So when the last class ends later, its best start is
-// never earlier, and a layer over n keys takes n log n comparisons and not n^2. Size limits keep
-// that true, since if they allow a..d and b..c, they allow the other two.
+// never earlier, and a layer over n keys takes n log n comparisons and not n^2. Size limits, pins
+// and permitted values keep that true, since if they allow a..d and b..c, they allow the other two.
 // proofs/quadrangle.stet and proofs/narrowing.stet prove these.
 
 part proofs/cheapest, proofs/narrowing, proofs/table
@@ -12,7 +12,8 @@ import ./bounds { Bounds }
 import ./costs { Costs }
 import ./meaning { is_rising }
 import ./paths { is_division }
-import ./sizes { Limits, is_allowed, is_too_large, is_too_small }
+import ./ruling { Rules, is_allowed, is_too_wide }
+import ./sizes { is_too_small }
 import ./subtotal { Subtotal }
 import ./tally { Tally }
 
@@ -29,16 +30,17 @@ type Table { layers: List<Layer>, scores: List<Bounds>, subtotals: List<Frozen<S
 data Window { first: Int, last: Int } where first <= last
 
 // Returns the edges of the cheapest division for each number of classes in `fewest..=most` that the
-// limits allow. Class i is `edges[i]..edges[i + 1]`.
-pub fn cheapest_edges(costs: Costs, limits: Limits, fewest: Int, most: Int) -> List<List<Int>> {
+// rules allow. Class i is `edges[i]..edges[i + 1]`.
+pub fn cheapest_edges(costs: Costs, rules: Rules, fewest: Int, most: Int) -> List<List<Int>> {
   require 1 <= fewest <= most <= costs.tally.keys.size
+  proved require rules.cuts.key_count() == costs.tally.keys.size
   claim every edges in result {
     fewest <= edges.size - 1 <= most
-      and is_division(costs.tally, limits, edges)
-      and paths.is_cheapest(costs, limits, edges)
+      and is_division(costs.tally, rules, edges)
+      and paths.is_cheapest(costs, rules, edges)
   }
 
-  claim paths.has_every_count(costs.tally, limits, result, fewest, most)
+  claim paths.has_every_count(costs.tally, rules, result, fewest, most)
   claim every i in 1..result.size { result[i].size == result[i - 1].size + 1 }
 
   size = costs.tally.keys.size
@@ -46,38 +48,38 @@ pub fn cheapest_edges(costs: Costs, limits: Limits, fewest: Int, most: Int) -> L
   spec var last_start = size - fewest
   proof {
     first_row_is_free(costs, table)
-    first_layer_is_best(costs, limits, table.layers, last_start)
+    first_layer_is_best(costs, rules, table.layers, last_start)
   }
 
   for count in 1..=most {
     invariant table.layers.size == count and table.has_costs(costs)
     invariant last_start == size - max(fewest - count + 1, 0)
-    invariant is_best_layer(costs, limits, table.layers, last_start)
+    invariant is_best_layer(costs, rules, table.layers, last_start)
     invariant is_rising(last_ends(table.layers))
       and every end in last_ends(table.layers) { end >= 0 }
     invariant every edges in found {
       fewest <= edges.size - 1 < count
-        and is_division(costs.tally, limits, edges)
-        and paths.is_cheapest(costs, limits, edges)
+        and is_division(costs.tally, rules, edges)
+        and paths.is_cheapest(costs, rules, edges)
     }
 
     invariant every j in 0..found.size {
       every i in 0..j { found[i].size < found[j].size }
     }
 
-    invariant paths.has_every_count(costs.tally, limits, found, fewest, count - 1)
+    invariant paths.has_every_count(costs.tally, rules, found, fewest, count - 1)
 
     // The final layer ends at the last key. Others leave a key for each class that must follow.
     first_end = if count == most { size } else { count }
     last_end = size - max(fewest - count, 0)
     starts = table.layers[count - 1].ends
-    (ends, windows) = reachable_ends(costs.tally, limits, starts, first_end, last_end)
+    (ends, windows) = reachable_ends(costs.tally, rules, starts, first_end, last_end)
     spec (layers, reached, before) = (table.layers, ends, found)
     proof {
-      unfold is_best_layer(costs, limits, layers, last_start)
-      paths.ends_grow(costs.tally, limits, starts, ends, count, last_start, first_end, last_end)
+      unfold is_best_layer(costs, rules, layers, last_start)
+      paths.ends_grow(costs.tally, rules, starts, ends, count, last_start, first_end, last_end)
       if ends.is_empty() {
-        paths.counts_run_out(costs.tally, limits, found, fewest, count, most, first_end)
+        paths.counts_run_out(costs.tally, rules, found, fewest, count, most, first_end)
       }
     }
 
@@ -85,49 +87,49 @@ pub fn cheapest_edges(costs: Costs, limits: Limits, fewest: Int, most: Int) -> L
 
     table.add_layer(costs, ends, windows)
     prove table.layers == layers + [table.layers[count]]
-    proof layer_is_cheapest(costs, limits, layers, last_start, windows, table.layers[count])
+    proof layer_is_cheapest(costs, rules, layers, last_start, windows, table.layers[count])
     spec last_start = last_end
 
     if furthest == size { found.push(table.last_edges(proof_only(costs.tally))) }
-    proof paths.counts_grow(costs.tally, limits, before, found, fewest, reached, count, first_end)
+    proof paths.counts_grow(costs.tally, rules, before, found, fewest, reached, count, first_end)
   }
 
-  proof paths.counts_are_consecutive(costs.tally, limits, found, fewest, most)
+  proof paths.counts_are_consecutive(costs.tally, rules, found, fewest, most)
   found
 }
 
-// Says that the window has just the starts from which the limits allow a class to `end`.
-spec fn is_window(tally: Tally, limits: Limits, starts: [Int], end: Int, window: Window) -> Bool {
+// Says that the window has just the starts from which the rules allow a class to `end`.
+spec fn is_window(tally: Tally, rules: Rules, starts: [Int], end: Int, window: Window) -> Bool {
   0 <= window.first and window.last < starts.size and every i, start in starts {
-    is_allowed(tally, limits, start, end) == (window.first <= i <= window.last)
+    is_allowed(tally, rules, start, end) == (window.first <= i <= window.last)
   }
 }
 
 spec fn are_windows(
   tally: Tally,
-  limits: Limits,
+  rules: Rules,
   starts: [Int],
   ends: [Int],
   windows: [Window],
 ) -> Bool {
   ends.size == windows.size
-    and every row, window in windows { is_window(tally, limits, starts, ends[row], window) }
+    and every row, window in windows { is_window(tally, rules, starts, ends[row], window) }
 }
 
 // Returns the places in `first_end..=last_end` where one more class can end, each with its window.
 fn reachable_ends(
   tally: Tally,
-  limits: Limits,
+  rules: Rules,
   starts: [Int],
   first_end: Int,
   last_end: Int,
 ) -> (List<Int>, List<Window>) {
-  proved require 0 <= first_end and last_end <= tally.keys.size
+  proved require 0 < first_end and last_end <= tally.keys.size == rules.cuts.key_count()
   proved require is_rising(starts) and every start in starts { start >= 0 }
   claim is_rising(result.0) and every end in result.0 { first_end <= end <= last_end }
-  claim are_windows(tally, limits, starts, result.0, result.1)
+  claim are_windows(tally, rules, starts, result.0, result.1)
   claim windows_slide(tally, starts, result.0, result.1)
-  claim paths.has_every_step(tally, limits, starts, result.0, first_end, last_end)
+  claim paths.has_every_step(tally, rules, starts, result.0, first_end, last_end)
 
   var ends = List<Int>(), windows = List<Window>(), first = 0, next = 0
   for end in first_end..=last_end {
@@ -139,22 +141,24 @@ fn reachable_ends(
     }
 
     invariant first == 0
-      or (starts[first - 1] < end and is_too_large(tally, limits, starts[first - 1], end))
+      or (starts[first - 1] < end and is_too_wide(tally, rules, starts[first - 1], end))
 
-    while next < starts.size and not is_too_small(tally, limits, starts[next], end) {
-      invariant next == 0 or not is_too_small(tally, limits, starts[next - 1], end)
+    if not rules.cuts.is_open(end) { continue }
+
+    while next < starts.size and not is_too_small(tally, rules.limits, starts[next], end) {
+      invariant next == 0 or not is_too_small(tally, rules.limits, starts[next - 1], end)
 
       next += 1
     }
 
-    while first < next and is_too_large(tally, limits, starts[first], end) {
+    while first < next and is_too_wide(tally, rules, starts[first], end) {
       invariant first == 0
-        or (starts[first - 1] < end and is_too_large(tally, limits, starts[first - 1], end))
+        or (starts[first - 1] < end and is_too_wide(tally, rules, starts[first - 1], end))
 
       first += 1
     }
 
-    prove every i, start in starts { is_allowed(tally, limits, start, end) == (first <= i < next) }
+    prove every i, start in starts { is_allowed(tally, rules, start, end) == (first <= i < next) }
     if first < next {
       ends.push(end)
       windows.push(Window { first, last: next - 1 })

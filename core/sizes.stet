@@ -16,12 +16,6 @@ pub spec fn is_allowed(tally: Tally, limits: Limits, start: Int, end: Int) -> Bo
     and limits.min_weight <= tally.weight(start, end) <= limits.max_weight
 }
 
-// If the limits allow two classes, one within the other, they allow the two that mix their ends.
-pub proof fn allows_between(tally: Tally, limits: Limits, a: Int, b: Int, c: Int, d: Int) {
-  require a <= b, c <= d, is_allowed(tally, limits, a, d), is_allowed(tally, limits, b, c)
-  claim is_allowed(tally, limits, a, c) and is_allowed(tally, limits, b, d)
-}
-
 // A class with no keys is too small whatever the limits say.
 pub fn is_too_small(tally: Tally, limits: Limits, start: Int, end: Int) -> Bool {
   require 0 <= start and end <= tally.keys.size

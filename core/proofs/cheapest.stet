@@ -4,30 +4,30 @@ part of search
 
 // Says that the last layer has a row wherever its number of classes can end, up to `last_end`, and
 // that each row's path is the cheapest to there.
-spec fn is_best_layer(costs: Costs, limits: Limits, layers: [Layer], last_end: Int) -> Bool {
+spec fn is_best_layer(costs: Costs, rules: Rules, layers: [Layer], last_end: Int) -> Bool {
   opaque
 
   ends = last_ends(layers)
   count = layers.size - 1
   count >= 0
-    and paths.has_every_end(costs.tally, limits, ends, count, count, last_end)
-    and has_cheapest_rows(costs, limits, layers)
+    and paths.has_every_end(costs.tally, rules, ends, count, count, last_end)
+    and has_cheapest_rows(costs, rules, layers)
 }
 
-spec fn has_cheapest_rows(costs: Costs, limits: Limits, layers: [Layer]) -> Bool {
-  every row in 0..last_ends(layers).size { paths.is_cheapest(costs, limits, path(layers, row)) }
+spec fn has_cheapest_rows(costs: Costs, rules: Rules, layers: [Layer]) -> Bool {
+  every row in 0..last_ends(layers).size { paths.is_cheapest(costs, rules, path(layers, row)) }
 }
 
-proof fn first_layer_is_best(costs: Costs, limits: Limits, layers: [Layer], last_end: Int) {
+proof fn first_layer_is_best(costs: Costs, rules: Rules, layers: [Layer], last_end: Int) {
   require layers == [Layer { ends: [0], parents: [0] }]
-  claim is_best_layer(costs, limits, layers, last_end)
+  claim is_best_layer(costs, rules, layers, last_end)
 }
 
 // A rival's last class starts at some row. That row's path is as good as the rest of the rival, and
 // the best parent is as good as that row.
 proof fn best_parent_wins(
   costs: Costs,
-  limits: Limits,
+  rules: Rules,
   layers: [Layer],
   last_start: Int,
   window: Window,
@@ -37,32 +37,32 @@ proof fn best_parent_wins(
   spec starts = last_ends(layers)
   spec count = layers.size
 
-  require is_best_layer(costs, limits, layers, last_start), is_rising(starts)
-  require paths.is_path(costs.tally, limits, rival),
+  require is_best_layer(costs, rules, layers, last_start), is_rising(starts)
+  require paths.is_path(costs.tally, rules, rival),
     rival.size == count + 1,
     rival[count] <= last_start + 1
-  require is_window(costs.tally, limits, starts, rival[count], window)
+  require is_window(costs.tally, rules, starts, rival[count], window)
   require is_best_parent(costs, layers, rival[count], window.first, window.last, parent)
 
   claim paths.wins(costs, path(layers, parent) + [rival[count]], rival)
 
-  paths.prefix_ends_in(costs.tally, limits, starts, count - 1, count - 1, last_start, rival)
+  paths.prefix_ends_in(costs.tally, rules, starts, count - 1, count - 1, last_start, rival)
   row = starts.find_where(start => start == rival[count - 1]) else 0
-  paths.cheapest_wins(costs, limits, path(layers, row), rival[..count])
+  paths.cheapest_wins(costs, rules, path(layers, row), rival[..count])
 
   paths.cost_grows(costs, rival, count)
 }
 
 proof fn layer_is_cheapest(
   costs: Costs,
-  limits: Limits,
+  rules: Rules,
   layers: [Layer],
   last_start: Int,
   windows: [Window],
   layer: Layer,
 ) {
-  require is_best_layer(costs, limits, layers, last_start), is_rising(last_ends(layers))
-  require are_windows(costs.tally, limits, last_ends(layers), layer.ends, windows)
+  require is_best_layer(costs, rules, layers, last_start), is_rising(last_ends(layers))
+  require are_windows(costs.tally, rules, last_ends(layers), layer.ends, windows)
   require every row, window in windows {
     layer.ends[row] <= last_start + 1
       and is_best_parent(
@@ -75,38 +75,38 @@ proof fn layer_is_cheapest(
       )
   }
 
-  claim has_cheapest_rows(costs, limits, layers + [layer])
+  claim has_cheapest_rows(costs, rules, layers + [layer])
 
   prove every row, parent in layer.parents {
-    paths.is_cheapest(costs, limits, path(layers + [layer], row))
+    paths.is_cheapest(costs, rules, path(layers + [layer], row))
   } by {
-    row_is_cheapest(costs, limits, layers, last_start, windows[row], parent, layer.ends[row])
+    row_is_cheapest(costs, rules, layers, last_start, windows[row], parent, layer.ends[row])
   }
 }
 
 proof fn row_is_cheapest(
   costs: Costs,
-  limits: Limits,
+  rules: Rules,
   layers: [Layer],
   last_start: Int,
   window: Window,
   parent: Int,
   end: Int,
 ) {
-  require is_best_layer(costs, limits, layers, last_start), is_rising(last_ends(layers))
-  require end <= last_start + 1, is_window(costs.tally, limits, last_ends(layers), end, window)
+  require is_best_layer(costs, rules, layers, last_start), is_rising(last_ends(layers))
+  require end <= last_start + 1, is_window(costs.tally, rules, last_ends(layers), end, window)
   require is_best_parent(costs, layers, end, window.first, window.last, parent)
-  claim paths.is_cheapest(costs, limits, path(layers, parent) + [end])
+  claim paths.is_cheapest(costs, rules, path(layers, parent) + [end])
 
   edges = path(layers, parent) + [end]
 
   prove every rival: List<Int> {
-    if paths.is_path(costs.tally, limits, rival)
+    if paths.is_path(costs.tally, rules, rival)
         and rival.size == edges.size
         and rival.last() == end {
       paths.wins(costs, edges, rival)
     }
   } by {
-    best_parent_wins(costs, limits, layers, last_start, window, parent, rival)
+    best_parent_wins(costs, rules, layers, last_start, window, parent, rival)
   }
 }

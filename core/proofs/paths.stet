@@ -1,10 +1,10 @@
-// Lemmas about paths, and about which numbers of classes the limits allow.
+// Lemmas about paths, and about which numbers of classes the rules allow.
 
 part of paths
 
-pub proof fn path_has_prefix(tally: Tally, limits: Limits, edges: [Int], count: Int) {
-  require is_path(tally, limits, edges), 0 <= count < edges.size
-  claim is_path(tally, limits, edges[..count + 1])
+pub proof fn path_has_prefix(tally: Tally, rules: Rules, edges: [Int], count: Int) {
+  require is_path(tally, rules, edges), 0 <= count < edges.size
+  claim is_path(tally, rules, edges[..count + 1])
   claim count <= edges[count] <= edges[edges.size - 1] - (edges.size - 1 - count)
 }
 
@@ -14,34 +14,34 @@ pub proof fn cost_grows(costs: Costs, edges: [Int], count: Int) {
     == cost(costs, edges[..count]) + costs.of(edges[count - 1], edges[count])
 }
 
-pub proof fn cheapest_wins(costs: Costs, limits: Limits, edges: [Int], rival: [Int]) {
-  require is_cheapest(costs, limits, edges), is_path(costs.tally, limits, rival)
+pub proof fn cheapest_wins(costs: Costs, rules: Rules, edges: [Int], rival: [Int]) {
+  require is_cheapest(costs, rules, edges), is_path(costs.tally, rules, rival)
   require rival.size == edges.size, rival.last() == edges.last()
   claim wins(costs, edges, rival)
 
-  unfold is_cheapest(costs, limits, edges)
+  unfold is_cheapest(costs, rules, edges)
 }
 
 // A rival's first `count` classes are a path too, so `ends` has the place where they end.
 pub proof fn prefix_ends_in(
   tally: Tally,
-  limits: Limits,
+  rules: Rules,
   ends: [Int],
   count: Int,
   first: Int,
   last: Int,
   rival: [Int],
 ) {
-  require has_every_end(tally, limits, ends, count, first, last)
-  require is_path(tally, limits, rival), 0 <= count < rival.size, first <= rival[count] <= last
+  require has_every_end(tally, rules, ends, count, first, last)
+  require is_path(tally, rules, rival), 0 <= count < rival.size, first <= rival[count] <= last
   claim ends.has(rival[count])
 
-  path_has_prefix(tally, limits, rival, count)
+  path_has_prefix(tally, rules, rival, count)
 }
 
 pub proof fn ends_grow(
   tally: Tally,
-  limits: Limits,
+  rules: Rules,
   starts: [Int],
   ends: [Int],
   count: Int,
@@ -50,23 +50,23 @@ pub proof fn ends_grow(
   last: Int,
 ) {
   require count > 0, last <= last_start + 1
-  require has_every_end(tally, limits, starts, count - 1, count - 1, last_start)
-  require has_every_step(tally, limits, starts, ends, first, last)
-  claim has_every_end(tally, limits, ends, count, first, last)
+  require has_every_end(tally, rules, starts, count - 1, count - 1, last_start)
+  require has_every_step(tally, rules, starts, ends, first, last)
+  claim has_every_end(tally, rules, ends, count, first, last)
 
   prove every rival: List<Int> {
-    if is_path(tally, limits, rival) and rival.size == count + 1 and first <= rival[count] <= last {
+    if is_path(tally, rules, rival) and rival.size == count + 1 and first <= rival[count] <= last {
       ends.has(rival[count])
     }
   } by {
-    path_has_prefix(tally, limits, rival, count - 1)
+    path_has_prefix(tally, rules, rival, count - 1)
   }
 }
 
 // If no path of `count` classes leaves room for the rest, there's no division with more.
 pub proof fn counts_run_out(
   tally: Tally,
-  limits: Limits,
+  rules: Rules,
   found: [List<Int>],
   fewest: Int,
   count: Int,
@@ -74,22 +74,20 @@ pub proof fn counts_run_out(
   first: Int,
 ) {
   require 1 <= count <= most, first == if count == most { tally.keys.size } else { count }
-  require has_every_count(tally, limits, found, fewest, count - 1)
-  require has_every_end(tally, limits, [], count, first, tally.keys.size - max(fewest - count, 0))
-  claim has_every_count(tally, limits, found, fewest, most)
+  require has_every_count(tally, rules, found, fewest, count - 1)
+  require has_every_end(tally, rules, [], count, first, tally.keys.size - max(fewest - count, 0))
+  claim has_every_count(tally, rules, found, fewest, most)
 
   prove every rival: List<Int> {
-    if is_division(tally, limits, rival) and fewest <= rival.size - 1 <= most {
-      rival.size <= count
-    }
+    if is_division(tally, rules, rival) and fewest <= rival.size - 1 <= most { rival.size <= count }
   } by {
-    if rival.size > count { path_has_prefix(tally, limits, rival, count) }
+    if rival.size > count { path_has_prefix(tally, rules, rival, count) }
   }
 }
 
 pub proof fn counts_grow(
   tally: Tally,
-  limits: Limits,
+  rules: Rules,
   before: [List<Int>],
   found: [List<Int>],
   fewest: Int,
@@ -98,23 +96,23 @@ pub proof fn counts_grow(
   first: Int,
 ) {
   require count > 0, first <= tally.keys.size, before.is_prefix_of(found)
-  require has_every_count(tally, limits, before, fewest, count - 1)
-  require has_every_end(tally, limits, ends, count, first, tally.keys.size - max(fewest - count, 0))
+  require has_every_count(tally, rules, before, fewest, count - 1)
+  require has_every_end(tally, rules, ends, count, first, tally.keys.size - max(fewest - count, 0))
   require not ends.has(tally.keys.size) or (found.last() is some(edges) and edges.size == count + 1)
-  claim has_every_count(tally, limits, found, fewest, count)
+  claim has_every_count(tally, rules, found, fewest, count)
 }
 
 // If two numbers of classes are possible, so is each between.
 pub proof fn counts_are_consecutive(
   tally: Tally,
-  limits: Limits,
+  rules: Rules,
   found: [List<Int>],
   fewest: Int,
   most: Int,
 ) {
-  require has_every_count(tally, limits, found, fewest, most)
+  require has_every_count(tally, rules, found, fewest, most)
   require every edges in found {
-    fewest <= edges.size - 1 <= most and is_division(tally, limits, edges)
+    fewest <= edges.size - 1 <= most and is_division(tally, rules, edges)
   }
 
   require every j in 0..found.size {
@@ -123,7 +121,7 @@ pub proof fn counts_are_consecutive(
 
   require 1 <= fewest, most <= tally.keys.size
   claim every i in 1..found.size { found[i].size == found[i - 1].size + 1 } by {
-    splice_adds_class(tally, limits, found[i - 1], found[i], 0)
+    splice_adds_class(tally, rules, found[i - 1], found[i], 0)
   }
 }
 
@@ -140,17 +138,17 @@ spec fn spliced(fewer: [Int], more: [Int], at: Int) -> [Int] {
   }
 }
 
-proof fn splice_adds_class(tally: Tally, limits: Limits, fewer: [Int], more: [Int], at: Int) {
-  require is_division(tally, limits, fewer), is_division(tally, limits, more)
+proof fn splice_adds_class(tally: Tally, rules: Rules, fewer: [Int], more: [Int], at: Int) {
+  require is_division(tally, rules, fewer), is_division(tally, rules, more)
   require 0 <= at, at + 1 < fewer.size < more.size, fewer[at] <= more[at + 1]
   decreases fewer.size - at
-  claim is_division(tally, limits, spliced(fewer, more, at))
+  claim is_division(tally, rules, spliced(fewer, more, at))
   claim spliced(fewer, more, at).size == fewer.size + 1
 
   if more[at + 2] <= fewer[at + 1] {
     // The one new class is between two allowed ones in size.
-    sizes.allows_between(tally, limits, fewer[at], more[at + 1], more[at + 2], fewer[at + 1])
+    ruling.allows_between(tally, rules, fewer[at], more[at + 1], more[at + 2], fewer[at + 1])
   } else {
-    splice_adds_class(tally, limits, fewer, more, at + 1)
+    splice_adds_class(tally, rules, fewer, more, at + 1)
   }
 }

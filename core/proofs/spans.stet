@@ -29,51 +29,51 @@ proof fn spans_rise(spans: [Span]) {
 }
 
 // A class starts at the key after the one before it ended, or that key would be in no class.
-proof fn span_has_edges(tally: Tally, limits: Limits, spans: [Span], at: Int) {
-  require meaning.is_division(tally.source, spans, limits), 0 <= at < spans.size
+proof fn span_has_edges(tally: Tally, rules: Rules, spans: [Span], at: Int) {
+  require meaning.is_division(tally.source, spans, rules.limits), 0 <= at < spans.size
 
   spec start = index_of(tally, spans[at].low)
   spec end = if at + 1 < spans.size { index_of(tally, spans[at + 1].low) } else { tally.keys.size }
-  claim is_allowed(tally, limits, start, end) and (at > 0 or start == 0)
+  claim is_allowed(tally, rules, start, end) and (at > 0 or start == 0)
   claim tally.keys.get(start) == spans[at].low and tally.keys.get(end - 1) == spans[at].high
 
   spans_rise(spans)
   tally.has_every_key()
   prove every span in spans { tally.keys.has(span.low) and tally.keys.has(span.high) }
-  key_is_covered(tally, limits, spans, 0)
+  key_is_covered(tally, rules, spans, 0)
   tally.adds_up(start, end)
 }
 
-proof fn key_is_covered(tally: Tally, limits: Limits, spans: [Span], at: Int) {
-  require meaning.is_division(tally.source, spans, limits), 0 <= at < tally.keys.size
+proof fn key_is_covered(tally: Tally, rules: Rules, spans: [Span], at: Int) {
+  require meaning.is_division(tally.source, spans, rules.limits), 0 <= at < tally.keys.size
   claim any span in spans { span.low <= tally.keys[at] <= span.high }
 
   tally.has_every_key()
 }
 
-proof fn spans_have_edges(tally: Tally, limits: Limits, spans: [Span]) {
-  require meaning.is_division(tally.source, spans, limits)
+proof fn spans_have_edges(tally: Tally, rules: Rules, spans: [Span]) {
+  require meaning.is_division(tally.source, spans, rules.limits)
   claim 1 <= spans.size <= tally.keys.size
-  claim is_division(tally, limits, edges_of(tally, spans))
+  claim is_division(tally, rules, edges_of(tally, spans))
   claim has_spans(tally, edges_of(tally, spans), spans)
 
   edges = edges_of(tally, spans)
-  span_has_edges(tally, limits, spans, 0)
+  span_has_edges(tally, rules, spans, 0)
   prove every i in 1..edges.size {
-    is_allowed(tally, limits, edges[i - 1], edges[i])
+    is_allowed(tally, rules, edges[i - 1], edges[i])
       and spans[i - 1].low == tally.keys[edges[i - 1]]
       and spans[i - 1].high == tally.keys[edges[i] - 1]
   } by {
-    span_has_edges(tally, limits, spans, i - 1)
+    span_has_edges(tally, rules, spans, i - 1)
   }
 }
 
-pub proof fn edges_have_spans(tally: Tally, limits: Limits, edges: [Int], spans: [Span]) {
-  require is_division(tally, limits, edges), has_spans(tally, edges, spans), edges.size > 1
-  claim meaning.is_division(tally.source, spans, limits)
+pub proof fn edges_have_spans(tally: Tally, rules: Rules, edges: [Int], spans: [Span]) {
+  require is_division(tally, rules, edges), has_spans(tally, edges, spans), edges.size > 1
+  claim meaning.is_division(tally.source, spans, rules.limits)
 
   tally.has_every_key()
-  prove every i, span in spans { meaning.is_allowed(tally.source, span, limits) } by {
+  prove every i, span in spans { meaning.is_allowed(tally.source, span, rules.limits) } by {
     tally.adds_up(edges[i], edges[i + 1])
   }
 
@@ -92,38 +92,38 @@ proof fn edges_cover(tally: Tally, edges: [Int], spans: [Span], at: Int, count: 
   if at < edges[count - 1] { edges_cover(tally, edges, spans, at, count - 1) }
 }
 
-pub proof fn classes_need_keys(tally: Tally, limits: Limits) {
+pub proof fn classes_need_keys(tally: Tally, rules: Rules) {
   claim every count: Int {
-    if meaning.can_divide(tally.source, count, limits) { 1 <= count <= tally.keys.size }
+    if meaning.can_divide(tally.source, count, rules.limits) { 1 <= count <= tally.keys.size }
   }
 
   prove every spans: List<Span> {
-    if meaning.is_division(tally.source, spans, limits) { 1 <= spans.size <= tally.keys.size }
+    if meaning.is_division(tally.source, spans, rules.limits) { 1 <= spans.size <= tally.keys.size }
   } by {
-    spans_have_edges(tally, limits, spans)
+    spans_have_edges(tally, rules, spans)
   }
 }
 
 pub proof fn possible_counts_are_found(
   tally: Tally,
-  limits: Limits,
+  rules: Rules,
   found: [List<Int>],
   fewest: Int,
   most: Int,
 ) {
-  require has_every_count(tally, limits, found, fewest, most), most <= tally.keys.size
+  require has_every_count(tally, rules, found, fewest, most), most <= tally.keys.size
   claim every count in fewest..=most {
-    if meaning.can_divide(tally.source, count, limits) {
+    if meaning.can_divide(tally.source, count, rules.limits) {
       any edges in found { edges.size == count + 1 }
     }
   }
 
   prove every spans: List<Span> {
-    if meaning.is_division(tally.source, spans, limits) and fewest <= spans.size <= most {
+    if meaning.is_division(tally.source, spans, rules.limits) and fewest <= spans.size <= most {
       any edges in found { edges.size == spans.size + 1 }
     }
   } by {
-    spans_have_edges(tally, limits, spans)
+    spans_have_edges(tally, rules, spans)
   }
 }
 
@@ -151,18 +151,18 @@ proof fn spans_win(costs: Costs, edges: [Int], spans: [Span], rival_edges: [Int]
   }
 }
 
-pub proof fn spans_are_cheapest(costs: Costs, limits: Limits, edges: [Int], spans: [Span]) {
-  require is_division(costs.tally, limits, edges), is_cheapest(costs, limits, edges)
+pub proof fn spans_are_cheapest(costs: Costs, rules: Rules, edges: [Int], spans: [Span]) {
+  require is_division(costs.tally, rules, edges), is_cheapest(costs, rules, edges)
   require has_spans(costs.tally, edges, spans)
-  claim meaning.is_cheapest(costs.tally.source, spans, costs.chosen_measure(), limits)
+  claim meaning.is_cheapest(costs.tally.source, spans, costs.chosen_measure(), rules.limits)
 
   prove every rival: List<Span> {
-    if rival.size == spans.size and meaning.is_division(costs.tally.source, rival, limits) {
+    if rival.size == spans.size and meaning.is_division(costs.tally.source, rival, rules.limits) {
       meaning.wins(costs.tally.source, spans, rival, costs.chosen_measure())
     }
   } by {
-    spans_have_edges(costs.tally, limits, rival)
-    cheapest_wins(costs, limits, edges, edges_of(costs.tally, rival))
+    spans_have_edges(costs.tally, rules, rival)
+    cheapest_wins(costs, rules, edges, edges_of(costs.tally, rival))
     spans_win(costs, edges, spans, edges_of(costs.tally, rival), rival)
   }
 }
