@@ -30,21 +30,44 @@ pub type Measure = costs.Measure
 // Bounds on each class: `min_items`, `max_items`, `min_weight` and `max_weight`, all optional.
 pub type Limits = sizes.Limits
 
+// Where a break may fall: `:anywhere`, at the multiples of a `:step(n)`, or in a `:list(values)`.
+pub type Permitted = placing.Permitted
+
+// The `permitted` values, and `pins` that have to be breaks, both optional.
+pub type Placement = placing.Placement
+
 // - negative_weight: the item at that position is the first that weighs less than 0
 // - too_heavy: no weight is negative, but they add up to more than an Int holds
+// - bad_step: the step is below 1
 // - no_classes: fewer than one class was asked for
 // - too_few_keys: there are only that many distinct keys, and each class needs one
+// - empty_class: that pin is the lowest with no key below it, or none from it up to any next pin
+// - count_ruled_out: the pins and permitted values allow only from this many classes to that many
 // - limits_unmet: every division has a class that's too small or too large
-pub type Problem = negative_weight(Int) | too_heavy | no_classes | too_few_keys(Int) | limits_unmet
+pub type Problem =
+  | negative_weight(Int)
+  | too_heavy
+  | bad_step
+  | no_classes
+  | too_few_keys(Int)
+  | empty_class(Int)
+  | count_ruled_out(Int, Int)
+  | limits_unmet
 
 pub Problem is Shown {
   fn text(self) -> Text {
     match self {
       :negative_weight(position) => "the item at position {position} has a negative weight"
       :too_heavy => "the weights add up to more than {Int.max_value()}"
+      :bad_step => "the step has to be at least 1"
       :no_classes => "there has to be at least one class"
       :too_few_keys(count) =>
         "too many classes for {count.with_noun("distinct key", "distinct keys")}"
+      :empty_class(pin) => "the pin at {pin} would leave a class empty"
+      :count_ruled_out(fewest, most) if fewest == most =>
+        "the pins and permitted values allow only {most.with_noun("class", "classes")}"
+      :count_ruled_out(fewest, most) =>
+        "the pins and permitted values allow only {fewest} to {most} classes"
       :limits_unmet => "no division into that many classes meets the size limits"
     }
   }
@@ -59,8 +82,9 @@ pub data Class {
   cost: Fraction,
 }
 
-// The classes go from the lowest keys to the highest, and `cost` is the sum of theirs.
-pub data Division { classes: List<Class>, cost: Fraction }
+// The classes go from the lowest keys to the highest, and `cost` is the sum of theirs. Read
+// the breaks by `breaks()`, since `moved_breaks` is none if each is the lowest key of its class.
+pub data Division { classes: List<Class>, cost: Fraction, moved_breaks: List<Int>? = none }
 
 // The best division for one number of classes. `gain` is how much less it costs than the best with
 // one class fewer, or none if there's no such division. A minimum size can make it negative.
@@ -101,7 +125,7 @@ pub fn Values.weighted<Item>(items: [Item], key: fn(Item) -> Int, weight: fn(Ite
     match problem {
       :negative_weight(position) => items.find_where(item => weight(item) < 0) == position
       :too_heavy => items.all(item => weight(item) >= 0) and items.sum(weight) > Int.max_value()
-      :no_classes | :too_few_keys(_) | :limits_unmet => false
+      else => false
     }
   }
 
@@ -116,54 +140,70 @@ pub fn Values.weighted<Item>(items: [Item], key: fn(Item) -> Int, weight: fn(Ite
   Values.from_entries(entries)
 }
 
-// Returns the cheapest division into exactly `count` classes that all meet the limits.
-pub fn Values.divide(self, count: Int, measure: Measure, limits: Limits = Limits {}) -> Division
-    fails Problem {
+// Returns the cheapest division into exactly `count` classes that all meet the limits, with its
+// breaks where the placement lets them fall.
+pub fn Values.divide(
+  self,
+  count: Int,
+  measure: Measure,
+  limits: Limits = Limits {},
+  placement: Placement = Placement {},
+) -> Division fails Problem {
   claim if succeeds {
-    result.classes.size == count and @is_valid(result, measure, limits)
+    result.classes.size == count
+      and @is_valid(result, measure, limits)
+      and is_placed(result, placement)
   }
 
-  // No other division into that many classes, within the limits, costs less.
-  claim if succeeds { @is_cheapest(result, measure, limits) }
+  // No other division into that many classes, within the limits and the placement, costs less.
+  claim if succeeds { @is_cheapest(result, measure, limits, placement) }
 
-  // A request is only refused if no division meets it.
-  claim if meaning.can_divide(@items(), count, limits) { succeeds }
-  claim if fails problem { @is_reason(problem, count, count) }
+  // A request is only refused if no division meets it, or its step is below 1.
+  claim if meaning.has_valid_step(placement)
+      and meaning.can_divide(@items(), count, limits, placement) {
+    succeeds
+  }
+
+  claim if fails problem { @is_reason(problem, placement, count, count) }
   claim terminates
 
-  var divisions = @cheapest_divisions(measure, limits, count, count)
+  var divisions = @cheapest_divisions(measure, limits, placement, count, count)
   divisions.remove(0)
 }
 
 // Returns a Choice for each number of classes up to `max_count`, from the fewest to the most. It
-// leaves out the numbers that the keys or the limits rule out, and fails if that's all of them.
+// leaves out the numbers that the keys, the limits or the placement rule out, and fails if that's
+// all of them.
 pub fn Values.compare(
   self,
   max_count: Int,
   measure: Measure,
   limits: Limits = Limits {},
+  placement: Placement = Placement {},
 ) -> List<Choice> fails Problem {
   claim if succeeds {
     every choice in result {
       choice.division.classes.size <= max_count
         and @is_valid(choice.division, measure, limits)
-        and @is_cheapest(choice.division, measure, limits)
+        and is_placed(choice.division, placement)
+        and @is_cheapest(choice.division, measure, limits, placement)
     }
   }
 
   // No possible number of classes is left out.
   claim every count in 1..=max_count {
-    if meaning.can_divide(@items(), count, limits) {
+    if meaning.has_valid_step(placement)
+        and meaning.can_divide(@items(), count, limits, placement) {
       succeeds and any choice in result { choice.division.classes.size == count }
     }
   }
 
   claim if succeeds { not result.is_empty() and has_gains(result) }
-  claim if fails problem { @is_reason(problem, 1, max_count) }
+  claim if fails problem { @is_reason(problem, placement, 1, max_count) }
   claim terminates
 
   var choices = List<Choice>()
-  divisions = @cheapest_divisions(measure, limits, 1, max_count)
+  divisions = @cheapest_divisions(measure, limits, placement, 1, max_count)
   for at, division in divisions {
     invariant choices.size == at and every i, choice in choices { choice.division == divisions[i] }
 
@@ -174,12 +214,25 @@ pub fn Values.compare(
   choices
 }
 
-// Returns the keys at which a new class starts, which are one fewer than the classes.
+// Returns the values at which a new class starts, which are one fewer than the classes.
 pub fn Division.breaks(self) -> List<Int> {
   require not @classes.is_empty()
-  claim result.size == @classes.size - 1 and every i, key in result { key == @classes[i + 1].low }
+  claim if @moved_breaks is some(moved) {
+    result == moved
+  } else {
+    result.size == @classes.size - 1 and every i, key in result { key == @classes[i + 1].low }
+  }
 
-  @classes[1..].map(class => class.low)
+  @moved_breaks else @classes[1..].map(class => class.low)
+}
+
+// Moves each break to the value that's to be reported there.
+fn Division.placed(take self, marks: Marks) -> Division {
+  breaks = List.filled_by(@classes.size - 1, i => {
+    marks.break_between(@classes[i].high, @classes[i + 1].low) else panic("the edge is open")
+  })
+
+  if breaks == @breaks() { self } else { Division { ..self, moved_breaks: breaks } }
 }
 
 fn Values.from_entries(take entries: List<Entry>) -> Values {
@@ -209,6 +262,7 @@ fn Values.cheapest_divisions(
   self,
   measure: Measure,
   limits: Limits,
+  placement: Placement,
   fewest: Int,
   most: Int,
 ) -> List<Division> fails Problem {
@@ -217,7 +271,8 @@ fn Values.cheapest_divisions(
     every division in result {
       fewest <= division.classes.size <= most
         and @is_valid(division, measure, limits)
-        and @is_cheapest(division, measure, limits)
+        and is_placed(division, placement)
+        and @is_cheapest(division, measure, limits, placement)
     }
   }
 
@@ -227,28 +282,41 @@ fn Values.cheapest_divisions(
   }
 
   claim every count in fewest..=most {
-    if meaning.can_divide(@items(), count, limits) {
+    if meaning.has_valid_step(placement)
+        and meaning.can_divide(@items(), count, limits, placement) {
       succeeds and any division in result { division.classes.size == count }
     }
   }
 
-  claim if fails problem { @is_reason(problem, fewest, most) }
+  claim if fails problem { @is_reason(problem, placement, fewest, most) }
 
-  marks = Marks.of(placing.Placement {}) else panic("there's no step")
-  rules = Rules { limits, cuts: Cuts(@tally.keys, marks) }
-  proof paths.classes_need_keys(@tally, rules)
+  marks = Marks.of(placement) else fail :bad_step
   key_count = @tally.keys.size
   if most < 1 { fail :no_classes }
   if fewest > key_count { fail :too_few_keys(key_count) }
+  if marks.emptying_pin(@tally) is some(pin) { fail :empty_class(pin) }
 
+  cuts = Cuts(@tally.keys, marks)
+  if most < cuts.fewest[0] or cuts.most[0] < fewest {
+    fail :count_ruled_out(cuts.fewest[0], cuts.most[0])
+  }
+
+  rules = Rules { limits, cuts }
   class_costs = Costs(@tally, measure)
   found = search.cheapest_edges(class_costs, rules, fewest, min(most, key_count))
-  proof paths.possible_counts_are_found(@tally, rules, found, fewest, min(most, key_count))
+  proof paths.possible_counts_are_found(
+    @tally,
+    rules,
+    placement,
+    found,
+    fewest,
+    min(most, key_count),
+  )
   if found.is_empty() { fail :limits_unmet }
 
-  divisions = found.map(edges => @division(class_costs, edges))
-  prove every i, division in divisions { @is_cheapest(division, measure, limits) } by {
-    paths.spans_are_cheapest(class_costs, rules, found[i], spans_of(division.classes))
+  divisions = found.map(edges => @division(class_costs, edges).placed(marks))
+  prove every i, division in divisions { @is_cheapest(division, measure, limits, placement) } by {
+    paths.spans_are_cheapest(class_costs, rules, placement, found[i], spans_of(division.classes))
   }
 
   divisions

@@ -71,8 +71,26 @@ spec fn Values.is_valid(self, division: Division, measure: Measure, limits: Limi
     }
 }
 
-spec fn Values.is_cheapest(self, division: Division, measure: Measure, limits: Limits) -> Bool {
-  meaning.is_cheapest(@items(), spans_of(division.classes), measure, limits)
+// Says that every pin is a break, and that each break is the permitted value that's to be reported
+// between its two classes.
+spec fn is_placed(division: Division, placement: Placement) -> Bool {
+  classes = division.classes
+  breaks = division.moved_breaks else classes[1..].map(class => class.low)
+  meaning.has_valid_step(placement)
+    and meaning.is_legend(spans_of(classes), breaks, placement)
+    and every i, value in breaks {
+      meaning.is_reported(placement, classes[i].high, classes[i + 1].low, value)
+    }
+}
+
+spec fn Values.is_cheapest(
+  self,
+  division: Division,
+  measure: Measure,
+  limits: Limits,
+  placement: Placement,
+) -> Bool {
+  meaning.is_cheapest(@items(), spans_of(division.classes), measure, limits, placement)
 }
 
 // Says that each choice has one class more than the one before, and that its gain is what it saves
@@ -90,12 +108,33 @@ spec fn has_gains(choices: [Choice]) -> Bool {
   }
 }
 
-// Says that this is the problem to report when no count in `fewest..=most` has a division.
-spec fn Values.is_reason(self, problem: Problem, fewest: Int, most: Int) -> Bool {
+// Says that this is the problem to report when no count in `fewest..=most` has a division. Each
+// applies only if those before it don't.
+spec fn Values.is_reason(
+  self,
+  problem: Problem,
+  placement: Placement,
+  fewest: Int,
+  most: Int,
+) -> Bool {
+  items = @items()
+  has_step = meaning.has_valid_step(placement)
+  has_keys = has_step and most >= 1 and fewest <= @tally.keys.size
+  pins_fit = has_keys and not meaning.has_empty_class(items, placement.pins)
   match problem {
-    :no_classes => most < 1
-    :too_few_keys(distinct) => most >= 1 and distinct == @tally.keys.size and distinct < fewest
-    :limits_unmet => most >= 1 and fewest <= @tally.keys.size
+    :bad_step => not has_step
+    :no_classes => has_step and most < 1
+    :too_few_keys(distinct) =>
+      has_step and most >= 1 and distinct == @tally.keys.size and distinct < fewest
+    :empty_class(pin) => has_keys and meaning.is_lowest_to_empty(items, placement.pins, pin)
+    :count_ruled_out(low, high) => pins_fit
+      and low <= high
+      and (most < low or high < fewest)
+      and every count: Int {
+        meaning.can_divide(items, count, Limits {}, placement) == (low <= count <= high)
+      }
+    :limits_unmet => pins_fit
+      and any count in fewest..=most { meaning.can_divide(items, count, Limits {}, placement) }
     :negative_weight(_) | :too_heavy => false
   }
 }
@@ -121,7 +160,7 @@ pub proof fn enough_keys_suffice(values: Values, count: Int, measure: Measure) {
   edges = range_list(0, count) + [keys.size]
   spans = keys[..count - 1].map(key => meaning.Span { low: key, high: key })
     + [meaning.Span { low: keys[count - 1], high: keys[keys.size - 1] }]
-  if Marks.of(placing.Placement {}) is some(marks) {
+  if Marks.of(Placement {}) is some(marks) {
     rules = Rules { limits: Limits {}, cuts: Cuts(keys, marks) }
     paths.edges_have_spans(values.tally, rules, edges, spans)
   }

@@ -150,23 +150,51 @@ pub spec fn is_allowed(items: [Item], span: Span, limits: Limits) -> Bool {
     and limits.min_weight <= weight(items, span.low, span.high) <= limits.max_weight
 }
 
-pub spec fn can_divide(items: [Item], classes: Int, limits: Limits) -> Bool {
+// Says that there's a permitted break between each class and the next, and that every pin is one.
+pub spec fn is_legend(spans: [Span], breaks: [Int], placement: Placement) -> Bool {
   opaque
 
-  any spans: List<Span> { spans.size == classes and is_division(items, spans, limits) }
+  breaks.size == spans.size - 1
+    and (every i, value in breaks {
+      spans[i].high < value <= spans[i + 1].low and is_permitted(placement, value)
+    })
+    and every pin in placement.pins { breaks.has(pin) }
+}
+
+pub spec fn has_legend(spans: [Span], placement: Placement) -> Bool {
+  opaque
+
+  any breaks: List<Int> { is_legend(spans, breaks, placement) }
+}
+
+pub spec fn can_divide(items: [Item], classes: Int, limits: Limits, placement: Placement) -> Bool {
+  opaque
+
+  any spans: List<Span> {
+    spans.size == classes and is_division(items, spans, limits) and has_legend(spans, placement)
+  }
 }
 
 pub spec fn total_cost(items: [Item], spans: [Span], measure: Measure) -> Int {
   spans.sum(span => cost(items, span.low, span.high, measure))
 }
 
-// Says that no other division into that many classes, within the limits, costs less. If one costs
-// the same, then in the last class that starts at another key, it starts higher.
-pub spec fn is_cheapest(items: [Item], spans: [Span], measure: Measure, limits: Limits) -> Bool {
+// Says that no other division into that many classes, within the limits, pins and permitted values,
+// costs less. If one costs the same, then in the last class that starts at another key, it starts
+// higher.
+pub spec fn is_cheapest(
+  items: [Item],
+  spans: [Span],
+  measure: Measure,
+  limits: Limits,
+  placement: Placement,
+) -> Bool {
   opaque
 
   every rival: List<Span> {
-    if rival.size == spans.size and is_division(items, rival, limits) {
+    if rival.size == spans.size
+        and is_division(items, rival, limits)
+        and has_legend(rival, placement) {
       wins(items, spans, rival, measure)
     }
   }
@@ -209,6 +237,25 @@ pub spec fn can_break(placement: Placement, below: Int, above: Int) -> Bool {
 
 pub spec fn has_pin(placement: Placement, below: Int, above: Int) -> Bool {
   any pin in placement.pins { below < pin <= above }
+}
+
+// Says that no key is below the pin, or that none is at or above it and below any next pin.
+pub spec fn empties_class(items: [Item], pins: [Int], pin: Int) -> Bool {
+  opaque
+
+  (every item in items { item.key >= pin }) or every item in items {
+    item.key < pin or any next in pins { pin < next <= item.key }
+  }
+}
+
+pub spec fn has_empty_class(items: [Item], pins: [Int]) -> Bool {
+  any pin in pins { empties_class(items, pins, pin) }
+}
+
+pub spec fn is_lowest_to_empty(items: [Item], pins: [Int], pin: Int) -> Bool {
+  pins.has(pin)
+    and empties_class(items, pins, pin)
+    and every lower in pins { lower >= pin or not empties_class(items, pins, lower) }
 }
 
 // Says that `value` is nearer halfway between the keys than `other`, or as near and no lower.

@@ -6,6 +6,7 @@ part proofs/paths, proofs/spans
 
 import ./costs { Costs }
 import ./meaning { Span }
+import ./placing { Placement }
 import ./ruling { Rules, is_allowed }
 import ./tally { Tally }
 

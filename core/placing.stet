@@ -1,6 +1,7 @@
 // Where a caller lets breaks fall, and which value to report between two keys.
 
 import ./meaning { is_rising }
+import ./tally { Tally }
 
 // - anywhere: any whole number
 // - step: its multiples, including zero and negative ones
@@ -32,6 +33,20 @@ pub fn Marks.of(placement: Placement) -> Marks? {
   }
 
   Marks { permitted, pins: sorted_set(placement.pins), source: proof_only(placement) }
+}
+
+// Returns the lowest pin that would leave a class empty.
+pub fn Marks.emptying_pin(self, tally: Tally) -> Int? {
+  claim (result is not none) == meaning.has_empty_class(tally.source, @source.pins)
+  claim if result is some(pin) { meaning.is_lowest_to_empty(tally.source, @source.pins, pin) }
+
+  for at, pin in @pins {
+    keys_below = tally.keys.partition_point(key => key < pin)
+    key = tally.keys.get(keys_below) else return pin
+    if keys_below == 0 or (@pins.get(at + 1) is some(next) and next <= key) { return pin }
+  }
+
+  none
 }
 
 // Returns the break to report between neighboring keys, or none if no break may fall there.

@@ -52,12 +52,13 @@ spec fn Values.weight_within(self, position: Int, low: Int, high: Int) -> Int {
 
 proof fn same_breaks(a: Values, b: Values, ours: Division, measure: Measure, limits: Limits) {
   require is_permutation(a.items(), b.items())
-  require a.is_valid(ours, measure, limits), a.is_cheapest(ours, measure, limits)
-  claim ours.classes.size > 0 and meaning.can_divide(b.items(), ours.classes.size, limits)
+  require a.is_valid(ours, measure, limits), a.is_cheapest(ours, measure, limits, Placement {})
+  claim ours.classes.size > 0
+    and meaning.can_divide(b.items(), ours.classes.size, limits, Placement {})
   claim every theirs: Division {
     if theirs.classes.size == ours.classes.size
         and b.is_valid(theirs, measure, limits)
-        and b.is_cheapest(theirs, measure, limits) {
+        and b.is_cheapest(theirs, measure, limits, Placement {}) {
       every i in 0..ours.classes.size { ours.classes[i].low == theirs.classes[i].low }
     }
   } by {
@@ -68,6 +69,7 @@ proof fn same_breaks(a: Values, b: Values, ours: Division, measure: Measure, lim
       spans_of(theirs.classes),
       measure,
       limits,
+      Placement {},
     )
   }
 

@@ -45,10 +45,12 @@ pub proof fn cheapest_ignores_order(
   theirs: [Span],
   measure: Measure,
   limits: Limits,
+  placement: Placement,
 ) {
   require is_permutation(a, b), ours.size == theirs.size, ours.size <= 1 << 48
-  require is_division(a, ours, limits), is_cheapest(a, ours, measure, limits)
-  require is_division(b, theirs, limits), is_cheapest(b, theirs, measure, limits)
+  require is_division(a, ours, limits), is_cheapest(a, ours, measure, limits, placement)
+  require is_division(b, theirs, limits), is_cheapest(b, theirs, measure, limits, placement)
+  require has_legend(ours, placement), has_legend(theirs, placement)
   claim every i in 0..ours.size { ours[i].low == theirs[i].low }
 
   division_ignores_order(a, b, ours, measure, limits)

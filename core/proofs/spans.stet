@@ -92,9 +92,11 @@ proof fn edges_cover(tally: Tally, edges: [Int], spans: [Span], at: Int, count: 
   if at < edges[count - 1] { edges_cover(tally, edges, spans, at, count - 1) }
 }
 
-pub proof fn classes_need_keys(tally: Tally, rules: Rules) {
+pub proof fn classes_need_keys(tally: Tally, rules: Rules, placement: Placement) {
   claim every count: Int {
-    if meaning.can_divide(tally.source, count, rules.limits) { 1 <= count <= tally.keys.size }
+    if meaning.can_divide(tally.source, count, rules.limits, placement) {
+      1 <= count <= tally.keys.size
+    }
   }
 
   prove every spans: List<Span> {
@@ -107,13 +109,14 @@ pub proof fn classes_need_keys(tally: Tally, rules: Rules) {
 pub proof fn possible_counts_are_found(
   tally: Tally,
   rules: Rules,
+  placement: Placement,
   found: [List<Int>],
   fewest: Int,
   most: Int,
 ) {
   require has_every_count(tally, rules, found, fewest, most), most <= tally.keys.size
   claim every count in fewest..=most {
-    if meaning.can_divide(tally.source, count, rules.limits) {
+    if meaning.can_divide(tally.source, count, rules.limits, placement) {
       any edges in found { edges.size == count + 1 }
     }
   }
@@ -151,10 +154,22 @@ proof fn spans_win(costs: Costs, edges: [Int], spans: [Span], rival_edges: [Int]
   }
 }
 
-pub proof fn spans_are_cheapest(costs: Costs, rules: Rules, edges: [Int], spans: [Span]) {
+pub proof fn spans_are_cheapest(
+  costs: Costs,
+  rules: Rules,
+  placement: Placement,
+  edges: [Int],
+  spans: [Span],
+) {
   require is_division(costs.tally, rules, edges), is_cheapest(costs, rules, edges)
   require has_spans(costs.tally, edges, spans)
-  claim meaning.is_cheapest(costs.tally.source, spans, costs.chosen_measure(), rules.limits)
+  claim meaning.is_cheapest(
+    costs.tally.source,
+    spans,
+    costs.chosen_measure(),
+    rules.limits,
+    placement,
+  )
 
   prove every rival: List<Span> {
     if rival.size == spans.size and meaning.is_division(costs.tally.source, rival, rules.limits) {
