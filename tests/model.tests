@@ -2,15 +2,24 @@
 // the results, and Fraction's arithmetic, which has its own tests.
 
 import big { Integer }
-import breaks { Class, Division, Fraction, Limits, Measure }
+import breaks { Class, Division, Fraction, Limits, Measure, Placement, Problem }
 
 pub data Item { key: Int, weight: Int }
 
 // Returns the cheapest division into `count` classes, or none if there's no division.
-pub fn cheapest(items: [Item], count: Int, measure: Measure, limits: Limits) -> Division? {
+pub fn cheapest(
+  items: [Item],
+  count: Int,
+  measure: Measure,
+  limits: Limits,
+  placement: Placement,
+) -> Division? {
   var best: Division? = none
   for division in every_division(items, distinct_keys(items), count, measure) {
-    if division.classes.all(class => fits(class, limits)) { keep_cheaper(edit best, division) }
+    if division.classes.all(class => fits(class, limits))
+        and placed(division, placement) is some(legend) {
+      keep_cheaper(edit best, legend)
+    }
   }
 
   best
@@ -18,16 +27,25 @@ pub fn cheapest(items: [Item], count: Int, measure: Measure, limits: Limits) -> 
 
 // Returns the cheapest division for each possible count, by the textbook dynamic program. It can
 // handle more keys than `cheapest`, and assumes nothing about where a class is best started.
-pub fn cheapest_for_each_count(items: [Item], measure: Measure, limits: Limits) -> List<Division> {
+pub fn cheapest_for_each_count(
+  items: [Item],
+  measure: Measure,
+  limits: Limits,
+  placement: Placement,
+) -> List<Division> {
   keys = distinct_keys(items)
 
   // best[end][count] divides the first `end` keys into `count` classes.
   var best = List.filled(keys.size + 1, List<Division?>.filled(keys.size + 1, none))
   best[0][0] = Division { classes: [], cost: Fraction(0) }
   for end in 1..=keys.size {
+    if end < keys.size and break_between(keys[end - 1], keys[end], placement) is none { continue }
+
     for start in 0..end {
       last = class_between(items, keys[start], keys[end - 1], measure)
-      if not fits(last, limits) { continue }
+      if not fits(last, limits) or placement.pins.any(pin => last.low < pin <= last.high) {
+        continue
+      }
 
       for count in 0..=start {
         if best[start][count] is some(rest) {
@@ -37,7 +55,60 @@ pub fn cheapest_for_each_count(items: [Item], measure: Measure, limits: Limits) 
     }
   }
 
-  best[keys.size].filter_map(division => division)
+  best[keys.size].filter_map(division => placed(try division, placement))
+}
+
+// Returns why a request for any count in `fewest..=most` is refused, given that it is.
+pub fn refusal(items: [Item], fewest: Int, most: Int, placement: Placement) -> Problem {
+  keys = distinct_keys(items)
+  if placement.permitted is :step(step) and step < 1 { return :bad_step }
+  if most < 1 { return :no_classes }
+  if fewest > keys.size { return :too_few_keys(keys.size) }
+
+  for pin in placement.pins.sorted() {
+    next = placement.pins.filter(other => other > pin).min()
+    from_pin = keys.filter(key => key >= pin and (next is not some(limit) or key < limit))
+    if keys.all(key => key >= pin) or from_pin.is_empty() { return :empty_class(pin) }
+  }
+
+  counts = possible_counts(items, placement)
+  if counts.any(count => fewest <= count <= most) { return :limits_unmet }
+  :count_ruled_out(counts[0], counts[counts.size - 1])
+}
+
+// Returns the numbers of classes that the placement allows, with no limits.
+pub fn possible_counts(items: [Item], placement: Placement) -> List<Int> {
+  cheapest_for_each_count(items, :maximum, Limits {}, placement)
+    .map(division => Int(division.classes.size))
+}
+
+// Returns the division with its breaks, or none if one isn't permitted or a pin isn't among them.
+fn placed(division: Division, placement: Placement) -> Division? {
+  var breaks = List<Int>(), is_moved = false
+  for i in 1..division.classes.size {
+    low = division.classes[i].low
+    value = try break_between(division.classes[i - 1].high, low, placement)
+    breaks.push(value)
+    if value != low { is_moved = true }
+  }
+
+  if not placement.pins.all(pin => breaks.has(pin)) { return none }
+  if is_moved { Division { ..division, moved_breaks: breaks } } else { division }
+}
+
+// Under a step this tries every number between the keys, so they have to be close.
+fn break_between(below: Int, above: Int, placement: Placement) -> Int? {
+  for pin in placement.pins {
+    if below < pin <= above { return pin }
+  }
+
+  values = match placement.permitted {
+    :anywhere => return above
+    :step(step) => List.filled_by(above - below, i => above - i).filter(value => value % step == 0)
+    :list(listed) => listed.filter(value => below < value <= above)
+  }
+
+  values.min_by(value => ((2 * i128(value) - below - above).abs(), -i128(value)))
 }
 
 pub fn distinct_keys(items: [Item]) -> List<Int> {

@@ -1,6 +1,6 @@
 // Compares whole answers with the model's.
 
-import breaks { Choice, Division, Limits, Measure, Values }
+import breaks { Choice, Division, Limits, Measure, Permitted, Placement, Values }
 import random
 import ./model { Item }
 
@@ -9,6 +9,9 @@ type SmallKey = Int where -4 <= it <= 4
 type SmallWeight = Int where 0 <= it <= 3
 type Minimum = Int where -1 <= it <= 5
 type Maximum = Int where 0 <= it <= 12
+
+type SmallStep = Int where 1 <= it <= 7
+type SmallValue = Int where -9 <= it <= 9
 
 // Seven of these weigh exactly as much as is allowed.
 type LargeWeight = Int where 0 <= it <= Int.max_value() / 7
@@ -26,26 +29,32 @@ fn limits_of(items: (Minimum, Maximum?), weights: (Minimum, Maximum?)) -> Limits
   }
 }
 
-fn expect_cheapest(items: [Item], measure: Measure, limits: Limits = Limits {}) {
+fn expect_cheapest(
+  items: [Item],
+  measure: Measure,
+  limits: Limits = Limits {},
+  placement: Placement = Placement {},
+) {
   values = values_of(items)
-  most = model.distinct_keys(items).size + 1
   var choices = List<Choice>(), one_fewer: Division? = none
-  for count in 1..=most {
-    expected = model.cheapest(items, count, measure, limits)
-    found: Division? = values.divide(count, measure, limits) catch _ { none }
-    expect found == expected
-
+  for count in 1..=model.distinct_keys(items).size + 1 {
+    expected = model.cheapest(items, count, measure, limits, placement)
     if expected is some(division) {
+      expect values.divide(count, measure, limits, placement) == division
       choices.push(Choice { division, gain: one_fewer.map(fewer => fewer.cost.sub(division.cost)) })
+    } else {
+      expect values.divide(count, measure, limits, placement) fails problem
+        and problem == model.refusal(items, count, count, placement)
+    }
+
+    if choices.is_empty() {
+      expect values.compare(count, measure, limits, placement) fails problem
+        and problem == model.refusal(items, 1, count, placement)
+    } else {
+      expect values.compare(count, measure, limits, placement) == choices
     }
 
     one_fewer = expected
-  }
-
-  if choices.is_empty() {
-    expect values.compare(most, measure, limits) fails _
-  } else {
-    expect values.compare(most, measure, limits) == choices
   }
 }
 
@@ -61,6 +70,40 @@ test "limits leave the cheapest division that meets them" (
 ) {
   limits = limits_of(items, weights)
   expect_cheapest(pairs.map(((key, weight)) => Item { key, weight }), measure, limits)
+}
+
+// The keys are even, so that a break can fall between two or on one.
+test "a placement leaves the cheapest division that keeps to it" (
+  pairs: [(SmallKey, SmallWeight)],
+  measure: Measure,
+  step: SmallStep,
+  listed: [SmallValue],
+  pins: (SmallValue?, SmallValue?, SmallValue?),
+  items: (Minimum, Maximum?),
+  weights: (Minimum, Maximum?),
+) {
+  placement = Placement {
+    permitted: each(Permitted.anywhere, :step(step), :list(listed)),
+    pins: [pins.0, pins.1, pins.2].filter_map(pin => pin),
+  }
+
+  limits = each(Limits {}, limits_of(items, weights))
+  expect_cheapest(
+    pairs.map(((key, weight)) => Item { key: 2 * key, weight }),
+    measure,
+    limits,
+    placement,
+  )
+}
+
+test "any numbers can be listed or pinned" (
+  keys: [Int; 5],
+  listed: [Int],
+  pin: Int,
+  measure: Measure,
+) {
+  placement = Placement { permitted: :list(listed), pins: each(List<Int>(), [pin], [pin, keys[0]]) }
+  expect_cheapest(keys.map(key => Item { key, weight: 1 }), measure, Limits {}, placement)
 }
 
 test "large items get the cheapest division" (pairs: [(Int, LargeWeight); 7], measure: Measure) {
@@ -104,16 +147,27 @@ fn sample(shape: Shape, edit rng: random.Rng) -> List<Item> {
   })
 }
 
-fn expect_textbook(items: [Item], measure: Measure, limits: Limits) {
-  expected = model.cheapest_for_each_count(items, measure, limits)
+fn expect_textbook(
+  items: [Item],
+  measure: Measure,
+  limits: Limits,
+  placement: Placement = Placement {},
+) {
+  expected = model.cheapest_for_each_count(items, measure, limits, placement)
   values = values_of(items)
-  found = values.compare(items.size, measure, limits) catch :limits_unmet { [] }
+  found = values.compare(items.size, measure, limits, placement) catch :limits_unmet { [] }
   expect found.map(choice => choice.division) == expected
+
+  counts = model.possible_counts(items, placement)
   for count in 1..=model.distinct_keys(items).size {
     if expected.first_where(division => division.classes.size == count) is some(division) {
-      expect values.divide(count, measure, limits) == division
+      expect values.divide(count, measure, limits, placement) == division
+    } else if counts.has(count) {
+      expect values.divide(count, measure, limits, placement) fails :limits_unmet
     } else {
-      expect values.divide(count, measure, limits) fails :limits_unmet
+      expect values.divide(count, measure, limits, placement) fails :count_ruled_out(fewest, most)
+        and fewest == counts.first()
+        and most == counts.last()
     }
   }
 }
@@ -154,6 +208,27 @@ test "dozens of keys get the textbook algorithm's divisions within narrow limits
   items = sample(if rng.below(2) == 0 { :scattered } else { :periodic }, edit rng)
   min_weight = rng.below(16)
   expect_textbook(items, measure, Limits { min_weight, max_weight: min_weight + slack })
+}
+
+// Pins a few keys after the first, so that no class is left empty.
+fn sample_placement(items: [Item], edit rng: random.Rng) -> Placement {
+  keys = model.distinct_keys(items)
+  pins = List.filled_by(rng.below(5), _ => keys[1 + rng.below(keys.size - 1)])
+  match rng.below(3) {
+    0 => Placement { pins }
+    1 => Placement { permitted: :step(2 + rng.below(9)), pins }
+    else => Placement { permitted: :list(List.filled_by(20, _ => rng.below(100))), pins }
+  }
+}
+
+test "dozens of keys get the textbook algorithm's divisions under a placement" (
+  seed: u32,
+  measure: Measure,
+) {
+  var rng = random.new(seed)
+  items = sample(if rng.below(2) == 0 { :scattered } else { :periodic }, edit rng)
+  limits = Limits { min_items: rng.below(4), max_weight: 15 + rng.below(60) }
+  expect_textbook(items, measure, limits, sample_placement(items, edit rng))
 }
 
 // Returns the breaks and the cost for each number of classes, or why there are none.
