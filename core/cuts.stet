@@ -48,6 +48,22 @@ pub fn Cuts.crosses_pin(self, start: Int, end: Int) -> Bool {
   @fewest[start] > @fewest[end - 1]
 }
 
+// Says that the keys after the edge make at least `low` classes if they're cut at every open edge,
+// and at most `high` if they're cut just at the pins.
+pub spec fn Cuts.leaves_room(self, edge: Int, low: Int, high: Int) -> Bool {
+  0 <= edge <= @key_count() and @most[edge] >= low and @fewest[edge] <= high
+}
+
+// Returns the first and the last edge that may be followed by from `low` to `high` more classes.
+pub fn Cuts.edges_with_room(self, low: Int, high: Int) -> (Int, Int) {
+  claim result.1 <= @key_count()
+  claim every edge in 0..=@key_count() {
+    @leaves_room(edge, low, high) == (result.0 <= edge <= result.1)
+  }
+
+  (@fewest.partition_point(count => count > high), @most.partition_point(count => count >= low) - 1)
+}
+
 // Says that an edge between two of the keys is open or pinned just where the placement has it so.
 pub spec fn Cuts.is_for(self, keys: [Int], placement: Placement) -> Bool {
   opaque

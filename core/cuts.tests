@@ -22,3 +22,10 @@ test "a class may start or end at a pin, but not cross it" {
   expect not cuts.crosses_pin(0, 3) and not cuts.crosses_pin(3, 7)
   expect cuts.crosses_pin(2, 4) and cuts.crosses_pin(0, 7)
 }
+
+test "an edge has room if the classes that follow can take every pin, and find enough open edges" {
+  cuts = cuts_of(sample, Placement { permitted: :step(10), pins: [2] })
+  expect cuts.edges_with_room(0, 0) == (7, 7)
+  expect cuts.edges_with_room(1, 1) == (4, 6)
+  expect cuts.edges_with_room(3, 3) == (0, 3)
+}

@@ -82,19 +82,22 @@ pub spec fn has_every_count(
   }
 }
 
-// Says that `ends` has each place in `first..=last` where a path of `count` classes can end.
+// Says that `ends` has each place where a path of `count` classes can end, if it leaves room for a
+// division into `fewest..=most` classes.
 pub spec fn has_every_end(
   tally: Tally,
   rules: Rules,
   ends: [Int],
   count: Int,
-  first: Int,
-  last: Int,
+  fewest: Int,
+  most: Int,
 ) -> Bool {
   opaque
 
   every rival: List<Int> {
-    if is_path(tally, rules, rival) and rival.size == count + 1 and first <= rival[count] <= last {
+    if is_path(tally, rules, rival)
+        and rival.size == count + 1
+        and rules.cuts.leaves_room(rival[count], fewest - count, most - count) {
       ends.has(rival[count])
     }
   }

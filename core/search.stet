@@ -45,18 +45,16 @@ pub fn cheapest_edges(costs: Costs, rules: Rules, fewest: Int, most: Int) -> Lis
 
   size = costs.tally.keys.size
   var table = Table(), found = List<List<Int>>()
-  spec var last_start = size - fewest
   proof {
     first_row_is_free(costs, table)
-    first_layer_is_best(costs, rules, table.layers, last_start)
+    first_layer_is_best(costs, rules, table.layers, fewest, most)
   }
 
   for count in 1..=most {
     invariant table.layers.size == count and table.has_costs(costs)
-    invariant last_start == size - max(fewest - count + 1, 0)
-    invariant is_best_layer(costs, rules, table.layers, last_start)
+    invariant is_best_layer(costs, rules, table.layers, fewest, most)
     invariant is_rising(last_ends(table.layers))
-      and every end in last_ends(table.layers) { end >= 0 }
+      and every end in last_ends(table.layers) { 0 <= end <= size }
     invariant every edges in found {
       fewest <= edges.size - 1 < count
         and is_division(costs.tally, rules, edges)
@@ -69,17 +67,16 @@ pub fn cheapest_edges(costs: Costs, rules: Rules, fewest: Int, most: Int) -> Lis
 
     invariant paths.has_every_count(costs.tally, rules, found, fewest, count - 1)
 
-    // The final layer ends at the last key. Others leave a key for each class that must follow.
-    first_end = if count == most { size } else { count }
-    last_end = size - max(fewest - count, 0)
+    // A layer leaves room for the classes that follow it, so the final one ends at the last key.
+    (first_end, last_end) = rules.cuts.edges_with_room(fewest - count, most - count)
     starts = table.layers[count - 1].ends
     (ends, windows) = reachable_ends(costs.tally, rules, starts, first_end, last_end)
     spec (layers, reached, before) = (table.layers, ends, found)
     proof {
-      unfold is_best_layer(costs, rules, layers, last_start)
-      paths.ends_grow(costs.tally, rules, starts, ends, count, last_start, first_end, last_end)
+      unfold is_best_layer(costs, rules, layers, fewest, most)
+      paths.ends_grow(costs.tally, rules, starts, ends, count, fewest, most, first_end, last_end)
       if ends.is_empty() {
-        paths.counts_run_out(costs.tally, rules, found, fewest, count, most, first_end)
+        paths.counts_run_out(costs.tally, rules, found, fewest, count, most)
       }
     }
 
@@ -87,11 +84,10 @@ pub fn cheapest_edges(costs: Costs, rules: Rules, fewest: Int, most: Int) -> Lis
 
     table.add_layer(costs, ends, windows)
     prove table.layers == layers + [table.layers[count]]
-    proof layer_is_cheapest(costs, rules, layers, last_start, windows, table.layers[count])
-    spec last_start = last_end
+    proof layer_is_cheapest(costs, rules, layers, fewest, most, windows, table.layers[count])
 
     if furthest == size { found.push(table.last_edges(proof_only(costs.tally))) }
-    proof paths.counts_grow(costs.tally, rules, before, found, fewest, reached, count, first_end)
+    proof paths.counts_grow(costs.tally, rules, before, found, fewest, reached, count, most)
   }
 
   proof paths.counts_are_consecutive(costs.tally, rules, found, fewest, most)
@@ -124,15 +120,16 @@ fn reachable_ends(
   first_end: Int,
   last_end: Int,
 ) -> (List<Int>, List<Window>) {
-  proved require 0 < first_end and last_end <= tally.keys.size == rules.cuts.key_count()
-  proved require is_rising(starts) and every start in starts { start >= 0 }
+  proved require last_end <= tally.keys.size == rules.cuts.key_count()
+  proved require is_rising(starts) and every start in starts { 0 <= start <= tally.keys.size }
   claim is_rising(result.0) and every end in result.0 { first_end <= end <= last_end }
   claim are_windows(tally, rules, starts, result.0, result.1)
   claim windows_slide(tally, starts, result.0, result.1)
   claim paths.has_every_step(tally, rules, starts, result.0, first_end, last_end)
 
   var ends = List<Int>(), windows = List<Window>(), first = 0, next = 0
-  for end in first_end..=last_end {
+  earliest = starts.first() else return (ends, windows)
+  for end in max(first_end, earliest + 1)..=last_end {
     invariant is_rising(ends) and every earlier in ends { first_end <= earlier < end }
     invariant every j, window in windows {
       window.first <= first and window.last < next and every i in 0..j {
@@ -157,6 +154,9 @@ fn reachable_ends(
 
       first += 1
     }
+
+    // Every class that ends here is too wide, and so is every one that ends later.
+    if first == starts.size { break }
 
     prove every i, start in starts { is_allowed(tally, rules, start, end) == (first <= i < next) }
     if first < next {

@@ -2,15 +2,15 @@
 
 part of search
 
-// Says that the last layer has a row wherever its number of classes can end, up to `last_end`, and
-// that each row's path is the cheapest to there.
-spec fn is_best_layer(costs: Costs, rules: Rules, layers: [Layer], last_end: Int) -> Bool {
+// Says that the last layer has a row wherever its number of classes can end on the way to
+// `fewest..=most` of them, and that each row's path is the cheapest to there.
+spec fn is_best_layer(costs: Costs, rules: Rules, layers: [Layer], fewest: Int, most: Int) -> Bool {
   opaque
 
   ends = last_ends(layers)
   count = layers.size - 1
   count >= 0
-    and paths.has_every_end(costs.tally, rules, ends, count, count, last_end)
+    and paths.has_every_end(costs.tally, rules, ends, count, fewest, most)
     and has_cheapest_rows(costs, rules, layers)
 }
 
@@ -18,9 +18,9 @@ spec fn has_cheapest_rows(costs: Costs, rules: Rules, layers: [Layer]) -> Bool {
   every row in 0..last_ends(layers).size { paths.is_cheapest(costs, rules, path(layers, row)) }
 }
 
-proof fn first_layer_is_best(costs: Costs, rules: Rules, layers: [Layer], last_end: Int) {
+proof fn first_layer_is_best(costs: Costs, rules: Rules, layers: [Layer], fewest: Int, most: Int) {
   require layers == [Layer { ends: [0], parents: [0] }]
-  claim is_best_layer(costs, rules, layers, last_end)
+  claim is_best_layer(costs, rules, layers, fewest, most)
 }
 
 // A rival's last class starts at some row. That row's path is as good as the rest of the rival, and
@@ -29,7 +29,8 @@ proof fn best_parent_wins(
   costs: Costs,
   rules: Rules,
   layers: [Layer],
-  last_start: Int,
+  fewest: Int,
+  most: Int,
   window: Window,
   parent: Int,
   rival: [Int],
@@ -37,16 +38,16 @@ proof fn best_parent_wins(
   spec starts = last_ends(layers)
   spec count = layers.size
 
-  require is_best_layer(costs, rules, layers, last_start), is_rising(starts)
+  require is_best_layer(costs, rules, layers, fewest, most), is_rising(starts)
   require paths.is_path(costs.tally, rules, rival),
     rival.size == count + 1,
-    rival[count] <= last_start + 1
+    rules.cuts.leaves_room(rival[count], fewest - count, most - count)
   require is_window(costs.tally, rules, starts, rival[count], window)
   require is_best_parent(costs, layers, rival[count], window.first, window.last, parent)
 
   claim paths.wins(costs, path(layers, parent) + [rival[count]], rival)
 
-  paths.prefix_ends_in(costs.tally, rules, starts, count - 1, count - 1, last_start, rival)
+  paths.prefix_ends_in(costs.tally, rules, starts, count - 1, fewest, most, rival)
   row = starts.find_where(start => start == rival[count - 1]) else 0
   paths.cheapest_wins(costs, rules, path(layers, row), rival[..count])
 
@@ -57,14 +58,15 @@ proof fn layer_is_cheapest(
   costs: Costs,
   rules: Rules,
   layers: [Layer],
-  last_start: Int,
+  fewest: Int,
+  most: Int,
   windows: [Window],
   layer: Layer,
 ) {
-  require is_best_layer(costs, rules, layers, last_start), is_rising(last_ends(layers))
+  require is_best_layer(costs, rules, layers, fewest, most), is_rising(last_ends(layers))
   require are_windows(costs.tally, rules, last_ends(layers), layer.ends, windows)
   require every row, window in windows {
-    layer.ends[row] <= last_start + 1
+    rules.cuts.leaves_room(layer.ends[row], fewest - layers.size, most - layers.size)
       and is_best_parent(
         costs,
         layers,
@@ -80,7 +82,7 @@ proof fn layer_is_cheapest(
   prove every row, parent in layer.parents {
     paths.is_cheapest(costs, rules, path(layers + [layer], row))
   } by {
-    row_is_cheapest(costs, rules, layers, last_start, windows[row], parent, layer.ends[row])
+    row_is_cheapest(costs, rules, layers, fewest, most, windows[row], parent, layer.ends[row])
   }
 }
 
@@ -88,13 +90,15 @@ proof fn row_is_cheapest(
   costs: Costs,
   rules: Rules,
   layers: [Layer],
-  last_start: Int,
+  fewest: Int,
+  most: Int,
   window: Window,
   parent: Int,
   end: Int,
 ) {
-  require is_best_layer(costs, rules, layers, last_start), is_rising(last_ends(layers))
-  require end <= last_start + 1, is_window(costs.tally, rules, last_ends(layers), end, window)
+  require is_best_layer(costs, rules, layers, fewest, most), is_rising(last_ends(layers))
+  require rules.cuts.leaves_room(end, fewest - layers.size, most - layers.size)
+  require is_window(costs.tally, rules, last_ends(layers), end, window)
   require is_best_parent(costs, layers, end, window.first, window.last, parent)
   claim paths.is_cheapest(costs, rules, path(layers, parent) + [end])
 
@@ -107,6 +111,6 @@ proof fn row_is_cheapest(
       paths.wins(costs, edges, rival)
     }
   } by {
-    best_parent_wins(costs, rules, layers, last_start, window, parent, rival)
+    best_parent_wins(costs, rules, layers, fewest, most, window, parent, rival)
   }
 }

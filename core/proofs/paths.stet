@@ -22,21 +22,38 @@ pub proof fn cheapest_wins(costs: Costs, rules: Rules, edges: [Int], rival: [Int
   unfold is_cheapest(costs, rules, edges)
 }
 
+// Each class of a path takes an open edge, and at most one pinned one.
+pub proof fn path_uses_cuts(tally: Tally, rules: Rules, edges: [Int], from: Int, to: Int) {
+  require is_path(tally, rules, edges), 0 <= from <= to < edges.size
+  decreases to
+
+  spec (cuts, start, end) = (rules.cuts, edges[from], edges[to])
+  claim 0 <= start <= end <= cuts.key_count()
+  claim cuts.fewest[start] - cuts.fewest[end] <= to - from <= cuts.most[start] - cuts.most[end]
+
+  if from < to { path_uses_cuts(tally, rules, edges, from, to - 1) }
+}
+
 // A rival's first `count` classes are a path too, so `ends` has the place where they end.
 pub proof fn prefix_ends_in(
   tally: Tally,
   rules: Rules,
   ends: [Int],
   count: Int,
-  first: Int,
-  last: Int,
+  fewest: Int,
+  most: Int,
   rival: [Int],
 ) {
-  require has_every_end(tally, rules, ends, count, first, last)
-  require is_path(tally, rules, rival), 0 <= count < rival.size, first <= rival[count] <= last
+  spec last = rival.size - 1
+
+  require has_every_end(tally, rules, ends, count, fewest, most)
+  require is_path(tally, rules, rival), 0 <= count <= last
+  require rules.cuts.leaves_room(rival[last], fewest - last, most - last)
+
   claim ends.has(rival[count])
 
   path_has_prefix(tally, rules, rival, count)
+  path_uses_cuts(tally, rules, rival, count, last)
 }
 
 pub proof fn ends_grow(
@@ -45,21 +62,27 @@ pub proof fn ends_grow(
   starts: [Int],
   ends: [Int],
   count: Int,
-  last_start: Int,
+  fewest: Int,
+  most: Int,
   first: Int,
   last: Int,
 ) {
-  require count > 0, last <= last_start + 1
-  require has_every_end(tally, rules, starts, count - 1, count - 1, last_start)
+  require count > 0, has_every_end(tally, rules, starts, count - 1, fewest, most)
+  require every end in 0..=rules.cuts.key_count() {
+    if rules.cuts.leaves_room(end, fewest - count, most - count) { first <= end <= last }
+  }
+
   require has_every_step(tally, rules, starts, ends, first, last)
-  claim has_every_end(tally, rules, ends, count, first, last)
+  claim has_every_end(tally, rules, ends, count, fewest, most)
 
   prove every rival: List<Int> {
-    if is_path(tally, rules, rival) and rival.size == count + 1 and first <= rival[count] <= last {
+    if is_path(tally, rules, rival)
+        and rival.size == count + 1
+        and rules.cuts.leaves_room(rival[count], fewest - count, most - count) {
       ends.has(rival[count])
     }
   } by {
-    path_has_prefix(tally, rules, rival, count - 1)
+    prefix_ends_in(tally, rules, starts, count - 1, fewest, most, rival)
   }
 }
 
@@ -71,17 +94,16 @@ pub proof fn counts_run_out(
   fewest: Int,
   count: Int,
   most: Int,
-  first: Int,
 ) {
-  require 1 <= count <= most, first == if count == most { tally.keys.size } else { count }
+  require 1 <= count <= most, rules.cuts.key_count() == tally.keys.size
   require has_every_count(tally, rules, found, fewest, count - 1)
-  require has_every_end(tally, rules, [], count, first, tally.keys.size - max(fewest - count, 0))
+  require has_every_end(tally, rules, [], count, fewest, most)
   claim has_every_count(tally, rules, found, fewest, most)
 
   prove every rival: List<Int> {
     if is_division(tally, rules, rival) and fewest <= rival.size - 1 <= most { rival.size <= count }
   } by {
-    if rival.size > count { path_has_prefix(tally, rules, rival, count) }
+    if rival.size > count { prefix_ends_in(tally, rules, [], count, fewest, most, rival) }
   }
 }
 
@@ -93,11 +115,11 @@ pub proof fn counts_grow(
   fewest: Int,
   ends: [Int],
   count: Int,
-  first: Int,
+  most: Int,
 ) {
-  require count > 0, first <= tally.keys.size, before.is_prefix_of(found)
+  require 1 <= count <= most, rules.cuts.key_count() == tally.keys.size, before.is_prefix_of(found)
   require has_every_count(tally, rules, before, fewest, count - 1)
-  require has_every_end(tally, rules, ends, count, first, tally.keys.size - max(fewest - count, 0))
+  require has_every_end(tally, rules, ends, count, fewest, most)
   require not ends.has(tally.keys.size) or (found.last() is some(edges) and edges.size == count + 1)
   claim has_every_count(tally, rules, found, fewest, count)
 }
