@@ -23,6 +23,22 @@ pub fn Cuts.new(keys: [Int], marks: Marks) -> Cuts {
 
   var fewest = List<Size>.filled(keys.size + 1, 0), most = List<Size>.filled(keys.size + 1, 0)
   for edge in reverse 1..keys.size + 1 {
+    invariant fewest[keys.size] == 0 and most[keys.size] == 0
+    invariant edge > keys.size or fewest[keys.size - 1] == 1
+    invariant every e in edge..=keys.size {
+      0 <= fewest[e - 1] - fewest[e] <= most[e - 1] - most[e] <= 1
+    }
+
+    invariant every j in edge - 1..=keys.size {
+      every i in edge - 1..j { fewest[i] >= fewest[j] and most[i] >= most[j] }
+    }
+
+    invariant fewest[edge - 1] <= most[edge - 1] <= keys.size + 1 - edge
+    invariant every e in edge..keys.size {
+      (most[e - 1] > most[e]) == meaning.can_break(marks.source, keys[e - 1], keys[e])
+        and (fewest[e - 1] > fewest[e]) == meaning.has_pin(marks.source, keys[e - 1], keys[e])
+    }
+
     is_last = edge == keys.size
     is_pinned = is_last or marks.pin_between(keys[edge - 1], keys[edge]) is not none
     is_open = is_last or marks.break_between(keys[edge - 1], keys[edge]) is not none
@@ -72,4 +88,13 @@ pub spec fn Cuts.is_for(self, keys: [Int], placement: Placement) -> Bool {
     @is_open(e) == meaning.can_break(placement, keys[e - 1], keys[e])
       and (@fewest[e - 1] > @fewest[e]) == meaning.has_pin(placement, keys[e - 1], keys[e])
   }
+}
+
+pub proof fn Cuts.finds_pins(self, keys: [Int], placement: Placement, start: Int, end: Int) {
+  require @is_for(keys, placement), is_rising(keys), 0 <= start < end <= keys.size
+  decreases end
+  claim @key_count() == keys.size
+  claim @crosses_pin(start, end) == meaning.has_pin(placement, keys[start], keys[end - 1])
+
+  if start + 1 < end { @finds_pins(keys, placement, start, end - 1) }
 }

@@ -41,12 +41,24 @@ pub fn Marks.emptying_pin(self, tally: Tally) -> Int? {
   claim if result is some(pin) { meaning.is_lowest_to_empty(tally.source, @source.pins, pin) }
 
   for at, pin in @pins {
-    keys_below = tally.keys.partition_point(key => key < pin)
-    key = tally.keys.get(keys_below) else return pin
-    if keys_below == 0 or (@pins.get(at + 1) is some(next) and next <= key) { return pin }
+    invariant every i in 0..at {
+      not meaning.empties_class(tally.source, @source.pins, @pins[i])
+    }
+
+    if @empties_class(tally, at) { return pin }
   }
 
   none
+}
+
+fn Marks.empties_class(self, tally: Tally, at: Size) -> Bool {
+  proved require at < @pins.size
+  claim result == meaning.empties_class(tally.source, @source.pins, @pins[at])
+
+  proof tally.has_every_key()
+  keys_below = tally.keys.partition_point(key => key < @pins[at])
+  key = tally.keys.get(keys_below) else return true
+  keys_below == 0 or (@pins.get(at + 1) is some(next) and next <= key)
 }
 
 // Returns the break to report between neighboring keys, or none if no break may fall there.
