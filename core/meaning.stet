@@ -3,7 +3,7 @@
 //
 // A class is the items whose keys are in `low..=high`.
 
-part proofs/meaning, proofs/order, proofs/quadrangle
+part proofs/meaning, proofs/order, proofs/pins, proofs/quadrangle
 
 import ./costs { Measure }
 import ./placing { Placement }

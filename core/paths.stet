@@ -2,12 +2,14 @@
 // `edges[i]..edges[i + 1]`, and a division is a path that covers all the keys. Nothing here is
 // compiled.
 
-part proofs/paths, proofs/spans
+part proofs/legend, proofs/paths, proofs/spans
 
 import ./costs { Costs }
+import ./cuts { Cuts }
 import ./meaning { Span }
-import ./placing { Placement }
+import ./placing { Marks, Placement }
 import ./ruling { Rules, is_allowed }
+import ./sizes { Limits }
 import ./tally { Tally }
 
 // Says that the edges cover the first keys, with classes that the rules allow.

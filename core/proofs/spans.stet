@@ -20,51 +20,45 @@ spec fn edges_of(tally: Tally, spans: [Span]) -> [Int] {
   spans.map(span => index_of(tally, span.low)) + [tally.keys.size]
 }
 
-proof fn spans_rise(spans: [Span]) {
-  require every span in spans { span.low <= span.high }
-  require every i in 1..spans.size { spans[i - 1].high < spans[i].low }
-  claim every j in 0..spans.size {
-    every i in 0..j { spans[i].high < spans[j].low }
-  }
-}
-
 // A class starts at the key after the one before it ended, or that key would be in no class.
-proof fn span_has_edges(tally: Tally, rules: Rules, spans: [Span], at: Int) {
-  require meaning.is_division(tally.source, spans, rules.limits), 0 <= at < spans.size
+proof fn span_has_edges(tally: Tally, limits: Limits, spans: [Span], at: Int) {
+  require meaning.is_division(tally.source, spans, limits), 0 <= at < spans.size
 
   spec start = index_of(tally, spans[at].low)
   spec end = if at + 1 < spans.size { index_of(tally, spans[at + 1].low) } else { tally.keys.size }
-  claim is_allowed(tally, rules, start, end) and (at > 0 or start == 0)
+  claim sizes.is_allowed(tally, limits, start, end) and (at > 0 or start == 0)
   claim tally.keys.get(start) == spans[at].low and tally.keys.get(end - 1) == spans[at].high
 
-  spans_rise(spans)
+  meaning.spans_rise(spans)
   tally.has_every_key()
   prove every span in spans { tally.keys.has(span.low) and tally.keys.has(span.high) }
-  key_is_covered(tally, rules, spans, 0)
+  key_is_covered(tally, limits, spans, 0)
   tally.adds_up(start, end)
 }
 
-proof fn key_is_covered(tally: Tally, rules: Rules, spans: [Span], at: Int) {
-  require meaning.is_division(tally.source, spans, rules.limits), 0 <= at < tally.keys.size
+proof fn key_is_covered(tally: Tally, limits: Limits, spans: [Span], at: Int) {
+  require meaning.is_division(tally.source, spans, limits), 0 <= at < tally.keys.size
   claim any span in spans { span.low <= tally.keys[at] <= span.high }
 
   tally.has_every_key()
 }
 
-proof fn spans_have_edges(tally: Tally, rules: Rules, spans: [Span]) {
-  require meaning.is_division(tally.source, spans, rules.limits)
-  claim 1 <= spans.size <= tally.keys.size
-  claim is_division(tally, rules, edges_of(tally, spans))
-  claim has_spans(tally, edges_of(tally, spans), spans)
+proof fn spans_have_edges(tally: Tally, limits: Limits, spans: [Span]) {
+  require meaning.is_division(tally.source, spans, limits)
 
-  edges = edges_of(tally, spans)
-  span_has_edges(tally, rules, spans, 0)
+  spec edges = edges_of(tally, spans)
+  claim 1 <= spans.size <= tally.keys.size
+  claim edges[0] == 0
+    and every i in 1..edges.size { sizes.is_allowed(tally, limits, edges[i - 1], edges[i]) }
+  claim has_spans(tally, edges, spans)
+
+  span_has_edges(tally, limits, spans, 0)
   prove every i in 1..edges.size {
-    is_allowed(tally, rules, edges[i - 1], edges[i])
+    sizes.is_allowed(tally, limits, edges[i - 1], edges[i])
       and spans[i - 1].low == tally.keys[edges[i - 1]]
       and spans[i - 1].high == tally.keys[edges[i] - 1]
   } by {
-    span_has_edges(tally, rules, spans, i - 1)
+    span_has_edges(tally, limits, spans, i - 1)
   }
 }
 
@@ -92,17 +86,15 @@ proof fn edges_cover(tally: Tally, edges: [Int], spans: [Span], at: Int, count: 
   if at < edges[count - 1] { edges_cover(tally, edges, spans, at, count - 1) }
 }
 
-pub proof fn classes_need_keys(tally: Tally, rules: Rules, placement: Placement) {
+pub proof fn classes_need_keys(tally: Tally, limits: Limits, placement: Placement) {
   claim every count: Int {
-    if meaning.can_divide(tally.source, count, rules.limits, placement) {
-      1 <= count <= tally.keys.size
-    }
+    if meaning.can_divide(tally.source, count, limits, placement) { 1 <= count <= tally.keys.size }
   }
 
   prove every spans: List<Span> {
-    if meaning.is_division(tally.source, spans, rules.limits) { 1 <= spans.size <= tally.keys.size }
+    if meaning.is_division(tally.source, spans, limits) { 1 <= spans.size <= tally.keys.size }
   } by {
-    spans_have_edges(tally, rules, spans)
+    spans_have_edges(tally, limits, spans)
   }
 }
 
@@ -115,6 +107,7 @@ pub proof fn possible_counts_are_found(
   most: Int,
 ) {
   require has_every_count(tally, rules, found, fewest, most), most <= tally.keys.size
+  require rules.cuts.is_for(tally.keys, placement)
   claim every count in fewest..=most {
     if meaning.can_divide(tally.source, count, rules.limits, placement) {
       any edges in found { edges.size == count + 1 }
@@ -122,11 +115,13 @@ pub proof fn possible_counts_are_found(
   }
 
   prove every spans: List<Span> {
-    if meaning.is_division(tally.source, spans, rules.limits) and fewest <= spans.size <= most {
+    if meaning.is_division(tally.source, spans, rules.limits)
+        and meaning.has_legend(spans, placement)
+        and fewest <= spans.size <= most {
       any edges in found { edges.size == spans.size + 1 }
     }
   } by {
-    spans_have_edges(tally, rules, spans)
+    legend_has_edges(tally, rules, placement, spans)
   }
 }
 
@@ -162,7 +157,7 @@ pub proof fn spans_are_cheapest(
   spans: [Span],
 ) {
   require is_division(costs.tally, rules, edges), is_cheapest(costs, rules, edges)
-  require has_spans(costs.tally, edges, spans)
+  require has_spans(costs.tally, edges, spans), rules.cuts.is_for(costs.tally.keys, placement)
   claim meaning.is_cheapest(
     costs.tally.source,
     spans,
@@ -172,11 +167,13 @@ pub proof fn spans_are_cheapest(
   )
 
   prove every rival: List<Span> {
-    if rival.size == spans.size and meaning.is_division(costs.tally.source, rival, rules.limits) {
+    if rival.size == spans.size
+        and meaning.is_division(costs.tally.source, rival, rules.limits)
+        and meaning.has_legend(rival, placement) {
       meaning.wins(costs.tally.source, spans, rival, costs.chosen_measure())
     }
   } by {
-    spans_have_edges(costs.tally, rules, rival)
+    legend_has_edges(costs.tally, rules, placement, rival)
     cheapest_wins(costs, rules, edges, edges_of(costs.tally, rival))
     spans_win(costs, edges, spans, edges_of(costs.tally, rival), rival)
   }
