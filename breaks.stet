@@ -217,17 +217,23 @@ pub fn Values.compare(
 // Returns the values at which a new class starts, which are one fewer than the classes.
 pub fn Division.breaks(self) -> List<Int> {
   require not @classes.is_empty()
-  claim if @moved_breaks is some(moved) {
-    result == moved
-  } else {
-    result.size == @classes.size - 1 and every i, key in result { key == @classes[i + 1].low }
-  }
+  claim result == breaks_of(self)
 
   @moved_breaks else @classes[1..].map(class => class.low)
 }
 
 // Moves each break to the value that's to be reported there.
 fn Division.placed(take self, marks: Marks) -> Division {
+  proved require not @classes.is_empty() and @moved_breaks is none
+  proved require every i in 1..@classes.size {
+    @classes[i - 1].high < @classes[i].low
+      and meaning.can_break(marks.source, @classes[i - 1].high, @classes[i].low)
+  }
+
+  claim identical(result.classes, old @classes) and identical(result.cost, old @cost)
+  claim meaning.are_reported(marks.source, spans_of(result.classes), breaks_of(result))
+  claim never panics
+
   breaks = List.filled_by(@classes.size - 1, i => {
     marks.break_between(@classes[i].high, @classes[i + 1].low) else panic("the edge is open")
   })
@@ -290,17 +296,29 @@ fn Values.cheapest_divisions(
 
   claim if fails problem { @is_reason(problem, placement, fewest, most) }
 
-  marks = Marks.of(placement) else fail :bad_step
+  proof {
+    paths.classes_need_keys(@tally, limits, placement)
+    meaning.divisions_empty_no_class(@items(), limits, placement)
+  }
+
   key_count = @tally.keys.size
+  marks = Marks.of(placement) else fail :bad_step
   if most < 1 { fail :no_classes }
   if fewest > key_count { fail :too_few_keys(key_count) }
   if marks.emptying_pin(@tally) is some(pin) { fail :empty_class(pin) }
 
   cuts = Cuts(@tally.keys, marks)
+  proof {
+    paths.cuts_give_counts(@tally, cuts, marks)
+    paths.cuts_limit_counts(@tally, Rules { limits: Limits {}, cuts }, placement)
+    paths.cuts_limit_counts(@tally, Rules { limits, cuts }, placement)
+  }
+
   if most < cuts.fewest[0] or cuts.most[0] < fewest {
     fail :count_ruled_out(cuts.fewest[0], cuts.most[0])
   }
 
+  prove meaning.can_divide(@items(), max(fewest, cuts.fewest[0]), Limits {}, placement)
   rules = Rules { limits, cuts }
   class_costs = Costs(@tally, measure)
   found = search.cheapest_edges(class_costs, rules, fewest, min(most, key_count))
@@ -314,12 +332,31 @@ fn Values.cheapest_divisions(
   )
   if found.is_empty() { fail :limits_unmet }
 
-  divisions = found.map(edges => @division(class_costs, edges).placed(marks))
-  prove every i, division in divisions { @is_cheapest(division, measure, limits, placement) } by {
-    paths.spans_are_cheapest(class_costs, rules, placement, found[i], spans_of(division.classes))
+  found.map(edges => @legend(class_costs, rules, marks, edges))
+}
+
+// Returns the division that has these edges, with its breaks placed.
+fn Values.legend(self, class_costs: Costs, rules: Rules, marks: Marks, edges: [Int]) -> Division {
+  spec measure = class_costs.chosen_measure()
+  spec placement = marks.source
+  proved require identical(class_costs.tally, @tally) and edges.size > 1
+  proved require rules.cuts.is_for(@tally.keys, placement)
+  proved require not meaning.has_empty_class(@items(), placement.pins)
+  proved require paths.is_division(@tally, rules, edges)
+    and paths.is_cheapest(class_costs, rules, edges)
+  claim result.classes.size == edges.size - 1 and @is_valid(result, measure, rules.limits)
+  claim is_placed(result, placement) and @is_cheapest(result, measure, rules.limits, placement)
+
+  division = @division(class_costs, edges)
+  spec spans = spans_of(division.classes)
+  proof {
+    paths.spans_are_cheapest(class_costs, rules, placement, edges, spans)
+    paths.edges_can_break(@tally, rules, placement, edges, spans)
   }
 
-  divisions
+  legend = division.placed(marks)
+  proof paths.edges_have_legend(@tally, rules, placement, edges, spans, breaks_of(legend))
+  legend
 }
 
 fn Values.division(self, class_costs: Costs, edges: [Int]) -> Division {
@@ -328,7 +365,7 @@ fn Values.division(self, class_costs: Costs, edges: [Int]) -> Division {
   proved require every i in 1..edges.size { 0 <= edges[i - 1] < edges[i] <= @tally.keys.size }
 
   spec measure = class_costs.chosen_measure()
-  claim paths.has_spans(@tally, edges, spans_of(result.classes))
+  claim paths.has_spans(@tally, edges, spans_of(result.classes)) and result.moved_breaks is none
   claim every rules: Rules {
     if paths.is_division(@tally, rules, edges) { @is_valid(result, measure, rules.limits) }
   }
@@ -368,7 +405,7 @@ fn Values.division(self, class_costs: Costs, edges: [Int]) -> Division {
       meaning.is_division(@items(), spans_of(classes), rules.limits)
     }
   } by {
-    paths.edges_have_spans(@tally, rules, edges, spans_of(classes))
+    paths.edges_have_spans(@tally, rules.limits, edges, spans_of(classes))
   }
 
   Division { classes, cost: cost.fraction() }

@@ -71,16 +71,21 @@ spec fn Values.is_valid(self, division: Division, measure: Measure, limits: Limi
     }
 }
 
+spec fn breaks_of(division: Division) -> [Int] {
+  classes = division.classes
+  if division.moved_breaks is some(moved) { return moved }
+  classes[min(1, classes.size)..].map(class => class.low)
+}
+
 // Says that every pin is a break, and that each break is the permitted value that's to be reported
 // between its two classes.
 spec fn is_placed(division: Division, placement: Placement) -> Bool {
-  classes = division.classes
-  breaks = division.moved_breaks else classes[1..].map(class => class.low)
+  opaque
+
+  spans = spans_of(division.classes)
   meaning.has_valid_step(placement)
-    and meaning.is_legend(spans_of(classes), breaks, placement)
-    and every i, value in breaks {
-      meaning.is_reported(placement, classes[i].high, classes[i + 1].low, value)
-    }
+    and meaning.is_legend(spans, breaks_of(division), placement)
+    and meaning.are_reported(placement, spans, breaks_of(division))
 }
 
 spec fn Values.is_cheapest(
@@ -149,7 +154,15 @@ pub proof fn default_limits_allow(values: Values, low: Int, high: Int) {
   }
 }
 
-// With no limits, a request is never refused if each class can have a key.
+// A placement that's left out rules out no division.
+internal proof fn default_placement_allows(values: Values, spans: [meaning.Span], limits: Limits) {
+  require meaning.is_division(values.items(), spans, limits), spans.size <= 1 << 48
+  claim meaning.has_legend(spans, Placement {})
+
+  prove meaning.is_legend(spans, spans[1..].map(span => span.low), Placement {})
+}
+
+// With no limits or placement, a request is never refused if each class can have a key.
 pub proof fn enough_keys_suffice(values: Values, count: Int, measure: Measure) {
   require 1 <= count <= values.tally.keys.size
   claim not values.divide(count, measure) fails _
@@ -160,10 +173,35 @@ pub proof fn enough_keys_suffice(values: Values, count: Int, measure: Measure) {
   edges = range_list(0, count) + [keys.size]
   spans = keys[..count - 1].map(key => meaning.Span { low: key, high: key })
     + [meaning.Span { low: keys[count - 1], high: keys[keys.size - 1] }]
-  if Marks.of(Placement {}) is some(marks) {
-    rules = Rules { limits: Limits {}, cuts: Cuts(keys, marks) }
-    paths.edges_have_spans(values.tally, rules, edges, spans)
+  paths.edges_have_spans(values.tally, Limits {}, edges, spans)
+  default_placement_allows(values, spans, Limits {})
+}
+
+// An item's key is below a break just if its class is, so a legend sorts the items as they're
+// divided.
+pub proof fn breaks_sort_items(
+  values: Values,
+  division: Division,
+  measure: Measure,
+  limits: Limits,
+  placement: Placement,
+) {
+  require values.is_valid(division, measure, limits), is_placed(division, placement)
+  claim every at, class in division.classes {
+    every position in class.members {
+      every i, value in breaks_of(division) {
+        values.items().get(position) is some(item) and (item.key < value) == (at <= i)
+      }
+    }
   }
+
+  meaning.breaks_part_classes(
+    values.items(),
+    spans_of(division.classes),
+    limits,
+    breaks_of(division),
+    placement,
+  )
 }
 
 // The same items in another order get the same breaks, and aren't refused.
@@ -173,18 +211,22 @@ pub proof fn divide_ignores_order(
   count: Int,
   measure: Measure,
   limits: Limits,
+  placement: Placement,
 ) {
   require is_permutation(a.items(), b.items())
-  claim if a.divide(count, measure, limits) returns _ and b.divide(count, measure, limits) fails _ {
+  claim if a.divide(count, measure, limits, placement) returns _
+      and b.divide(count, measure, limits, placement) fails _ {
     false
   }
 
-  claim if a.divide(count, measure, limits) returns ours
-      and b.divide(count, measure, limits) returns theirs {
+  claim if a.divide(count, measure, limits, placement) returns ours
+      and b.divide(count, measure, limits, placement) returns theirs {
     theirs.breaks() == ours.breaks()
   }
 
-  if a.divide(count, measure, limits) returns ours { same_breaks(a, b, ours, measure, limits) }
+  if a.divide(count, measure, limits, placement) returns ours {
+    same_breaks(a, b, ours, measure, limits, placement)
+  }
 }
 
 pub proof fn compare_ignores_order(
@@ -193,26 +235,28 @@ pub proof fn compare_ignores_order(
   most: Int,
   measure: Measure,
   limits: Limits,
+  placement: Placement,
 ) {
   require is_permutation(a.items(), b.items())
-  claim if a.compare(most, measure, limits) returns _ and b.compare(most, measure, limits) fails _ {
+  claim if a.compare(most, measure, limits, placement) returns _
+      and b.compare(most, measure, limits, placement) fails _ {
     false
   }
 
-  claim if a.compare(most, measure, limits) returns ours
-      and b.compare(most, measure, limits) returns theirs {
+  claim if a.compare(most, measure, limits, placement) returns ours
+      and b.compare(most, measure, limits, placement) returns theirs {
     every choice in ours {
       any other in theirs { other.division.breaks() == choice.division.breaks() }
     }
   }
 
-  if a.compare(most, measure, limits) returns ours {
-    same_breaks(a, b, ours[0].division, measure, limits)
-    if b.compare(most, measure, limits) returns theirs {
+  if a.compare(most, measure, limits, placement) returns ours {
+    same_breaks(a, b, ours[0].division, measure, limits, placement)
+    if b.compare(most, measure, limits, placement) returns theirs {
       prove every choice in ours {
         any other in theirs { other.division.breaks() == choice.division.breaks() }
       } by {
-        same_breaks(a, b, choice.division, measure, limits)
+        same_breaks(a, b, choice.division, measure, limits, placement)
       }
     }
   }

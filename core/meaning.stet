@@ -282,3 +282,10 @@ pub spec fn is_reported(placement: Placement, below: Int, above: Int, value: Int
       }
     }
 }
+
+// Says that each break is the one to report between its two classes.
+pub spec fn are_reported(placement: Placement, spans: [Span], breaks: [Int]) -> Bool {
+  breaks.size == spans.size - 1 and every i, value in breaks {
+    is_reported(placement, spans[i].high, spans[i + 1].low, value)
+  }
+}

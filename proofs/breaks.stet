@@ -50,28 +50,50 @@ spec fn Values.weight_within(self, position: Int, low: Int, high: Int) -> Int {
   if @items().get(position) is some(item) and low <= item.key <= high { item.weight } else { 0 }
 }
 
-proof fn same_breaks(a: Values, b: Values, ours: Division, measure: Measure, limits: Limits) {
+proof fn same_breaks(
+  a: Values,
+  b: Values,
+  ours: Division,
+  measure: Measure,
+  limits: Limits,
+  placement: Placement,
+) {
   require is_permutation(a.items(), b.items())
-  require a.is_valid(ours, measure, limits), a.is_cheapest(ours, measure, limits, Placement {})
-  claim ours.classes.size > 0
-    and meaning.can_divide(b.items(), ours.classes.size, limits, Placement {})
+  require a.is_valid(ours, measure, limits), is_placed(ours, placement)
+  require a.is_cheapest(ours, measure, limits, placement)
+
+  spec spans = spans_of(ours.classes)
+  claim ours.classes.size > 0 and meaning.has_valid_step(placement)
+  claim meaning.can_divide(b.items(), ours.classes.size, limits, placement)
   claim every theirs: Division {
     if theirs.classes.size == ours.classes.size
         and b.is_valid(theirs, measure, limits)
-        and b.is_cheapest(theirs, measure, limits, Placement {}) {
-      every i in 0..ours.classes.size { ours.classes[i].low == theirs.classes[i].low }
+        and is_placed(theirs, placement)
+        and b.is_cheapest(theirs, measure, limits, placement) {
+      breaks_of(theirs) == breaks_of(ours)
     }
   } by {
+    prove meaning.has_legend(spans_of(theirs.classes), placement)
     meaning.cheapest_ignores_order(
       a.items(),
       b.items(),
-      spans_of(ours.classes),
+      spans,
       spans_of(theirs.classes),
       measure,
       limits,
-      Placement {},
+      placement,
+    )
+    meaning.reported_breaks_agree(
+      a.items(),
+      spans,
+      limits,
+      placement,
+      breaks_of(ours),
+      breaks_of(theirs),
     )
   }
 
-  meaning.division_ignores_order(a.items(), b.items(), spans_of(ours.classes), measure, limits)
+  prove meaning.is_legend(spans, breaks_of(ours), placement)
+  prove meaning.has_legend(spans, placement)
+  meaning.division_ignores_order(a.items(), b.items(), spans, measure, limits)
 }

@@ -64,13 +64,6 @@ pub proof fn edges_can_break(
   }
 }
 
-// Says that each break is the one to report between its two classes.
-pub spec fn are_reported(placement: Placement, spans: [Span], breaks: [Int]) -> Bool {
-  breaks.size == spans.size - 1 and every i, value in breaks {
-    meaning.is_reported(placement, spans[i].high, spans[i + 1].low, value)
-  }
-}
-
 // No class crosses the pin, so it's between two. Another pin there would leave a class empty.
 proof fn pin_is_reported(
   tally: Tally,
@@ -85,7 +78,7 @@ proof fn pin_is_reported(
   require rules.cuts.is_for(tally.keys, placement),
     not meaning.has_empty_class(tally.source, placement.pins)
   require is_division(tally, rules, edges), has_spans(tally, edges, spans)
-  require are_reported(placement, spans, breaks), placement.pins.has(pin)
+  require meaning.are_reported(placement, spans, breaks), placement.pins.has(pin)
   require 0 <= last < spans.size, spans[0].low < pin <= spans[last].high
   decreases last
   claim breaks.has(pin)
@@ -120,7 +113,7 @@ pub proof fn edges_have_legend(
   require rules.cuts.is_for(tally.keys, placement),
     not meaning.has_empty_class(tally.source, placement.pins)
   require is_division(tally, rules, edges), has_spans(tally, edges, spans)
-  require are_reported(placement, spans, breaks)
+  require meaning.are_reported(placement, spans, breaks)
   claim meaning.is_legend(spans, breaks, placement)
 
   tally.has_every_key()
@@ -180,7 +173,7 @@ proof fn edges_can_divide(tally: Tally, rules: Rules, marks: Marks, edges: [Int]
 
   spans = spans_at(tally, edges)
   prove has_spans(tally, edges, spans)
-  edges_have_spans(tally, rules, edges, spans)
+  edges_have_spans(tally, rules.limits, edges, spans)
   edges_can_break(tally, rules, marks.source, edges, spans)
   breaks =
     range_list(1, spans.size).map(i => marks.break_between(spans[i - 1].high, spans[i].low) else 0)

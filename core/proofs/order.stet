@@ -51,9 +51,43 @@ pub proof fn cheapest_ignores_order(
   require is_division(a, ours, limits), is_cheapest(a, ours, measure, limits, placement)
   require is_division(b, theirs, limits), is_cheapest(b, theirs, measure, limits, placement)
   require has_legend(ours, placement), has_legend(theirs, placement)
-  claim every i in 0..ours.size { ours[i].low == theirs[i].low }
+  claim ours == theirs
 
   division_ignores_order(a, b, ours, measure, limits)
   division_ignores_order(b, a, theirs, measure, limits)
   tie_has_one_winner(ours, theirs, 0)
+  ends_no_higher(a, ours, theirs, limits)
+  ends_no_higher(a, theirs, ours, limits)
+}
+
+// Where a class ends follows from where the next one starts.
+proof fn ends_no_higher(items: [Item], ours: [Span], theirs: [Span], limits: Limits) {
+  require is_division(items, ours, limits), is_division(items, theirs, limits)
+  require ours.size == theirs.size, every i in 0..ours.size { ours[i].low == theirs[i].low }
+  claim every i in 0..ours.size { ours[i].high <= theirs[i].high } by {
+    prove is_allowed(items, ours[i], limits)
+    prove any j in 0..theirs.size { theirs[j].low <= ours[i].high <= theirs[j].high }
+  }
+
+  spans_rise(ours)
+  spans_rise(theirs)
+}
+
+pub proof fn reported_breaks_agree(
+  items: [Item],
+  spans: [Span],
+  limits: Limits,
+  placement: Placement,
+  ours: [Int],
+  theirs: [Int],
+) {
+  require is_division(items, spans, limits), is_legend(spans, ours, placement)
+  require are_reported(placement, spans, ours), are_reported(placement, spans, theirs)
+  claim ours == theirs
+
+  breaks_part_classes(items, spans, limits, ours, placement)
+  prove every i, value in theirs { value == ours[i] } by {
+    prove is_reported(placement, spans[i].high, spans[i + 1].low, value)
+    prove is_reported(placement, spans[i].high, spans[i + 1].low, ours[i])
+  }
 }

@@ -62,12 +62,14 @@ proof fn spans_have_edges(tally: Tally, limits: Limits, spans: [Span]) {
   }
 }
 
-pub proof fn edges_have_spans(tally: Tally, rules: Rules, edges: [Int], spans: [Span]) {
-  require is_division(tally, rules, edges), has_spans(tally, edges, spans), edges.size > 1
-  claim meaning.is_division(tally.source, spans, rules.limits)
+pub proof fn edges_have_spans(tally: Tally, limits: Limits, edges: [Int], spans: [Span]) {
+  require has_spans(tally, edges, spans), edges.size > 1
+  require edges.first() == 0, edges.last() == tally.keys.size
+  require every i in 1..edges.size { sizes.is_allowed(tally, limits, edges[i - 1], edges[i]) }
+  claim meaning.is_division(tally.source, spans, limits)
 
   tally.has_every_key()
-  prove every i, span in spans { meaning.is_allowed(tally.source, span, rules.limits) } by {
+  prove every i, span in spans { meaning.is_allowed(tally.source, span, limits) } by {
     tally.adds_up(edges[i], edges[i + 1])
   }
 
