@@ -23,17 +23,9 @@ pub fn Cuts.new(keys: [Int], marks: Marks) -> Cuts {
 
   var fewest = List<Size>.filled(keys.size + 1, 0), most = List<Size>.filled(keys.size + 1, 0)
   for edge in reverse 1..keys.size + 1 {
-    invariant fewest[keys.size] == 0 and most[keys.size] == 0
     invariant edge > keys.size or fewest[keys.size - 1] == 1
-    invariant every e in edge..=keys.size {
-      0 <= fewest[e - 1] - fewest[e] <= most[e - 1] - most[e] <= 1
-    }
 
-    invariant every j in edge - 1..=keys.size {
-      every i in edge - 1..j { fewest[i] >= fewest[j] and most[i] >= most[j] }
-    }
-
-    invariant fewest[edge - 1] <= most[edge - 1] <= keys.size + 1 - edge
+    // Each edge that's done was counted just if it's open, or pinned.
     invariant every e in edge..keys.size {
       (most[e - 1] > most[e]) == meaning.can_break(marks.source, keys[e - 1], keys[e])
         and (fewest[e - 1] > fewest[e]) == meaning.has_pin(marks.source, keys[e - 1], keys[e])

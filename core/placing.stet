@@ -41,6 +41,7 @@ pub fn Marks.emptying_pin(self, tally: Tally) -> Int? {
   claim if result is some(pin) { meaning.is_lowest_to_empty(tally.source, @source.pins, pin) }
 
   for at, pin in @pins {
+    // The pins rise, so the first that's found is the lowest.
     invariant every i in 0..at {
       not meaning.empties_class(tally.source, @source.pins, @pins[i])
     }

@@ -73,7 +73,6 @@ proof fn same_breaks(
       breaks_of(theirs) == breaks_of(ours)
     }
   } by {
-    prove meaning.has_legend(spans_of(theirs.classes), placement)
     meaning.cheapest_ignores_order(
       a.items(),
       b.items(),
@@ -93,7 +92,5 @@ proof fn same_breaks(
     )
   }
 
-  prove meaning.is_legend(spans, breaks_of(ours), placement)
-  prove meaning.has_legend(spans, placement)
   meaning.division_ignores_order(a.items(), b.items(), spans, measure, limits)
 }

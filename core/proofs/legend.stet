@@ -20,11 +20,6 @@ proof fn legend_keeps_to_cuts(
 
   meaning.spans_rise(spans)
   cuts.finds_pins(tally.keys, placement, edges[at], edges[at + 1])
-  prove every value in breaks { value <= spans[at].low or value > spans[at].high }
-  if at < breaks.size {
-    prove spans[at].high < breaks[at] <= spans[at + 1].low
-    prove meaning.can_break(placement, spans[at].high, spans[at + 1].low)
-  }
 }
 
 proof fn legend_has_edges(tally: Tally, rules: Rules, placement: Placement, spans: [Span]) {
@@ -59,8 +54,6 @@ pub proof fn edges_can_break(
   claim every i in 1..spans.size {
     spans[i - 1].high < spans[i].low
       and meaning.can_break(placement, spans[i - 1].high, spans[i].low)
-  } by {
-    prove is_allowed(tally, rules, edges[i - 1], edges[i])
   }
 }
 
@@ -83,10 +76,7 @@ proof fn pin_is_reported(
   decreases last
   claim breaks.has(pin)
 
-  prove is_allowed(tally, rules, edges[last], edges[last + 1])
-
   rules.cuts.finds_pins(tally.keys, placement, edges[last], edges[last + 1])
-  prove pin <= spans[last].low
   if pin <= spans[last - 1].high {
     pin_is_reported(tally, rules, placement, edges, spans, breaks, pin, last - 1)
   } else {
@@ -117,9 +107,7 @@ pub proof fn edges_have_legend(
   claim meaning.is_legend(spans, breaks, placement)
 
   tally.has_every_key()
-  prove every item in tally.source { spans[0].low <= item.key <= spans[spans.size - 1].high }
   prove every pin in placement.pins { breaks.has(pin) } by {
-    prove not meaning.empties_class(tally.source, placement.pins, pin)
     pin_is_reported(tally, rules, placement, edges, spans, breaks, pin, spans.size - 1)
   }
 }
@@ -172,13 +160,10 @@ proof fn edges_can_divide(tally: Tally, rules: Rules, marks: Marks, edges: [Int]
   claim meaning.can_divide(tally.source, edges.size - 1, rules.limits, marks.source)
 
   spans = spans_at(tally, edges)
-  prove has_spans(tally, edges, spans)
   edges_have_spans(tally, rules.limits, edges, spans)
-  edges_can_break(tally, rules, marks.source, edges, spans)
   breaks =
     range_list(1, spans.size).map(i => marks.break_between(spans[i - 1].high, spans[i].low) else 0)
   edges_have_legend(tally, rules, marks.source, edges, spans, breaks)
-  prove meaning.has_legend(spans, marks.source)
 }
 
 // With no size limits, the possible counts are those from the cuts' fewest to their most.
@@ -195,8 +180,6 @@ pub proof fn cuts_give_counts(tally: Tally, cuts: Cuts, marks: Marks) {
     earliest_edges_are_a_path(tally, rules, extra, tally.keys.size)
     edges_can_divide(tally, rules, marks, earliest_edges(cuts, extra, tally.keys.size))
   }
-
-  path_uses_cuts(tally, Rules { limits: Limits {}, cuts }, [0], 0, 0)
 }
 
 pub proof fn cuts_limit_counts(tally: Tally, rules: Rules, placement: Placement) {

@@ -65,12 +65,10 @@ proof fn ends_no_higher(items: [Item], ours: [Span], theirs: [Span], limits: Lim
   require is_division(items, ours, limits), is_division(items, theirs, limits)
   require ours.size == theirs.size, every i in 0..ours.size { ours[i].low == theirs[i].low }
   claim every i in 0..ours.size { ours[i].high <= theirs[i].high } by {
-    prove is_allowed(items, ours[i], limits)
     prove any j in 0..theirs.size { theirs[j].low <= ours[i].high <= theirs[j].high }
   }
 
   spans_rise(ours)
-  spans_rise(theirs)
 }
 
 pub proof fn reported_breaks_agree(
@@ -86,8 +84,4 @@ pub proof fn reported_breaks_agree(
   claim ours == theirs
 
   breaks_part_classes(items, spans, limits, ours, placement)
-  prove every i, value in theirs { value == ours[i] } by {
-    prove is_reported(placement, spans[i].high, spans[i + 1].low, value)
-    prove is_reported(placement, spans[i].high, spans[i + 1].low, ours[i])
-  }
 }

@@ -24,8 +24,6 @@ pub proof fn breaks_part_classes(
       if j <= i { span.high < value } else { value <= span.low }
     }
   }
-
-  spans_rise(spans)
 }
 
 // The classes on either side of a pin have keys.
@@ -43,12 +41,11 @@ proof fn break_empties_no_class(
   claim not empties_class(items, placement.pins, breaks[at])
 
   breaks_part_classes(items, spans, limits, breaks, placement)
-  prove is_allowed(items, spans[at], limits) and is_allowed(items, spans[at + 1], limits)
+
+  // Any next pin is a later break, so it's above the lowest key of the higher class.
   prove every i, next in breaks { next <= breaks[at] or next > spans[at + 1].low } by {
     prove spans[i].high < next <= spans[i + 1].low
   }
-
-  prove every next in placement.pins { next <= breaks[at] or next > spans[at + 1].low }
 }
 
 pub proof fn divisions_empty_no_class(items: [Item], limits: Limits, placement: Placement) {
@@ -81,8 +78,4 @@ pub proof fn gap_reports_its_pin(
   require is_gap(items, below, above), not has_empty_class(items, placement.pins)
   require placement.pins.has(pin), below < pin <= above, is_reported(placement, below, above, value)
   claim value == pin
-
-  prove placement.pins.has(value)
-  prove not empties_class(items, placement.pins, pin)
-    and not empties_class(items, placement.pins, value)
 }
