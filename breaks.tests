@@ -32,6 +32,17 @@ test "a key of weight 0 between two classes joins the higher one" {
   expect values.divide(2, each(Measure.all)).breaks() == [3]
 }
 
+test "with a small weight, that key joins the class where it costs least" {
+  values = weighted([(1, 10), (2, 10), (3, 1), (100, 10), (101, 10)])
+  expect values.divide(2, each(Measure.all)).breaks() == [100]
+}
+
+test "a key of weight 0 joins the lower class if no break may fall below it" {
+  values = weighted([(1, 1), (2, 1), (3, 0), (100, 1), (101, 1)])
+  division = values.divide(2, each(Measure.all), placement: Placement { permitted: :step(10) })
+  expect division.breaks() == [50] and division.classes[0].high == 3
+}
+
 test "a key of weight 0 can be a class's maximum" {
   division = weighted([(10, 5), (20, 5), (1000, 0)]).divide(2, :maximum)
   expect division.classes.map(class => class.representative) == [Fraction(20), Fraction(1000)]

@@ -1,7 +1,7 @@
 // What would mislead a user, checked with no model, and on more keys than a model can handle. These
 // would catch a mistake that the code shared with core/meaning.stet and tests/model.tests.
 
-import breaks { Choice, Fraction, Limits, Measure, Values }
+import breaks { Choice, Fraction, Limits, Measure, Placement, Values }
 import random
 
 // Returns pairs of a key and a weight, in clumps, with some equal keys and some weights of 0.
@@ -10,8 +10,13 @@ fn clumps(seed: u32) -> List<(Int, Int)> {
   List.filled_by(200, _ => (rng.below(7) * 100 + rng.below(60) - 300, rng.below(4)))
 }
 
-fn compare(pairs: [(Int, Int)], measure: Measure, limits: Limits = Limits {}) -> List<Choice> {
-  Values.weighted(pairs, pair => pair.0, pair => pair.1).compare(9, measure, limits)
+fn compare(
+  pairs: [(Int, Int)],
+  measure: Measure,
+  limits: Limits = Limits {},
+  placement: Placement = Placement {},
+) -> List<Choice> {
+  Values.weighted(pairs, pair => pair.0, pair => pair.1).compare(9, measure, limits, placement)
 }
 
 fn costs(choices: [Choice]) -> List<Fraction> { choices.map(choice => choice.division.cost) }
@@ -56,4 +61,57 @@ test "a weight costs as much as that many items" (seed: u32, measure: Measure) {
   pairs = clumps(seed).map(((key, weight)) => (key, weight + 1))
   keys = pairs.flat_map(((key, weight)) => List.filled(weight, key))
   expect costs(Values.of(keys, key => key).compare(9, measure)) == costs(compare(pairs, measure))
+}
+
+type Step = Int where 1 <= it <= 120
+
+// Each pin has a clump on either side of it.
+fn placement_of(step: Int) -> Placement { Placement { permitted: :step(step), pins: [-30, 175] } }
+
+test "a reader of the legend puts every item in its class" (
+  seed: u32,
+  measure: Measure,
+  step: Step,
+) {
+  pairs = clumps(seed)
+  for choice in compare(pairs, measure, Limits {}, placement_of(step)) {
+    legend = choice.division.breaks()
+    expect legend.filter(value => value % step != 0 or value == -30 or value == 175) == [-30, 175]
+    for at, class in choice.division.classes {
+      for position in class.members {
+        expect legend.count(value => value <= pairs[position].0) == at
+      }
+    }
+  }
+}
+
+test "pinning a legend's breaks gives that legend back" (seed: u32, measure: Measure, step: Step) {
+  values = Values.weighted(clumps(seed), pair => pair.0, pair => pair.1)
+  for choice in values.compare(9, measure, placement: placement_of(step)) {
+    pins = choice.division.breaks()
+    expect values.divide(pins.size + 1, measure, placement: Placement { pins }) == choice.division
+  }
+}
+
+test "under a placement, gains shrink and are never negative" (
+  seed: u32,
+  measure: Measure,
+  step: Step,
+) {
+  choices = compare(clumps(seed), measure, Limits {}, placement_of(step))
+  gains = choices.filter_map(choice => choice.gain)
+  for i in 1..gains.size { expect gains[i].compare(gains[i - 1]) <= 0 }
+  expect gains.all(gain => gain.compare(Fraction(0)) >= 0)
+}
+
+test "a step is the same as a list of its multiples, in any order and with repeats" (
+  seed: u32,
+  measure: Measure,
+  step: Step,
+) {
+  var listed = List.filled_by(2000, i => (i / 2 - 500) * step), rng = random.new(seed)
+  rng.shuffle(edit listed)
+  placement = Placement { permitted: :list(listed), pins: [175, -30, 175] }
+  expect compare(clumps(seed), measure, Limits {}, placement)
+    == compare(clumps(seed), measure, Limits {}, placement_of(step))
 }
