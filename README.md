@@ -1,5 +1,5 @@
 # breaks
-A Stet package that groups items along one whole-number key into the tightest possible classes, as for a map's colors or a shop's box sizes. No other division into that many consecutive classes, within your size limits, costs less. Equal keys share a class, costs are exact, and the order of the items never changes the breaks.
+A Stet package that groups items along one whole-number key into the tightest possible classes, as for a map's colors or a shop's box sizes. No other division into that many consecutive classes, within your size limits, pins and permitted breaks, costs less. Equal keys share a class, costs are exact, and the order of the items never changes the breaks.
 
 Add it with `stet add PATH_TO_THIS_FOLDER local/breaks`.
 
@@ -41,13 +41,48 @@ size number 4 saves 1020
 ```
 For a longer example, build demo/main.stet with `stet build demo/main.stet -o tmp/demo`, and run tmp/demo.
 
+## A legend
+For a map's legend, say where breaks may fall. You get the cheapest division that has such breaks, which rounding them afterwards often doesn't give.
+
+```stet
+import local/breaks { Placement, Values }
+
+fn main() {
+  changes = Values.of([-12, -9, -2, 1, 3, 14, 18], change => change)
+
+  // Four colors, with round breaks and one of them at zero.
+  map = changes.divide(4, :median, placement: Placement { permitted: :step(5), pins: [0] })
+  legend = map.breaks()
+  Console.print("below {legend[0]}: items {map.classes[0].members}")
+  for i, from in legend {
+    Console.print("from {from}: items {map.classes[i + 1].members}")
+  }
+
+  // Pin every break to see what your own legend costs.
+  own = changes.divide(4, :median, placement: Placement { pins: [-10, 0, 10] })
+  Console.print("that costs {map.cost}, and breaks at {own.breaks()} cost {own.cost}")
+}
+```
+```text
+below -5: items [0, 1]
+from -5: items [2]
+from 0: items [3, 4]
+from 10: items [5, 6]
+that costs 9, and breaks at [-10, 0, 10] cost 13
+```
+A break at b puts the keys below b in lower classes, and the rest in higher ones. It needn't be a key, and every class still has an item. A `Placement` has two fields, both optional:
+- `permitted` is `:step(n)` for the multiples of n, including zero and negative ones, or `:list(values)` for just those values, so an empty list permits none. The default is `:anywhere`.
+- `pins` all have to be breaks, and are permitted even if they're off the step or the list. Order and repeats don't matter in pins or in a list.
+
+The break that's reported between two classes is above the lower one's highest key, and at most the higher one's lowest. It's the pin there, if there is one. Else, with a step or a list, it's the permitted value there that's nearest halfway between those keys, the higher on a tie. Else it's the higher class's lowest key.
+
 ## Calls
 | Call | What it returns |
 |-|-|
 | `Values.of(items, key)` | The items' keys, ready to divide. Each item weighs 1. |
 | `Values.weighted(items, key, weight)` | The same, with a weight of 0 or more for each item. |
-| `values.divide(count, measure, limits)` | The cheapest `Division` into exactly `count` classes. |
-| `values.compare(max_count, measure, limits)` | A `Choice` for each possible count up to `max_count`. It has the cheapest `division`, and its `gain` over one class fewer. The first has no gain, and a minimum size can make one negative. |
+| `values.divide(count, measure, limits, placement)` | The cheapest `Division` into exactly `count` classes. |
+| `values.compare(max_count, measure, limits, placement)` | A `Choice` for each possible count up to `max_count`. It has the cheapest `division`, and its `gain` over one class fewer. The first has no gain, and a minimum size can make one negative. |
 
 | Measure | A class's representative | An item costs its weight times |
 |-|-|-|
@@ -56,19 +91,29 @@ For a longer example, build demo/main.stet with `stet build demo/main.stet -o tm
 | `:maximum` | the highest key | its distance up to that key |
 
 - **Limits** are optional. Set any of `min_items`, `max_items`, `min_weight` and `max_weight`, and every class meets them.
-- **A Division** has its `classes` in rising order, their total `cost`, and `breaks()`, the lowest key of each class after the first.
+- **A Placement** is optional too, and is described above.
+- **An item of weight 0** costs nothing, but counts toward its class's maximum. Between two classes it joins the higher, where the rules allow. Give it a small weight to make it follow the data, and go where it costs least.
+- **A Division** has its `classes` in rising order, their total `cost`, and `breaks()`, the value at which each class after the first starts. With no placement, that's its lowest key.
 - **A Class** has its `low` and `high` keys, its `members` as positions in your list, and its `weight`, `representative` and `cost`.
 - **A Fraction** holds each cost, representative and gain exactly. It prints as `7` or `7/2`, and has `to_fixed(places)`, `to_float()`, `to_int()`, `add`, `sub` and `compare`.
-- **A Problem** is what a call fails with: `:negative_weight(position)` for the first weight below 0, `:too_heavy` if there's none and the weights' sum doesn't fit in an Int, `:no_classes` for a count below 1, `:too_few_keys(distinct)` or `:limits_unmet`. Any Int can be a key.
+- **A Problem** is what a call fails with: `:negative_weight(position)` for the first weight below 0, `:too_heavy` if there's none and the weights' sum doesn't fit in an Int, or one of the refusals below. Each prints as a plain message.
 
-For n distinct keys and k classes, time grows as k n log n, with another factor of log n under `:median`, and memory as k n. A million distinct keys in ten classes take from 2 to 17 seconds, depending on the measure and the data, and about 500 MB. bench/main.stet measures the time. Two things cost more:
+Any Int can be a key, a pin or a listed value. `divide` and `compare` give the first of these refusals that applies:
+1. `:bad_step`, for a step below 1.
+2. `:no_classes` for a count below 1, or `:too_few_keys(distinct)`.
+3. `:empty_class(pin)`, for the lowest pin that has no key below it, or none at or above it and below any next pin.
+4. `:count_ruled_out(fewest, most)`, if the pins and permitted values rule out the count, whatever the limits. Those are the fewest and the most classes that they allow. `compare` gives this only if its maximum is below the fewest.
+5. `:limits_unmet`.
+
+For n distinct keys and k classes, time grows as k n log n, with another factor of log n under `:median`, and memory as k n. A million distinct keys in ten classes take from 2 to 17 seconds, depending on the measure and the data, and about 500 MB. bench/main.stet measures the time. With a step, pins or a list of 100,000 values they take about as long, or less, however many multiples lie between the keys. Two things cost more:
 - `compare` lists every item in each Choice, so a million items in 100 choices take 800 MB, however few their keys. Every count for 3,000 weighted items takes 6 seconds.
-- Under `:mean`, costs that tie or nearly tie are compared as big integers, which grow with each class if the weights vary. So with hundreds of classes, a key as far out as `Int.max_value()`, or a long repeating run of keys and weights, makes time grow as k² or k³. 5,000 weighted items in 400 classes then take up to 18 seconds and not 0.4.
+- Under `:mean`, costs that tie or nearly tie are compared as big integers, which grow with each class if the weights vary. So with hundreds of classes, a key as far out as `Int.max_value()`, or a long repeating run of keys and weights, makes time grow as k² or k³. 5,000 weighted items in 400 classes then take up to 18 seconds and not 0.4. Adding up many classes costs more too, so 100,000 pins among a million items take 15 seconds with weights of up to a billion, and 0.6 with weights of up to a thousand.
 
 ## What's proved
-These hold for every measure, any limits, and any keys and weights.
-- **No other division into that many consecutive classes, within your limits, costs less.** Of those that cost the same, you get the one whose last class starts lowest, then the class before that, and so on.
-- **A request is refused only if no division meets it,** and the Problem is the one that's listed above. A limit that you leave out rules nothing out, so with no limits you get any count from 1 to the number of distinct keys. `Values.weighted` fails just when a weight is negative or their sum is too large.
+These hold for every measure, any limits and placement, and any keys and weights.
+- **No other division into that many consecutive classes, within your limits, pins and permitted values, costs less.** Of those that cost the same, you get the one whose last class starts lowest, then the class before that, and so on.
+- **A request is refused only if no division meets it, or its step is below 1.** The Problem is the first that applies of those listed above, with the right pin, or the right fewest and most. A limit or a placement that you leave out rules nothing out, so with neither you get any count from 1 to the number of distinct keys. `Values.weighted` fails just when a weight is negative or their sum is too large.
+- **Every pin is a break, every break is permitted, and each item lies on the side of each break that its class does.** Each break is the value that "A legend" says is reported.
 - **Every item is in exactly one class.** A class has all the items from its `low` to its `high`, and those are keys of its members. The ranges rise and don't overlap, so equal keys share a class. Its members are in order of key and then of position.
 - **You get the number of classes that you asked for, each within your limits.** A class's weight is the sum of its members' weights.
 - **Representatives, costs and totals are exactly those in the table of measures.** No whole number would represent a class at a lower cost, where under `:maximum` it can't be below the class's keys.
@@ -76,20 +121,23 @@ These hold for every measure, any limits, and any keys and weights.
 - **The same items in another order get the same breaks.**
 - **`divide` and `compare` always end, and no index or arithmetic in this package goes out of range.**
 
-The claims are at the top of each function in breaks.stet, with their terms in promises.stet. core/meaning.stet defines a cost and a division from the items alone, so read those three to check what's promised. That no point represents a class better is `representative_is_best`, in core/proofs/quadrangle.stet. The other lemmas are in proofs/ and core/proofs/.
+The claims are at the top of each function in breaks.stet, with their terms in promises.stet. core/meaning.stet defines a cost, a division and a legend from the items alone, so read those three to check what's promised. That no point represents a class better is `representative_is_best`, in core/proofs/quadrangle.stet. The other lemmas are in proofs/ and core/proofs/.
 
 ### Where the proofs stop
 - They take Stet's own libraries at their word, for sorting and big integers. They don't rule out a panic inside those, or running out of memory.
 - What `Values.of` and `Values.weighted` record or refuse is proved for the item types and functions that this folder's programs use. All that follows from a `Values` is proved for any.
-- `gcd` on big integers isn't proved, so each time that a fraction is reduced, the common factor is checked at run time, and a wrong one panics. The other four calls of `panic` are for a zero divisor or an oversized remainder, which no input should cause.
+- `gcd` on big integers isn't proved, so each time that a fraction is reduced, the common factor is checked at run time, and a wrong one panics. Four other calls of `panic` are for a zero divisor or an oversized remainder, which no input should cause. The one in `Division.placed` is proved never to be reached.
 - `Fraction(a, b)` and `Fraction.from_big` check at run time that the denominator is positive, `to_fixed` that its places aren't negative, and `breaks()` that the division has a class.
 
 ## What's only tested
 - A Fraction is in its lowest terms, so that `==` compares values. Its value, `add`, `sub`, `compare` and any number that `to_int` returns are proved, but not its text, `to_fixed`, `to_float` or that `to_int` finds every whole number.
 - Each Problem has the right message.
-- With no minimum size, a gain is never negative. With any limits, it's never larger than the one before.
+- With no minimum size, a gain is never negative. With any limits or placement, it's never larger than the one before.
 - Time grows about in step with the number of classes, up to 512 of them, on scattered keys (test/growth.stet).
+- A million keys under a step, a long list or 100,000 pins take at most a few times as long as five classes with no placement, under `:maximum` (test/legend.stet).
+- Order and repeats don't matter in pins or in a list, and pinning a division's breaks gives that division back.
+- Where an item of weight 0, or of a small weight, goes.
 
 Memory, and the times above, are only measured.
 
-The tests also check the proved rules, in case a definition is wrong. They compare whole answers with a model that tries every division of small inputs, and with the textbook algorithm on dozens of keys, under limits on both items and weight. They include exact ties, and the largest keys and weights.
+The tests also check the proved rules, in case a definition is wrong. They compare whole answers with a model that tries every division of small inputs, and with the textbook algorithm on dozens of keys, under limits on both items and weight, and under steps, lists and pins. They include exact ties, and the largest keys and weights.
