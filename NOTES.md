@@ -10,6 +10,8 @@ None.
 4. Costs, representatives and gains are exact, however large my keys and weights are.
 5. The order of my items never changes the breaks.
 6. Every pin is a break, every break is permitted, and each item lies on the side of each break that its class does.
+7. When I ask for a key's class, a higher key never gets a lower class.
+8. By the maximum, I never get a box that's too small, and I get no class only if no box fits.
 
 ## Other rules
 - The distance from the mean is squared. Distances from the median and up to the maximum aren't.
@@ -25,3 +27,8 @@ None.
 - A refusal is the first of these that applies: a step below 1; no classes or too few keys; the lowest pin that would leave a class empty; a count that the pins and permitted values rule out, with the fewest and the most that they allow; the size limits.
 - A comparison lists each count that's possible, and is refused for its count only if its maximum is below the fewest.
 - Any Int can be a pin or a listed value, and any positive one a step. Time doesn't depend on how many multiples lie between the keys.
+- Any division, including one from a comparison, gives the class for any Int, as a position from 0. The caller gives only the key.
+- By the maximum, a key gets the class with the lowest representative at or above it, wherever the breaks are. A key above them all has no class.
+- By the mean or the median, every key has a class. With a step, a list or a pin, its position is the number of breaks at or below the key. With none of those, it's the class whose representative is exactly nearest, the higher on a tie, even if an item with that key is in another.
+- Asking adds no item, so it changes no class or cost, and a class that's at its size limit can be the answer.
+- A million questions to a division of ten classes take under a second, however many items it has.
