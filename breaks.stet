@@ -82,9 +82,20 @@ pub data Class {
   cost: Fraction,
 }
 
+// How a division finds the class for a key, which follows from how it was made.
+// - smallest_fit: by the maximum
+// - legend: by the mean or the median, with a step, a list or a pin
+// - nearest: by the mean or the median, with none of those
+pub type Lookup = smallest_fit | legend | nearest
+
 // The classes go from the lowest keys to the highest, and `cost` is the sum of theirs. Read
 // the breaks by `breaks()`, since `moved_breaks` is none if each is the lowest key of its class.
-pub data Division { classes: List<Class>, cost: Fraction, moved_breaks: List<Int>? = none }
+pub data Division {
+  classes: List<Class>,
+  cost: Fraction,
+  moved_breaks: List<Int>? = none,
+  lookup: Lookup = :nearest,
+}
 
 // The best division for one number of classes. `gain` is how much less it costs than the best with
 // one class fewer, or none if there's no such division. A minimum size can make it negative.
@@ -241,6 +252,14 @@ fn Division.placed(take self, marks: Marks) -> Division {
   if breaks == @breaks() { self } else { Division { ..self, moved_breaks: breaks } }
 }
 
+fn lookup_for(measure: Measure, placement: Placement) -> Lookup {
+  match measure {
+    :maximum => :smallest_fit
+    :mean | :median if placement == Placement {} => :nearest
+    :mean | :median => :legend
+  }
+}
+
 fn Values.from_entries(take entries: List<Entry>) -> Values {
   proved require every i, entry in entries { entry.position == i }
   proved require entries.sum(entry => entry.weight) <= Int.max_value()
@@ -332,11 +351,19 @@ fn Values.cheapest_divisions(
   )
   if found.is_empty() { fail :limits_unmet }
 
-  found.map(edges => @legend(class_costs, rules, marks, edges))
+  lookup = lookup_for(measure, placement)
+  found.map(edges => @legend(class_costs, rules, marks, edges, lookup))
 }
 
 // Returns the division that has these edges, with its breaks placed.
-fn Values.legend(self, class_costs: Costs, rules: Rules, marks: Marks, edges: [Int]) -> Division {
+fn Values.legend(
+  self,
+  class_costs: Costs,
+  rules: Rules,
+  marks: Marks,
+  edges: [Int],
+  lookup: Lookup,
+) -> Division {
   spec measure = class_costs.chosen_measure()
   spec placement = marks.source
   proved require identical(class_costs.tally, @tally) and edges.size > 1
@@ -347,7 +374,7 @@ fn Values.legend(self, class_costs: Costs, rules: Rules, marks: Marks, edges: [I
   claim result.classes.size == edges.size - 1 and @is_valid(result, measure, rules.limits)
   claim is_placed(result, placement) and @is_cheapest(result, measure, rules.limits, placement)
 
-  division = @division(class_costs, edges)
+  division = @division(class_costs, edges, lookup)
   spec spans = spans_of(division.classes)
   proof {
     paths.spans_are_cheapest(class_costs, rules, placement, edges, spans)
@@ -359,7 +386,7 @@ fn Values.legend(self, class_costs: Costs, rules: Rules, marks: Marks, edges: [I
   legend
 }
 
-fn Values.division(self, class_costs: Costs, edges: [Int]) -> Division {
+fn Values.division(self, class_costs: Costs, edges: [Int], lookup: Lookup) -> Division {
   require edges.first() == 0, edges.size > 1
   proved require identical(class_costs.tally, @tally)
   proved require every i in 1..edges.size { 0 <= edges[i - 1] < edges[i] <= @tally.keys.size }
@@ -408,7 +435,7 @@ fn Values.division(self, class_costs: Costs, edges: [Int]) -> Division {
     paths.edges_have_spans(@tally, rules.limits, edges, spans_of(classes))
   }
 
-  Division { classes, cost: cost.fraction() }
+  Division { classes, cost: cost.fraction(), lookup }
 }
 
 fn Values.class(self, class_costs: Costs, start: Int, end: Int) -> Class {

@@ -2,7 +2,7 @@
 // the results, and Fraction's arithmetic, which has its own tests.
 
 import big { Integer }
-import breaks { Class, Division, Fraction, Limits, Measure, Placement, Problem }
+import breaks { Class, Division, Fraction, Limits, Lookup, Measure, Placement, Problem }
 
 pub data Item { key: Int, weight: Int }
 
@@ -17,7 +17,7 @@ pub fn cheapest(
   var best: Division? = none
   for division in every_division(items, distinct_keys(items), count, measure) {
     if division.classes.all(class => fits(class, limits))
-        and placed(division, placement) is some(legend) {
+        and placed(division, measure, placement) is some(legend) {
       keep_cheaper(edit best, legend)
     }
   }
@@ -55,7 +55,7 @@ pub fn cheapest_for_each_count(
     }
   }
 
-  best[keys.size].filter_map(division => placed(try division, placement))
+  best[keys.size].filter_map(division => placed(try division, measure, placement))
 }
 
 // Returns why a request for any count in `fewest..=most` is refused, given that it is.
@@ -83,7 +83,7 @@ pub fn possible_counts(items: [Item], placement: Placement) -> List<Int> {
 }
 
 // Returns the division with its breaks, or none if one isn't permitted or a pin isn't among them.
-fn placed(division: Division, placement: Placement) -> Division? {
+fn placed(division: Division, measure: Measure, placement: Placement) -> Division? {
   var breaks = List<Int>(), is_moved = false
   for i in 1..division.classes.size {
     low = division.classes[i].low
@@ -93,7 +93,14 @@ fn placed(division: Division, placement: Placement) -> Division? {
   }
 
   if not placement.pins.all(pin => breaks.has(pin)) { return none }
-  if is_moved { Division { ..division, moved_breaks: breaks } } else { division }
+  moved_breaks: List<Int>? = if is_moved { breaks } else { none }
+  Division { ..division, moved_breaks, lookup: lookup(measure, placement) }
+}
+
+fn lookup(measure: Measure, placement: Placement) -> Lookup {
+  if measure is :maximum { return :smallest_fit }
+  if placement.permitted is :step(_) | :list(_) or placement.pins.size > 0 { return :legend }
+  :nearest
 }
 
 // Under a step this tries every number between the keys, so they have to be close.
