@@ -233,6 +233,56 @@ pub fn Division.breaks(self) -> List<Int> {
   @moved_breaks else @classes[1..].map(class => class.low)
 }
 
+// Returns the position in `classes` of the class for an item with this key, whatever the limits.
+// - By the maximum, it's the smallest that fits, or none if the key is above them all.
+// - By the mean or the median there's always one. With a step, a list or a pin, the breaks decide.
+//   Otherwise it's the one whose representative is nearest, the higher on a tie.
+pub fn Division.class_for(self, key: Int) -> Int? {
+  require not @classes.is_empty()
+
+  match @lookup {
+    :smallest_fit => @smallest_fit(key)
+    :legend => @class_in_legend(key)
+    :nearest => @nearest_class(key)
+  }
+}
+
+// By the maximum, a class's representative is its highest key.
+fn Division.smallest_fit(self, key: Int) -> Int? {
+  at = @classes.partition_point(class => class.high < key)
+  if at < @classes.size { at } else { none }
+}
+
+fn Division.class_in_legend(self, key: Int) -> Int {
+  require not @classes.is_empty()
+
+  breaks = @moved_breaks else return @class_by_lowest_keys(key)
+  breaks.partition_point(value => value <= key)
+}
+
+// Returns the last class that starts at or below the key, or else the first.
+fn Division.class_by_lowest_keys(self, key: Int) -> Int {
+  require not @classes.is_empty()
+
+  @classes[1..].partition_point(class => class.low <= key)
+}
+
+// A representative lies among its class's keys, so the nearest is at most one class away.
+fn Division.nearest_class(self, key: Int) -> Int {
+  require not @classes.is_empty()
+
+  at = @class_by_lowest_keys(key)
+  if at > 0 and not @is_halfway_to(at, key) { return at - 1 }
+  if at + 1 < @classes.size and @is_halfway_to(at + 1, key) { at + 1 } else { at }
+}
+
+// Says that the key is at least halfway up to this class's representative from the one before.
+fn Division.is_halfway_to(self, at: Int, key: Int) -> Bool {
+  require 0 < at < @classes.size
+
+  fraction.reaches_midpoint(key, @classes[at - 1].representative, @classes[at].representative)
+}
+
 // Moves each break to the value that's to be reported there.
 fn Division.placed(take self, marks: Marks) -> Division {
   proved require not @classes.is_empty() and @moved_breaks is none

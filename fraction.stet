@@ -75,6 +75,12 @@ pub fn Fraction.compare(self, other: Fraction) -> Int {
   @numerator.mul(other.denominator).compare(other.numerator.mul(@denominator))
 }
 
+// Says that `whole` is at least (a + b) / 2. It's quicker than `add`, since it reduces nothing.
+internal fn reaches_midpoint(whole: Int, a: Fraction, b: Fraction) -> Bool {
+  sum = a.numerator.mul(b.denominator).add(b.numerator.mul(a.denominator))
+  Integer.from_i128(2 * i128(whole)).mul(a.denominator.mul(b.denominator)).compare(sum) >= 0
+}
+
 // Returns none unless the fraction is a whole number that fits in an Int.
 pub fn Fraction.to_int(self) -> Int? {
   claim if result is some(whole) { @is_ratio(whole, 1) }

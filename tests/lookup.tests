@@ -1,0 +1,96 @@
+// Worked examples of finding the class for a key.
+
+import breaks { Division, Limits, Measure, Placement, Values }
+
+fn plain(keys: [Int]) -> Values { Values.of(keys, key => key) }
+
+fn weighted(pairs: [(Int, Int)]) -> Values {
+  Values.weighted(pairs, pair => pair.0, pair => pair.1)
+}
+
+fn districts() -> Values { plain([8, 13, 16, 19, 22, 38, 42]) }
+
+fn products() -> Values {
+  weighted([(12, 340), (15, 510), (28, 220), (30, 410), (60, 25)])
+}
+
+fn representatives(division: Division) -> Text {
+  division.classes.map(class => "{class.representative}").join(" ")
+}
+
+fn classes_for(division: Division, keys: [Int]) -> List<Int?> {
+  keys.map(key => division.class_for(key))
+}
+
+test "a key gets the class with the nearest mean, however far out it is" {
+  division = districts().divide(3, :mean)
+  expect representatives(division) == "21/2 19 40"
+  expect classes_for(division, [-100, 14, 15, 29, 30, 1000]) == [0, 0, 1, 1, 2, 2]
+}
+
+test "each division of a comparison has its own answer" {
+  choices = districts().compare(3, :mean)
+  expect choices.map(choice => choice.division.class_for(15)) == [0, 0, 1]
+  expect choices.map(choice => choice.division.class_for(28)) == [0, 1, 1]
+}
+
+test "the higher median wins a tie, and a pin overrules the medians" {
+  values = plain([1, 2, 3, 11, 12, 13])
+  division = values.divide(2, :median)
+  expect representatives(division) == "2 12"
+  expect classes_for(division, [6, 7]) == [0, 1]
+
+  pinned = values.divide(2, :median, placement: Placement { pins: [5] })
+  expect classes_for(pinned, [4, 5]) == [0, 1]
+}
+
+test "the legend decides even if the placement moved no break" {
+  placement = each(
+    Placement { pins: [11] },
+    Placement { permitted: :step(11) },
+    Placement { permitted: :list([11]) },
+  )
+  measure = each(Measure.mean, :median)
+  division = plain([1, 2, 3, 11, 12, 13]).divide(2, measure, Limits {}, placement)
+  expect classes_for(division, [10, 11]) == [0, 1]
+}
+
+test "a key at a round break gets the class that starts there" {
+  changes = plain([-12, -9, -2, 1, 3, 14, 18])
+  division = changes.divide(3, :median, placement: Placement { permitted: :step(5) })
+  expect division.breaks() == [-5, 10]
+  expect classes_for(division, [-6, -5, 9, 10]) == [0, 1, 1, 2]
+}
+
+test "a product gets the smallest box that fits, if any does" {
+  boxes = products().divide(3, :maximum)
+  expect representatives(boxes) == "15 30 60"
+  expect classes_for(boxes, [1, 15, 16, 31, 60, 61]) == [0, 0, 1, 2, 2, none]
+}
+
+test "the breaks don't choose a product's box" {
+  boxes = products().divide(3, :maximum, placement: Placement { permitted: :list([20, 50]) })
+  expect boxes.breaks() == [20, 50] and representatives(boxes) == "15 30 60"
+  expect classes_for(boxes, [18, 45]) == [1, 2]
+}
+
+test "the widest keys meet between -1 and 0" {
+  (lowest, highest) = (Int.min_value(), Int.max_value())
+  division = plain([lowest, highest]).divide(2, :mean)
+  expect classes_for(division, [lowest, -1, 0, highest]) == [0, 0, 1, 1]
+}
+
+test "a distance that's shorter by less than a float can show is still shorter" {
+  heavy = Int.max_value() / 2 - 1
+
+  // The means are just above 0 and just below 100, so 50 is a tie when their weights match.
+  (lower_weight, expected) = each((heavy - 1, 0), (heavy, 1), (heavy + 1, 1))
+  division = weighted([(0, lower_weight), (1, 1), (99, 1), (100, heavy)]).divide(2, :mean)
+  expect division.class_for(50) == expected
+}
+
+test "a full class can be the answer, even for the key of an item that it had no room for" {
+  division = plain([1, 2, 3, 100]).divide(2, :mean, Limits { max_items: 2 })
+  expect division.breaks() == [3]
+  expect division.class_for(3) == 0
+}
