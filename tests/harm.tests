@@ -115,3 +115,34 @@ test "a step is the same as a list of its multiples, in any order and with repea
   expect compare(clumps(seed), measure, Limits {}, placement)
     == compare(clumps(seed), measure, Limits {}, placement_of(step))
 }
+
+// Tight limits and pins put breaks inside clumps, and far from halfway between representatives.
+fn varied_choices(seed: u32, measure: Measure, step: Int) -> List<Choice> {
+  pairs = clumps(seed)
+  compare(pairs, measure)
+    + compare(pairs, measure, Limits { max_items: 35 })
+    + compare(pairs, measure, Limits {}, placement_of(step))
+}
+
+test "a higher key never gets a lower class" (seed: u32, measure: Measure, step: Step) {
+  for choice in varied_choices(seed, measure, step) {
+    answers = List.filled_by(800, i => choice.division.class_for(i - 400))
+    found = answers.filter_map(answer => answer)
+    expect found.is_sorted() and found.first() == 0
+    expect found.last() == choice.division.classes.size - 1
+    expect measure is :maximum or found.size == answers.size
+  }
+}
+
+test "no box is too small, and no product that fits one is turned away" (seed: u32, step: Step) {
+  for choice in varied_choices(seed, :maximum, step) {
+    boxes = choice.division.classes.filter_map(class => class.representative.to_int())
+    for length in -400..400 {
+      if choice.division.class_for(length) is some(at) {
+        expect boxes[at] >= length
+      } else {
+        expect boxes.all(box => box < length)
+      }
+    }
+  }
+}

@@ -82,6 +82,19 @@ pub fn possible_counts(items: [Item], placement: Placement) -> List<Int> {
     .map(division => Int(division.classes.size))
 }
 
+// Returns the class for a key by trying each one, and doesn't read the division's `lookup`.
+pub fn class_for(division: Division, measure: Measure, placement: Placement, key: Int) -> Int? {
+  points = division.classes.map(class => class.representative)
+  match lookup(measure, placement) {
+    :smallest_fit => points.find_where(point => point.compare(Fraction(key)) >= 0)
+    :legend => division.breaks().count(value => value <= key)
+    :nearest => {
+      distances = points.map(point => total_distance([Item { key, weight: 1 }], point, power: 1))
+      distances.find_last_where(ours => distances.all(theirs => ours.compare(theirs) <= 0))
+    }
+  }
+}
+
 // Returns the division with its breaks, or none if one isn't permitted or a pin isn't among them.
 fn placed(division: Division, measure: Measure, placement: Placement) -> Division? {
   var breaks = List<Int>(), is_moved = false

@@ -1,5 +1,6 @@
 // Compares whole answers with the model's.
 
+import big { Integer }
 import breaks { Choice, Division, Limits, Measure, Permitted, Placement, Values }
 import random
 import ./model { Item }
@@ -29,6 +30,27 @@ fn limits_of(items: (Minimum, Maximum?), weights: (Minimum, Maximum?)) -> Limits
   }
 }
 
+// Returns the extreme keys, and those around each place where the class for a key might change.
+fn borderline_keys(division: Division) -> List<Int> {
+  var places = division.breaks() + [Int.min_value(), Int.max_value()]
+  for at, class in division.classes {
+    places.extend([class.low, class.high])
+    if at > 0 {
+      sum = class.representative.add(division.classes[at - 1].representative)
+      halfway = sum.numerator.div_rounded(sum.denominator.mul_int(2), :half_up)
+      places.push(halfway?.to_int() else panic("it's between two keys"))
+    }
+  }
+
+  places.flat_map(place => [-1, 0, 1].filter_map(offset => place.checked_add(offset)))
+}
+
+fn expect_classes_for_keys(division: Division, measure: Measure, placement: Placement) {
+  for key in Set.of(borderline_keys(division)) {
+    expect division.class_for(key) == model.class_for(division, measure, placement, key)
+  }
+}
+
 fn expect_cheapest(
   items: [Item],
   measure: Measure,
@@ -41,6 +63,7 @@ fn expect_cheapest(
     expected = model.cheapest(items, count, measure, limits, placement)
     if expected is some(division) {
       expect values.divide(count, measure, limits, placement) == division
+      expect_classes_for_keys(division, measure, placement)
       choices.push(Choice { division, gain: one_fewer.map(fewer => fewer.cost.sub(division.cost)) })
     } else {
       expect values.divide(count, measure, limits, placement) fails problem
