@@ -5,7 +5,7 @@
 
 pub module
 
-part promises, proofs/breaks
+part promises, proofs/breaks, proofs/lookup
 
 // This covers core/ too: every index, sum and conversion is proved to fit.
 must only panic explicitly
@@ -169,6 +169,9 @@ pub fn Values.divide(
   // No other division into that many classes, within the limits and the placement, costs less.
   claim if succeeds { @is_cheapest(result, measure, limits, placement) }
 
+  // This is what the claims about `class_for`, in promises.stet, require of a division.
+  claim if succeeds { @is_made_by(result, measure, limits, placement) }
+
   // A request is only refused if no division meets it, or its step is below 1.
   claim if meaning.has_valid_step(placement)
       and meaning.can_divide(@items(), count, limits, placement) {
@@ -197,6 +200,7 @@ pub fn Values.compare(
       choice.division.classes.size <= max_count
         and @is_valid(choice.division, measure, limits)
         and is_placed(choice.division, placement)
+        and @is_made_by(choice.division, measure, limits, placement)
         and @is_cheapest(choice.division, measure, limits, placement)
     }
   }
@@ -239,6 +243,7 @@ pub fn Division.breaks(self) -> List<Int> {
 //   Otherwise it's the one whose representative is nearest, the higher on a tie.
 pub fn Division.class_for(self, key: Int) -> Int? {
   require not @classes.is_empty()
+  claim terminates
 
   match @lookup {
     :smallest_fit => @smallest_fit(key)
@@ -347,6 +352,7 @@ fn Values.cheapest_divisions(
       fewest <= division.classes.size <= most
         and @is_valid(division, measure, limits)
         and is_placed(division, placement)
+        and division.lookup == lookup_for(measure, placement)
         and @is_cheapest(division, measure, limits, placement)
     }
   }
@@ -423,6 +429,7 @@ fn Values.legend(
     and paths.is_cheapest(class_costs, rules, edges)
   claim result.classes.size == edges.size - 1 and @is_valid(result, measure, rules.limits)
   claim is_placed(result, placement) and @is_cheapest(result, measure, rules.limits, placement)
+  claim result.lookup == lookup
 
   division = @division(class_costs, edges, lookup)
   spec spans = spans_of(division.classes)
@@ -443,6 +450,7 @@ fn Values.division(self, class_costs: Costs, edges: [Int], lookup: Lookup) -> Di
 
   spec measure = class_costs.chosen_measure()
   claim paths.has_spans(@tally, edges, spans_of(result.classes)) and result.moved_breaks is none
+  claim result.lookup == lookup
   claim every rules: Rules {
     if paths.is_division(@tally, rules, edges) { @is_valid(result, measure, rules.limits) }
   }

@@ -75,8 +75,36 @@ pub fn Fraction.compare(self, other: Fraction) -> Int {
   @numerator.mul(other.denominator).compare(other.numerator.mul(@denominator))
 }
 
+// Says that (a + b) / 2 <= whole.
+internal spec fn is_midpoint_at_most(a: Fraction, b: Fraction, whole: Int) -> Bool {
+  opaque
+
+  a.numerator.value() * b.denominator.value() + b.numerator.value() * a.denominator.value()
+    <= 2 * whole * (a.denominator.value() * b.denominator.value())
+}
+
+internal proof fn midpoint_of_ratios(
+  a: Fraction,
+  b: Fraction,
+  a_top: Int,
+  b_top: Int,
+  bottom: Int,
+  whole: Int,
+) {
+  require a.is_ratio(a_top, bottom), b.is_ratio(b_top, bottom)
+  claim is_midpoint_at_most(a, b, whole) == (a_top + b_top <= 2 * (bottom * whole))
+
+  product = a.denominator.value() * b.denominator.value()
+  sum = a.numerator.value() * b.denominator.value() + b.numerator.value() * a.denominator.value()
+  prove sum * bottom == (a_top + b_top) * product
+  scaling_keeps_order(sum, 2 * whole * product, bottom)
+  scaling_keeps_order(a_top + b_top, 2 * (bottom * whole), product)
+}
+
 // Says that `whole` is at least (a + b) / 2. It's quicker than `add`, since it reduces nothing.
 internal fn reaches_midpoint(whole: Int, a: Fraction, b: Fraction) -> Bool {
+  claim result == is_midpoint_at_most(a, b, whole)
+
   sum = a.numerator.mul(b.denominator).add(b.numerator.mul(a.denominator))
   Integer.from_i128(2 * i128(whole)).mul(a.denominator.mul(b.denominator)).compare(sum) >= 0
 }

@@ -144,6 +144,30 @@ spec fn Values.is_reason(
   }
 }
 
+// Says what `divide` and `compare` claim of each division, apart from its being the cheapest.
+spec fn Values.is_made_by(
+  self,
+  division: Division,
+  measure: Measure,
+  limits: Limits,
+  placement: Placement,
+) -> Bool {
+  @is_valid(division, measure, limits)
+    and is_placed(division, placement)
+    and division.lookup == lookup_for(measure, placement)
+}
+
+// A class's representative, with each key cut into the parts that make that a whole number.
+spec fn Values.point(self, class: Class, measure: Measure) -> Int {
+  meaning.representative(@items(), class.low, class.high, measure)
+}
+
+// The exact distance from a class's representative to the key, in those parts.
+spec fn Values.distance(self, class: Class, measure: Measure, key: Int) -> Int {
+  offset = @point(class, measure) - meaning.parts(@items()) * key
+  max(offset, -offset)
+}
+
 // A limit that's left out rules out no class.
 pub proof fn default_limits_allow(values: Values, low: Int, high: Int) {
   require low <= high, meaning.has_key(values.items(), low), meaning.has_key(values.items(), high)
@@ -202,6 +226,85 @@ pub proof fn breaks_sort_items(
     breaks_of(division),
     placement,
   )
+}
+
+// By the maximum, a key gets the smallest box that it fits, and has no class just if it fits none.
+pub proof fn key_gets_smallest_box(
+  values: Values,
+  division: Division,
+  limits: Limits,
+  placement: Placement,
+  key: Int,
+) {
+  require values.is_made_by(division, :maximum, limits, placement)
+
+  spec boxes = division.classes
+  claim every box in boxes { box.representative.is_ratio(box.high, 1) }
+  claim (division.class_for(key) is none) == every box in boxes { box.high < key }
+  claim if division.class_for(key) is some(at) {
+    key <= boxes[at].high and every box in boxes { box.high < key or boxes[at].high <= box.high }
+  }
+
+  values.classes_rise(division, :maximum, limits)
+}
+
+// By the mean or the median, with a step, a list or a pin, the legend decides.
+pub proof fn key_follows_legend(
+  values: Values,
+  division: Division,
+  measure: Measure,
+  limits: Limits,
+  placement: Placement,
+  key: Int,
+) {
+  require values.is_made_by(division, measure, limits, placement), measure is not :maximum
+  require placement.permitted is not :anywhere or not placement.pins.is_empty()
+  claim division.class_for(key) is some(at)
+    and at == breaks_of(division).count(value => value <= key)
+
+  values.breaks_rise(division, measure, limits, placement)
+  count_of_prefix(breaks_of(division), division.class_in_legend(key), key)
+}
+
+// With none of those, a key gets the class with the nearest representative, the higher on a tie.
+pub proof fn key_gets_nearest_class(
+  values: Values,
+  division: Division,
+  measure: Measure,
+  limits: Limits,
+  key: Int,
+) {
+  require values.is_made_by(division, measure, limits, Placement {}), measure is not :maximum
+  claim division.class_for(key) is some(at) and every i, other in division.classes {
+    ours = values.distance(division.classes[at], measure, key)
+    theirs = values.distance(other, measure, key)
+    ours < theirs or (ours == theirs and i <= at)
+  }
+
+  values.classes_rise(division, measure, limits)
+  values.nearest_is_between_midpoints(division, measure, limits, key)
+}
+
+// A higher key never gets a lower class. If it has a class at all, so does each lower key.
+pub proof fn higher_key_gets_no_lower_class(
+  values: Values,
+  division: Division,
+  measure: Measure,
+  limits: Limits,
+  placement: Placement,
+  lower: Int,
+  higher: Int,
+) {
+  require values.is_made_by(division, measure, limits, placement), lower <= higher
+  claim if division.class_for(higher) is some(above) {
+    division.class_for(lower) is some(below) and below <= above
+  }
+
+  values.classes_rise(division, measure, limits)
+  values.breaks_rise(division, measure, limits, placement)
+  values.nearest_is_between_midpoints(division, measure, limits, lower)
+  values.nearest_is_between_midpoints(division, measure, limits, higher)
+  scaling_keeps_order(lower, higher, meaning.parts(values.items()))
 }
 
 // The same items in another order get the same breaks, and aren't refused.
