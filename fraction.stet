@@ -97,6 +97,8 @@ internal proof fn midpoint_of_ratios(
   product = a.denominator.value() * b.denominator.value()
   sum = a.numerator.value() * b.denominator.value() + b.numerator.value() * a.denominator.value()
   prove sum * bottom == (a_top + b_top) * product
+
+  // Multiplied by these positive factors, the two comparisons become the same one.
   scaling_keeps_order(sum, 2 * whole * product, bottom)
   scaling_keeps_order(a_top + b_top, 2 * (bottom * whole), product)
 }

@@ -11,8 +11,6 @@ proof fn Values.point_is_in_class(self, class: Class, measure: Measure, key: Int
   claim if key == class.high { parts * key >= @point(class, measure) }
 
   meaning.representative_is_in_range(@items(), class.low, class.high, measure)
-  scaling_keeps_order(key, class.low, parts)
-  scaling_keeps_order(key, class.high, parts)
 }
 
 proof fn Values.classes_rise(self, division: Division, measure: Measure, limits: Limits) {
@@ -30,8 +28,6 @@ proof fn Values.classes_rise(self, division: Division, measure: Measure, limits:
     @point_is_in_class(classes[i], measure, classes[i].high)
     @point_is_in_class(classes[j], measure, classes[i].high)
   }
-
-  meaning.spans_rise(spans_of(classes))
 }
 
 proof fn Values.breaks_rise(
@@ -43,14 +39,6 @@ proof fn Values.breaks_rise(
 ) {
   require @is_valid(division, measure, limits), is_placed(division, placement)
   claim meaning.is_rising(breaks_of(division))
-
-  meaning.breaks_part_classes(
-    @items(),
-    spans_of(division.classes),
-    limits,
-    breaks_of(division),
-    placement,
-  )
 }
 
 proof fn count_of_prefix(breaks: [Int], at: Int, key: Int) {
