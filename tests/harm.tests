@@ -1,7 +1,7 @@
 // What would mislead a user, checked with no model, and on more keys than a model can handle. These
 // would catch a mistake that the code shared with core/meaning.stet and tests/model.tests.
 
-import breaks { Choice, Fraction, Limits, Measure, Placement, Values }
+import breaks { Choice, Division, Fraction, Limits, Measure, Placement, Values }
 import random
 
 // Returns pairs of a key and a weight, in clumps, with some equal keys and some weights of 0.
@@ -91,6 +91,13 @@ test "pinning a legend's breaks gives that legend back" (seed: u32, measure: Mea
     pins = choice.division.breaks()
     expect values.divide(pins.size + 1, measure, placement: Placement { pins }) == choice.division
   }
+}
+
+test "pinning free breaks changes only how a key finds its class" (seed: u32, measure: Measure) {
+  values = Values.weighted(clumps(seed), pair => pair.0, pair => pair.1)
+  free = values.divide(5, measure)
+  pinned = values.divide(5, measure, placement: Placement { pins: free.breaks() })
+  expect pinned == if measure is :maximum { free } else { Division { ..free, lookup: :legend } }
 }
 
 test "under a placement, gains shrink and are never negative" (
