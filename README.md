@@ -76,6 +76,43 @@ A break at b puts the keys below b in lower classes, and the rest in higher ones
 
 The break that's reported between two classes is above the lower one's highest key, and at most the higher one's lowest. It's the pin there, if there is one. Else, with a step or a list, it's the permitted value there that's nearest halfway between those keys, the higher on a tie. Else it's the higher class's lowest key.
 
+## The class for a new key
+Ask a division where a new product, or a district that reports late, belongs. Don't choose a box by the breaks: here the first is at 28, but a length of 16 doesn't fit the box below it.
+
+```stet
+import local/breaks { Values }
+
+fn main() {
+  // Each pair is a product's length and its orders.
+  products = [(12, 340), (15, 510), (28, 220), (30, 410), (60, 25)]
+  boxes = Values.weighted(products, product => product.0, product => product.1).divide(3, :maximum)
+
+  for length in [9, 16, 61] {
+    if boxes.class_for(length) is some(at) {
+      Console.print("length {length} goes in the box of {boxes.classes[at].representative}")
+    } else {
+      Console.print("length {length} fits no box")
+    }
+  }
+}
+```
+```text
+length 9 goes in the box of 15
+length 16 goes in the box of 30
+length 61 fits no box
+```
+`class_for` takes any Int, and returns a position in `classes`, counting from 0.
+
+| The division was made by | A key gets |
+|-|-|
+| `:maximum` | the class with the lowest representative at or above it, wherever the breaks are, or `none` if it's above them all |
+| `:mean` or `:median`, with a step, a list or a pin | the class that the legend shows, whose position is the number of breaks at or below the key |
+| `:mean` or `:median`, with none of those | the class whose representative is nearest, compared exactly, and the higher on a tie |
+
+By the mean or the median, every key has a class. Asking adds no item, so a class that's at its size limit can be the answer. The nearest class to an item's own key may not be the one that it's in, as when a limit kept it out or it weighs 0.
+
+A Division keeps its rule in `lookup`, as `:smallest_fit`, `:legend` or `:nearest`, and `==` compares that too. To see whether two divisions group the items alike, compare their `classes`. One that you build yourself is `:nearest` unless you say otherwise, so if you save a division and rebuild it, keep its `lookup`.
+
 ## Calls
 | Call | What it returns |
 |-|-|
@@ -83,6 +120,7 @@ The break that's reported between two classes is above the lower one's highest k
 | `Values.weighted(items, key, weight)` | The same, with a weight of 0 or more for each item. |
 | `values.divide(count, measure, limits, placement)` | The cheapest `Division` into exactly `count` classes. |
 | `values.compare(max_count, measure, limits, placement)` | A `Choice` for each possible count up to `max_count`. It has the cheapest `division`, and its `gain` over one class fewer. The first has no gain, and a minimum size can make one negative. |
+| `division.class_for(key)` | The position of the class for an item with that key, or `none` if no box fits it. |
 
 | Measure | A class's representative | An item costs its weight times |
 |-|-|-|
@@ -93,7 +131,7 @@ The break that's reported between two classes is above the lower one's highest k
 - **Limits** are optional. Set any of `min_items`, `max_items`, `min_weight` and `max_weight`, and every class meets them.
 - **A Placement** is optional too, and is described above.
 - **An item of weight 0** costs nothing, but counts toward its class's maximum. Between two classes it joins the higher, where the rules allow. Give it a small weight to make it follow the data, and go where it costs least.
-- **A Division** has its `classes` in rising order, their total `cost`, and `breaks()`, the value at which each class after the first starts. With no placement, that's its lowest key.
+- **A Division** has its `classes` in rising order, their total `cost`, its `lookup`, and `breaks()`, the value at which each class after the first starts. With no placement, that's its lowest key.
 - **A Class** has its `low` and `high` keys, its `members` as positions in your list, and its `weight`, `representative` and `cost`.
 - **A Fraction** holds each cost, representative and gain exactly. It prints as `7` or `7/2`, and has `to_fixed(places)`, `to_float()`, `to_int()`, `add`, `sub` and `compare`.
 - **A Problem** is what a call fails with: `:negative_weight(position)` for the first weight below 0, `:too_heavy` if there's none and the weights' sum doesn't fit in an Int, or one of the refusals below. Each prints as a plain message.
@@ -109,6 +147,8 @@ For n distinct keys and k classes, time grows as k n log n, with another factor 
 - `compare` lists every item in each Choice, so a million items in 100 choices take 800 MB, however few their keys. Every count for 3,000 weighted items takes 6 seconds.
 - Under `:mean`, costs that tie or nearly tie are compared as big integers, which grow with each class if the weights vary. So with hundreds of classes, a key as far out as `Int.max_value()`, or a long repeating run of keys and weights, makes time grow as k² or k³. 5,000 weighted items in 400 classes then take up to 18 seconds and not 0.4. Adding up many classes costs more too, so 100,000 pins among a million items take 15 seconds with weights of up to a billion, and 0.6 with weights of up to a thousand.
 
+`class_for` takes time in log k, however many items there are. A million questions to ten classes take about 0.1 seconds by the nearest representative, and 0.004 by the other rules.
+
 ## What's proved
 These hold for every measure, any limits and placement, and any keys and weights.
 - **No other division into that many consecutive classes, within your limits, pins and permitted values, costs less.** Of those that cost the same, you get the one whose last class starts lowest, then the class before that, and so on.
@@ -119,7 +159,9 @@ These hold for every measure, any limits and placement, and any keys and weights
 - **Representatives, costs and totals are exactly those in the table of measures.** No whole number would represent a class at a lower cost, where under `:maximum` it can't be below the class's keys.
 - **`compare` lists every possible count up to its maximum, once and in rising order.** The counts are consecutive, and each gain is the cost with one class fewer, less its own.
 - **The same items in another order get the same breaks.**
-- **`divide` and `compare` always end, and no index or arithmetic in this package goes out of range.**
+- **`class_for` gives the class that its table says,** for any key and any division from `divide` or `compare`. So by the maximum a box is never too small, and there's no class only if no box fits. By the mean or the median there's always one.
+- **A higher key never gets a lower class** from such a division.
+- **`divide`, `compare` and `class_for` always end, and no index or arithmetic in this package goes out of range.**
 
 The claims are at the top of each function in breaks.stet, with their terms in promises.stet. core/meaning.stet defines a cost, a division and a legend from the items alone, so read those three to check what's promised. That no point represents a class better is `representative_is_best`, in core/proofs/quadrangle.stet. The other lemmas are in proofs/ and core/proofs/.
 
@@ -127,7 +169,7 @@ The claims are at the top of each function in breaks.stet, with their terms in p
 - They take Stet's own libraries at their word, for sorting and big integers. They don't rule out a panic inside those, or running out of memory.
 - What `Values.of` and `Values.weighted` record or refuse is proved for the item types and functions that this folder's programs use. All that follows from a `Values` is proved for any.
 - `gcd` on big integers isn't proved, so each time that a fraction is reduced, the common factor is checked at run time, and a wrong one panics. Four other calls of `panic` are for a zero divisor or an oversized remainder, which no input should cause. The one in `Division.placed` is proved never to be reached.
-- `Fraction(a, b)` and `Fraction.from_big` check at run time that the denominator is positive, `to_fixed` that its places aren't negative, and `breaks()` that the division has a class.
+- `Fraction(a, b)` and `Fraction.from_big` check at run time that the denominator is positive, `to_fixed` that its places aren't negative, and `breaks()` and `class_for` that the division has a class.
 
 ## What's only tested
 - A Fraction is in its lowest terms, so that `==` compares values. Its value, `add`, `sub`, `compare` and any number that `to_int` returns are proved, but not its text, `to_fixed`, `to_float` or that `to_int` finds every whole number.
@@ -135,7 +177,8 @@ The claims are at the top of each function in breaks.stet, with their terms in p
 - With no minimum size, a gain is never negative. With any limits or placement, it's never larger than the one before.
 - Time grows about in step with the number of classes, up to 512 of them, on scattered keys (test/growth.stet).
 - A million keys under a step, a long list or 100,000 pins take at most a few times as long as five classes with no placement, under `:maximum` (test/legend.stet).
-- Order and repeats don't matter in pins or in a list, and pinning a division's breaks gives that division back.
+- A million questions to ten classes of a million items take under two seconds by each rule, in an unoptimized build, which is at least three times as slow (test/lookup.stet).
+- Order and repeats don't matter in pins or in a list, and pinning a division's breaks gives that division back, except that a `:nearest` lookup becomes `:legend`.
 - Where an item of weight 0, or of a small weight, goes.
 
 Memory, and the times above, are only measured.
