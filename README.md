@@ -111,7 +111,7 @@ length 61 fits no box
 
 By the mean or the median, every key has a class. Asking adds no item, so a class that's at its size limit can be the answer. The nearest class to an item's own key may not be the one that it's in, as when a limit kept it out or it weighs 0.
 
-A Division keeps its rule in `lookup`, as `:smallest_fit`, `:legend` or `:nearest`, and `==` compares that too. To see whether two divisions group the items alike, compare their `classes`. One that you build yourself is `:nearest` unless you say otherwise, so if you save a division and rebuild it, keep its `lookup`.
+A Division keeps its rule in `lookup`, as `:smallest_fit`, `:legend` or `:nearest`, and `==` compares that too. To see whether two divisions group the items alike, compare their `classes`. If you save a division and rebuild it, keep all four fields: `classes`, `cost`, `lookup` and `moved_breaks`. Without `lookup` it's `:nearest`, which can pick a box that's too small. Without `moved_breaks`, each break becomes its class's lowest key, so a legend loses its round or pinned breaks.
 
 ## Calls
 | Call | What it returns |
@@ -152,35 +152,37 @@ For n distinct keys and k classes, time grows as k n log n, with another factor 
 ## What's proved
 These hold for every measure, any limits and placement, and any keys and weights.
 - **No other division into that many consecutive classes, within your limits, pins and permitted values, costs less.** Of those that cost the same, you get the one whose last class starts lowest, then the class before that, and so on.
-- **A request is refused only if no division meets it, or its step is below 1.** The Problem is the first that applies of those listed above, with the right pin, or the right fewest and most. A limit or a placement that you leave out rules nothing out, so with neither you get any count from 1 to the number of distinct keys. `Values.weighted` fails just when a weight is negative or their sum is too large.
+- **A request is refused only if no division meets it, or its step is below 1.** The Problem is the first that applies of those listed above, with the right pin, or the right fewest and most. With no limits or placement, you can have any count from 1 to the number of distinct keys.
 - **Every pin is a break, every break is permitted, and each item lies on the side of each break that its class does.** Each break is the value that "A legend" says is reported.
 - **Every item is in exactly one class.** A class has all the items from its `low` to its `high`, and those are keys of its members. The ranges rise and don't overlap, so equal keys share a class. Its members are in order of key and then of position.
 - **You get the number of classes that you asked for, each within your limits.** A class's weight is the sum of its members' weights.
-- **Representatives, costs and totals are exactly those in the table of measures.** No whole number would represent a class at a lower cost, where under `:maximum` it can't be below the class's keys.
+- **Representatives, costs and totals are exactly those in the table of measures.** No whole number would represent a class at a lower cost. Under `:maximum`, that's among the boxes that fit the whole class.
 - **`compare` lists every possible count up to its maximum, once and in rising order.** The counts are consecutive, and each gain is the cost with one class fewer, less its own.
 - **The same items in another order get the same breaks.**
 - **`class_for` gives the class that its table says,** for any key and any division from `divide` or `compare`. So by the maximum a box is never too small, and there's no class only if no box fits. By the mean or the median there's always one.
 - **A higher key never gets a lower class** from such a division.
 - **`divide`, `compare` and `class_for` always end, and no index or arithmetic in this package goes out of range.**
 
-The claims are at the top of each function in breaks.stet, with their terms in promises.stet. core/meaning.stet defines a cost, a division and a legend from the items alone, so read those three to check what's promised. That no point represents a class better is `representative_is_best`, in core/proofs/quadrangle.stet. The other lemmas are in proofs/ and core/proofs/.
+The claims are at the top of each function in breaks.stet, with their terms in promises.stet, which also has the claims on `class_for` and on the items' order. core/meaning.stet defines a cost, a division and a legend from the items alone, so read those three to check what's promised. That no point represents a class better is `representative_is_best`, in core/proofs/quadrangle.stet. The other lemmas are in proofs/ and core/proofs/.
 
 ### Where the proofs stop
 - They take Stet's own libraries at their word, for sorting and big integers. They don't rule out a panic inside those, or running out of memory.
-- What `Values.of` and `Values.weighted` record or refuse is proved for the item types and functions that this folder's programs use. All that follows from a `Values` is proved for any.
+- They don't cover reading your own type of item. `Values.of` and `Values.weighted` should record each key and weight, and refuse only a negative weight or too large a sum. That's proved only for the kinds of item that this package's own code uses, such as Ints. The rules above hold for whatever keys and weights were recorded.
+- They don't cover a Division that you build or change yourself. `class_for` trusts its fields, and gives no warning if they're wrong.
 - `gcd` on big integers isn't proved, so each time that a fraction is reduced, the common factor is checked at run time, and a wrong one panics. Four other calls of `panic` are for a zero divisor or an oversized remainder, which no input should cause. The one in `Division.placed` is proved never to be reached.
 - `Fraction(a, b)` and `Fraction.from_big` check at run time that the denominator is positive, `to_fixed` that its places aren't negative, and `breaks()` and `class_for` that the division has a class.
 
 ## What's only tested
-- A Fraction is in its lowest terms, so that `==` compares values. Its value, `add`, `sub`, `compare` and any number that `to_int` returns are proved, but not its text, `to_fixed`, `to_float` or that `to_int` finds every whole number.
+- A Fraction is in its lowest terms, so that `==` compares values. Its value, `add`, `sub` and `compare` are proved.
+- A Fraction prints correctly, `to_fixed` and `to_float` round it correctly, and `to_int` finds every whole number that fits in an Int. Any number that `to_int` does return is proved right.
 - Each Problem has the right message.
 - With no minimum size, a gain is never negative. With any limits or placement, it's never larger than the one before.
-- Time grows about in step with the number of classes, up to 512 of them, on scattered keys (test/growth.stet).
+- Time grows about in step with the number of classes, up to 512 of them, on 1,500 scattered keys (test/growth.stet).
 - A million keys under a step, a long list or 100,000 pins take at most a few times as long as five classes with no placement, under `:maximum` (test/legend.stet).
 - A million questions to ten classes of a million items take under two seconds by each rule, in an unoptimized build, which is at least three times as slow (test/lookup.stet).
 - Order and repeats don't matter in pins or in a list, and pinning a division's breaks gives that division back, except that a `:nearest` lookup becomes `:legend`.
 - Where an item of weight 0, or of a small weight, goes.
 
-Memory, and the times above, are only measured.
+Memory, and the times under "Calls", are only measured. Under `:mean`, many weights of 0 or far-out keys can take several times longer than those, as REVIEWS.md shows.
 
 The tests also check the proved rules, in case a definition is wrong. They compare whole answers with a model that tries every division of small inputs, and with the textbook algorithm on dozens of keys, under limits on both items and weight, and under steps, lists and pins. They include exact ties, and the largest keys and weights.
