@@ -89,8 +89,37 @@ test "a distance that's shorter by less than a float can show is still shorter" 
   expect division.class_for(50) == expected
 }
 
-test "a full class can be the answer, even for the key of an item that it had no room for" {
+fn ranges(division: Division) -> List<(Int, Int)> {
+  division.classes.map(class => (class.low, class.high))
+}
+
+test "an item's key gets the item's class, even if a full one is nearer" {
   division = plain([1, 2, 3, 100]).divide(2, :mean, Limits { max_items: 2 })
   expect division.breaks() == [3]
-  expect division.class_for(3) == 0
+  expect division.class_for(3) == 1
+}
+
+test "keys that a minimum size put in a far class get that class" {
+  division = plain([1, 2, 3, 4, 6, 100]).divide(2, :mean, Limits { min_items: 3 })
+  expect ranges(division) == [(1, 3), (4, 100)]
+  expect classes_for(division, [3, 4, 5, 6]) == [0, 1, 1, 1]
+}
+
+test "the nearest mean decides only between the ranges" {
+  division = plain([1, 2, 3, 10, 12, 100]).divide(2, :mean, Limits { min_items: 3 })
+  expect ranges(division) == [(1, 3), (10, 100)] and representatives(division) == "2 122/3"
+  expect classes_for(division, [3, 4, 9, 10, 11, 12]) == [0, 0, 0, 1, 1, 1]
+}
+
+test "the nearest median decides only between the ranges, and a full class can be the answer" {
+  (values, limits) = (plain([0, 10, 12, 13]), Limits { max_items: 2 })
+  division = each(values.divide(2, :median, limits), values.compare(2, :median, limits)[0].division)
+  expect ranges(division) == [(0, 10), (12, 13)]
+  expect classes_for(division, [5, 6, 10, 11, 12]) == [0, 0, 0, 1, 1]
+}
+
+test "a key of weight 0 widens the range that gets its class" {
+  division = weighted([(1, 1), (2, 1), (3, 0), (100, 1), (101, 1)]).divide(2, :mean)
+  expect ranges(division) == [(1, 2), (3, 101)]
+  expect classes_for(division, [2, 3, 4, 50]) == [0, 1, 1, 1]
 }
