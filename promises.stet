@@ -228,6 +228,25 @@ pub proof fn breaks_sort_items(
   )
 }
 
+// However a division was made, a key within a class's range gets that class. So a new item goes
+// with any that has the same key.
+pub proof fn key_in_range_gets_its_class(
+  values: Values,
+  division: Division,
+  measure: Measure,
+  limits: Limits,
+  placement: Placement,
+  key: Int,
+) {
+  require values.is_made_by(division, measure, limits, placement)
+  claim every at, class in division.classes {
+    if class.low <= key <= class.high { division.class_for(key) == at }
+  }
+
+  values.classes_rise(division, measure, limits)
+  values.breaks_rise(division, measure, limits, placement)
+}
+
 // By the maximum, a key gets the smallest box that it fits, and has no class just if it fits none.
 pub proof fn key_gets_smallest_box(
   values: Values,

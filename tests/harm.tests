@@ -131,6 +131,14 @@ fn varied_choices(seed: u32, measure: Measure, step: Int) -> List<Choice> {
     + compare(pairs, measure, Limits {}, placement_of(step))
 }
 
+test "a key within a class's range gets that class" (seed: u32, measure: Measure, step: Step) {
+  for choice in varied_choices(seed, measure, step) {
+    for at, class in choice.division.classes {
+      for key in class.low..=class.high { expect choice.division.class_for(key) == at }
+    }
+  }
+}
+
 test "a higher key never gets a lower class" (seed: u32, measure: Measure, step: Step) {
   for choice in varied_choices(seed, measure, step) {
     answers = List.filled_by(800, i => choice.division.class_for(i - 400))
