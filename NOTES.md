@@ -10,7 +10,7 @@ None.
 4. Costs, representatives and gains are exact, however large my keys and weights are.
 5. The order of my items never changes the breaks.
 6. Every pin is a break, every break is permitted, and each item lies on the side of each break that its class does.
-7. When I ask for a key's class, a higher key never gets a lower class.
+7. When I ask for a key's class, a key within a class's range gets that class, and a higher key never gets a lower class.
 8. By the maximum, I never get a box that's too small, and I get no class only if no box fits.
 
 ## Other rules
@@ -29,6 +29,6 @@ None.
 - Any Int can be a pin or a listed value, and any positive one a step. Time doesn't depend on how many multiples lie between the keys.
 - Any division, including one from a comparison, gives the class for any Int, as a position from 0. The caller gives only the key.
 - By the maximum, a key gets the class with the lowest representative at or above it, wherever the breaks are. A key above them all has no class.
-- By the mean or the median, every key has a class. With a step, a list or a pin, its position is the number of breaks at or below the key. With none of those, it's the class whose representative is exactly nearest, the higher on a tie, even if an item with that key is in another.
+- By the mean or the median, every key has a class. With a step, a list or a pin, its position is the number of breaks at or below the key. With none of those, a key outside every class's range gets the class whose representative is exactly nearest, the higher on a tie.
 - Asking adds no item, so it changes no class or cost, and a class that's at its size limit can be the answer.
 - A million questions to a division of ten classes take under a second, however many items it has.

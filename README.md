@@ -101,15 +101,15 @@ length 9 goes in the box of 15
 length 16 goes in the box of 30
 length 61 fits no box
 ```
-`class_for` takes any Int, and returns a position in `classes`, counting from 0.
+`class_for` takes any Int, and returns a position in `classes`, counting from 0. A key from a class's lowest key to its highest always gets that class, so a new item goes with any that has the same key.
 
-| The division was made by | A key gets |
+| The division was made by | Any other key gets |
 |-|-|
 | `:maximum` | the class with the lowest representative at or above it, wherever the breaks are, or `none` if it's above them all |
 | `:mean` or `:median`, with a step, a list or a pin | the class that the legend shows, whose position is the number of breaks at or below the key |
 | `:mean` or `:median`, with none of those | the class whose representative is nearest, compared exactly, and the higher on a tie |
 
-By the mean or the median, every key has a class. Asking adds no item, so a class that's at its size limit can be the answer. The nearest class to an item's own key may not be the one that it's in, as when a limit kept it out or it weighs 0.
+By the mean or the median, every key has a class. Asking adds no item, so a class that's at its size limit can be the answer.
 
 A Division keeps its rule in `lookup`, as `:smallest_fit`, `:legend` or `:nearest`, and `==` compares that too. To see whether two divisions group the items alike, compare their `classes`. If you save a division and rebuild it, keep all four fields: `classes`, `cost`, `lookup` and `moved_breaks`. Without `lookup` it's `:nearest`, which can pick a box that's too small. Without `moved_breaks`, each break becomes its class's lowest key, so a legend loses its round or pinned breaks.
 
@@ -159,7 +159,8 @@ These hold for every measure, any limits and placement, and any keys and weights
 - **Representatives, costs and totals are exactly those in the table of measures.** No whole number would represent a class at a lower cost. Under `:maximum`, that's among the boxes that fit the whole class.
 - **`compare` lists every possible count up to its maximum, once and in rising order.** The counts are consecutive, and each gain is the cost with one class fewer, less its own.
 - **The same items in another order get the same breaks.**
-- **`class_for` gives the class that its table says,** for any key and any division from `divide` or `compare`. So by the maximum a box is never too small, and there's no class only if no box fits. By the mean or the median there's always one.
+- **A key within a class's range gets that class from `class_for`,** in any division from `divide` or `compare`.
+- **Any other key gets the class that the table says.** So by the maximum a box is never too small, and there's no class only if no box fits. By the mean or the median there's always one.
 - **A higher key never gets a lower class** from such a division.
 - **`divide`, `compare` and `class_for` always end, and no index or arithmetic in this package goes out of range.**
 

@@ -238,6 +238,7 @@ pub fn Division.breaks(self) -> List<Int> {
 }
 
 // Returns the position in `classes` of the class for an item with this key, whatever the limits.
+// A key within a class's range gets that class. For any other key:
 // - By the maximum, it's the smallest that fits, or none if the key is above them all.
 // - By the mean or the median there's always one. With a step, a list or a pin, the breaks decide.
 //   Otherwise it's the one whose representative is nearest, the higher on a tie.
@@ -272,12 +273,12 @@ fn Division.class_by_lowest_keys(self, key: Int) -> Int {
   @classes[1..].partition_point(class => class.low <= key)
 }
 
-// A representative lies among its class's keys, so the nearest is at most one class away.
+// A representative lies in its class's range, so outside the ranges the nearest is a neighbor's.
 fn Division.nearest_class(self, key: Int) -> Int {
   require not @classes.is_empty()
 
   at = @class_by_lowest_keys(key)
-  if at > 0 and not @is_halfway_to(at, key) { return at - 1 }
+  if key <= @classes[at].high { return at }
   if at + 1 < @classes.size and @is_halfway_to(at + 1, key) { at + 1 } else { at }
 }
 

@@ -285,7 +285,8 @@ pub proof fn key_follows_legend(
   count_of_prefix(breaks_of(division), division.class_in_legend(key), key)
 }
 
-// With none of those, a key gets the class with the nearest representative, the higher on a tie.
+// With none of those, a key outside every range gets the class with the nearest representative, the
+// higher on a tie.
 pub proof fn key_gets_nearest_class(
   values: Values,
   division: Division,
@@ -294,6 +295,7 @@ pub proof fn key_gets_nearest_class(
   key: Int,
 ) {
   require values.is_made_by(division, measure, limits, Placement {}), measure is not :maximum
+  require every class in division.classes { key < class.low or class.high < key }
   claim division.class_for(key) is some(at) and every i, other in division.classes {
     ours = values.distance(division.classes[at], measure, key)
     theirs = values.distance(other, measure, key)
@@ -302,6 +304,7 @@ pub proof fn key_gets_nearest_class(
 
   values.classes_rise(division, measure, limits)
   values.nearest_is_between_midpoints(division, measure, limits, key)
+  values.point_is_in_class(division.classes[division.nearest_class(key)], measure, key)
 }
 
 // A higher key never gets a lower class. If it has a class at all, so does each lower key.

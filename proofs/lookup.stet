@@ -60,11 +60,16 @@ proof fn Values.nearest_is_between_midpoints(
   spec parts = meaning.parts(@items())
   spec at = division.nearest_class(key)
   claim 0 <= at < classes.size
+  claim at == 0 or classes[at - 1].high < key
+  claim at + 1 == classes.size or key < classes[at + 1].low
   claim at == 0
+    or key >= classes[at].low
     or @point(classes[at - 1], measure) + @point(classes[at], measure) <= 2 * (parts * key)
   claim at + 1 == classes.size
+    or key <= classes[at].high
     or 2 * (parts * key) < @point(classes[at], measure) + @point(classes[at + 1], measure)
 
+  @classes_rise(division, measure, limits)
   if at > 0 { @halfway_is_exact(division, measure, limits, at, key) }
   if at + 1 < classes.size { @halfway_is_exact(division, measure, limits, at + 1, key) }
 }
@@ -84,10 +89,7 @@ proof fn Values.halfway_is_exact(
   spec parts = meaning.parts(@items())
   spec is_halfway = fraction.is_midpoint_at_most(lower.representative, higher.representative, key)
   claim is_halfway == (@point(lower, measure) + @point(higher, measure) <= 2 * (parts * key))
-  claim if is_halfway { key >= lower.low } else { key <= higher.high }
 
-  @point_is_in_class(lower, measure, key)
-  @point_is_in_class(higher, measure, key)
   fraction.midpoint_of_ratios(
     lower.representative,
     higher.representative,

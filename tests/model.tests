@@ -84,6 +84,8 @@ pub fn possible_counts(items: [Item], placement: Placement) -> List<Int> {
 
 // Returns the class for a key by trying each one, and doesn't read the division's `lookup`.
 pub fn class_for(division: Division, measure: Measure, placement: Placement, key: Int) -> Int? {
+  if division.classes.find_where(class => class.low <= key <= class.high) is some(at) { return at }
+
   points = division.classes.map(class => class.representative)
   match lookup(measure, placement) {
     :smallest_fit => points.find_where(point => point.compare(Fraction(key)) >= 0)
