@@ -123,3 +123,18 @@ test "a key of weight 0 widens the range that gets its class" {
   expect ranges(division) == [(1, 2), (3, 101)]
   expect classes_for(division, [2, 3, 4, 50]) == [0, 1, 1, 1]
 }
+
+fn rebuilt(division: Division) -> Division {
+  Division { classes, cost, moved_breaks, lookup } = division
+  Division { classes, cost, moved_breaks, lookup }
+}
+
+test "boxes that are rebuilt with all their parts still fit" {
+  expect classes_for(rebuilt(products().divide(3, :maximum)), [16, 61]) == [1, none]
+}
+
+test "a legend that's rebuilt with all its parts keeps its breaks" {
+  changes = plain([-12, -9, -2, 1, 3, 14, 18])
+  division = rebuilt(changes.divide(3, :median, placement: Placement { permitted: :step(5) }))
+  expect division.breaks() == [-5, 10] and division.class_for(10) == 2
+}
