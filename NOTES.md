@@ -12,6 +12,7 @@ None.
 6. Every pin is a break, every break is permitted, and each item lies on the side of each break that its class does.
 7. When I ask for a key's class, a key within a class's range gets that class, and a higher key never gets a lower class.
 8. By the maximum, I never get a box that's too small, and I get no class only if no box fits.
+9. I can't rebuild a division that answers differently just by leaving something out.
 
 ## Other rules
 - The distance from the mean is squared. Distances from the median and up to the maximum aren't.

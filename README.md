@@ -111,7 +111,7 @@ length 61 fits no box
 
 By the mean or the median, every key has a class. Asking adds no item, so a class that's at its size limit can be the answer.
 
-A Division keeps its rule in `lookup`, as `:smallest_fit`, `:legend` or `:nearest`, and `==` compares that too. To see whether two divisions group the items alike, compare their `classes`. If you save a division and rebuild it, keep all four fields: `classes`, `cost`, `lookup` and `moved_breaks`. Without `lookup` it's `:nearest`, which can pick a box that's too small. Without `moved_breaks`, each break becomes its class's lowest key, so a legend loses its round or pinned breaks.
+A Division keeps its rule in `lookup`, as `:smallest_fit`, `:legend` or `:nearest`, and `==` compares that too. To see whether two divisions group the items alike, compare their `classes`. To rebuild a division that you saved, give all four fields as they were: `classes`, `cost`, `moved_breaks` and `lookup`. It then answers as the original does. Code that leaves one out doesn't compile.
 
 ## Calls
 | Call | What it returns |
@@ -177,6 +177,7 @@ The claims are at the top of each function in breaks.stet, with their terms in p
 - A Fraction is in its lowest terms, so that `==` compares values. Its value, `add`, `sub` and `compare` are proved.
 - A Fraction prints correctly, `to_fixed` and `to_float` round it correctly, and `to_int` finds every whole number that fits in an Int. Any number that `to_int` does return is proved right.
 - Each Problem has the right message.
+- A Division or a Class can't be rebuilt with a field left out (test/rebuild.sh).
 - With no minimum size, a gain is never negative. With any limits or placement, it's never larger than the one before.
 - Time grows about in step with the number of classes, up to 512 of them, on 1,500 scattered keys (test/growth.stet).
 - A million keys under a step, a long list or 100,000 pins take at most a few times as long as five classes with no placement, under `:maximum` (test/legend.stet).

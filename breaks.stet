@@ -90,12 +90,8 @@ pub type Lookup = smallest_fit | legend | nearest
 
 // The classes go from the lowest keys to the highest, and `cost` is the sum of theirs. Read
 // the breaks by `breaks()`, since `moved_breaks` is none if each is the lowest key of its class.
-pub data Division {
-  classes: List<Class>,
-  cost: Fraction,
-  moved_breaks: List<Int>? = none,
-  lookup: Lookup = :nearest,
-}
+// No field has a default, since a division that was rebuilt without one would answer differently.
+pub data Division { classes: List<Class>, cost: Fraction, moved_breaks: List<Int>?, lookup: Lookup }
 
 // The best division for one number of classes. `gain` is how much less it costs than the best with
 // one class fewer, or none if there's no such division. A minimum size can make it negative.
@@ -494,7 +490,7 @@ fn Values.division(self, class_costs: Costs, edges: [Int], lookup: Lookup) -> Di
     paths.edges_have_spans(@tally, rules.limits, edges, spans_of(classes))
   }
 
-  Division { classes, cost: cost.fraction(), lookup }
+  Division { classes, cost: cost.fraction(), moved_breaks: none, lookup }
 }
 
 fn Values.class(self, class_costs: Costs, start: Int, end: Int) -> Class {

@@ -37,7 +37,7 @@ pub fn cheapest_for_each_count(
 
   // best[end][count] divides the first `end` keys into `count` classes.
   var best = List.filled(keys.size + 1, List<Division?>.filled(keys.size + 1, none))
-  best[0][0] = Division { classes: [], cost: Fraction(0) }
+  best[0][0] = no_classes()
   for end in 1..=keys.size {
     if end < keys.size and break_between(keys[end - 1], keys[end], placement) is none { continue }
 
@@ -151,7 +151,7 @@ fn keep_cheaper(edit best: Division?, division: Division) {
 // on.
 fn every_division(items: [Item], keys: [Int], count: Int, measure: Measure) -> List<Division> {
   if count == 0 {
-    return if keys.is_empty() { [Division { classes: [], cost: Fraction(0) }] } else { [] }
+    return if keys.is_empty() { [no_classes()] } else { [] }
   }
 
   var divisions = List<Division>()
@@ -165,8 +165,13 @@ fn every_division(items: [Item], keys: [Int], count: Int, measure: Measure) -> L
   divisions
 }
 
+// `placed` sets the breaks and the lookup, once a division has all its classes.
+fn no_classes() -> Division {
+  Division { classes: [], cost: Fraction(0), moved_breaks: none, lookup: :nearest }
+}
+
 fn extended(division: Division, last: Class) -> Division {
-  Division { classes: division.classes + [last], cost: division.cost.add(last.cost) }
+  Division { ..division, classes: division.classes + [last], cost: division.cost.add(last.cost) }
 }
 
 fn class_between(items: [Item], low: Int, high: Int, measure: Measure) -> Class {
