@@ -1,0 +1,55 @@
+// Checks that no awkward input takes more than three times as long by the mean as a plain one of
+// its size, and that it still gets the same breaks.
+
+import breaks { Division, Values }
+import tasks
+
+// Each item is a key and a weight.
+type Items = List<(Int, Int)>
+
+data TooSlow { name: Text }
+data WrongDivision { name: Text }
+
+fn divide(items: Items, count: Int) -> Division {
+  Values.weighted(items, item => item.0, item => item.1).divide(count, :mean)
+}
+
+// Returns the divisions of both. The plain items are timed by the clock and the awkward ones by CPU
+// time, so a busy machine only helps.
+fn race(name: Str, awkward: Items, plain: Items, count: Int) -> (Division, Division) {
+  start = Clock.monotonic()
+  reference = divide(plain, count)
+  limits = tasks.Limits { cpu: :total((Clock.monotonic() - start) * 3) }
+  division = tasks.isolated(
+    limits: limits,
+    () => divide(awkward, count),
+  ) catch tasks.StopReport(_) {
+    fail TooSlow { name }
+  }
+
+  (division, reference)
+}
+
+fn scattered(i: Int) -> Int { (7919 * i * i + 104_729 * i) % 1_000_000_007 }
+
+fn varied(i: Int) -> Int { 1 + i * i * i % 1_000_000_007 }
+
+fn with_unknowns(unknown: Int) -> Items {
+  List.filled_by(200_000, i => (if i % 10 == 0 { unknown } else { scattered(i) % 600_000 }, 1))
+}
+
+fn ending_at(last: Int) -> Items {
+  List.filled_by(5000, i => (if i == 4999 { last } else { i }, varied(i)))
+}
+
+fn check_far_keys() {
+  name = "the lowest key for every tenth item"
+  (far, near) = race(name, with_unknowns(Int.min_value()), with_unknowns(-1_000_000_000_000), 50)
+  if far.breaks() != near.breaks() or far.cost != near.cost or far.breaks().last() != 587_700 {
+    fail WrongDivision { name }
+  }
+
+  _ = race("the highest key for the last item", ending_at(Int.max_value()), ending_at(4999), 400)
+}
+
+fn main() { check_far_keys() }
