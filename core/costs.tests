@@ -1,4 +1,6 @@
-import ./samples { tally_of }
+import random
+import ./samples { fitted_tally, tally_of }
+import ./tally { Weight }
 
 // Returns the representative and the cost of one class that has all of these keys and weights.
 fn describe(pairs: [(Int, Int)], measure: Measure) -> Text {
@@ -28,4 +30,33 @@ test "the widest and heaviest class is exact" {
   expect describe(pairs, :mean)
     == "-85070591730234615838173535747377725441/9223372036854775807"
       + " costs 3138550867693340380897047610841017817744064248268405604350/9223372036854775807"
+}
+
+// Big integers are slow, so a plain difference mustn't need them, whatever other keys there are.
+test "scores tell apart two divisions whose costs differ by a millionth" (
+  seed: u32,
+  others: [(Int, Weight)],
+  measure: Measure,
+) {
+  var rng = random.new(seed)
+  near = List<(Int, Weight)>.filled_by(5, _ => (rng.below(100), rng.below(6)))
+  far = (each(Int.min_value(), 1 << 50, Int.max_value()), Weight(1 << rng.below(62)))
+  tally = fitted_tally(near + [far] + others)
+  costs = Costs(tally, measure)
+  for end in 3..=min(tally.keys.size, 8) {
+    splits = List.filled_by(end - 1, i => split(costs, i + 1, end))
+    for (cost, score) in splits {
+      for (other_cost, other_score) in splits {
+        if other_cost.sub(cost).compare(Fraction(1, 1_000_000)) >= 0 {
+          expect score.is_less(other_score) == true
+        }
+      }
+    }
+  }
+}
+
+// Returns the cost and the score of the classes `0..middle` and `middle..end`.
+fn split(costs: Costs, middle: Int, end: Int) -> (Fraction, Bounds) {
+  cost = costs.exact(0, middle).fraction().add(costs.exact(middle, end).fraction())
+  (cost, costs.score(0, middle).add(costs.score(middle, end)))
 }
