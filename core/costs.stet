@@ -4,8 +4,8 @@ part proofs/costs
 
 import big { Integer }
 import ../fraction { Fraction }
-import ./bounds { Bounds }
 import ./meaning
+import ./scoring { Score }
 import ./squares { Squares }
 import ./tally { Tally }
 
@@ -52,18 +52,49 @@ pub spec fn Costs.unit(self) -> Int {
   meaning.cost_unit(@tally.source, @chosen_measure())
 }
 
-// Says that the bounds hold the score of classes that cover `start..end` and have this cost.
-pub spec fn Costs.is_score(self, bounds: Bounds, start: Int, end: Int, cost: Int) -> Bool {
+// How many steps a score is below the true one, multiplied by `unit()`, for any classes that cover
+// `start..end` and have this cost. The true score is Q less the cost, where Q is 0 but for the
+// mean.
+pub spec fn Costs.shortfall(self, score: Score, start: Int, end: Int, cost: Int) -> Int {
+  base = if @is_whole() {
+    0
+  } else {
+    squares.squares_below(@tally, end) - squares.squares_below(@tally, start)
+  }
+
+  (base * @unit() - cost) * (1 << 64) - score.steps() * @unit()
+}
+
+// Says that this is the score of `count` such classes, each rounded down by at most a step.
+pub spec fn Costs.is_score(
+  self,
+  score: Score,
+  start: Int,
+  end: Int,
+  cost: Int,
+  count: Int,
+) -> Bool {
   opaque
 
+  claim if result { score.has_room() }
+
   if not 0 <= start <= end <= @tally.keys.size { return false }
-  if @measure is :mean(sums) {
-    bounds.has_ratio(sums.true_score(@tally, start, end, cost), sums.score_unit(@tally))
-      and sums.has_room(@tally, bounds, start, end)
+  shortfall = @shortfall(score, start, end, cost)
+  if @is_whole() {
+    shortfall == 0
+      and score.fraction == 0
+      and 0 <= -score.steps() <= most_distance(@tally, start, end) * (1 << 64)
   } else {
-    bounds.has_ratio(cost, @unit())
-      and 0 <= bounds.low <= bounds.high <= most_distance(@tally, start, end)
+    0 <= shortfall <= count * @unit()
+      and 0 <= score.steps() <= @tally.weight(start, end) * (1 << 190)
   }
+}
+
+// Says that a whole number is this cost, which classes that cover `start..end` could have.
+pub spec fn Costs.is_whole_cost(self, whole: Int, start: Int, end: Int, cost: Int) -> Bool {
+  0 <= start <= end <= @tally.keys.size
+    and whole * @unit() == cost
+    and 0 <= whole <= most_distance(@tally, start, end)
 }
 
 // No two keys are further apart than 2^64 - 1.
@@ -142,16 +173,29 @@ pub fn Costs.exact(self, start: Int, end: Int) -> Cost {
   }
 }
 
-// Returns bounds on a class's score, which is quick to work out. Of two divisions of the same keys,
-// the one whose scores have the lower sum is the cheaper.
-pub fn Costs.score(self, start: Int, end: Int) -> Bounds {
-  require 0 <= start < end <= @tally.keys.size
-  claim @is_score(result, start, end, @of(start, end))
+// Says that every cost is a whole number, so that no score is rounded.
+pub fn Costs.is_whole(self) -> Bool { @measure is not :mean(_) }
 
-  match @measure {
-    :mean(sums) => sums.score(@tally, start, end)
-    :median => Bounds.exactly(distance_from_median(@tally, start, end))
-    :maximum => Bounds.exactly(distance_to_maximum(@tally, start, end))
+// Returns a class's score, which is quick to work out. Of two divisions of the same keys, the one
+// whose true scores have the higher sum is the cheaper.
+pub inline fn Costs.score(self, start: Int, end: Int) -> Score {
+  require 0 <= start < end <= @tally.keys.size
+  claim @is_score(result, start, end, @of(start, end), 1)
+
+  if @is_whole() { return Score.from_whole(-@whole(start, end)) }
+  squares.score(@tally, start, end)
+}
+
+// Returns a class's cost under the median or the maximum.
+pub inline fn Costs.whole(self, start: Int, end: Int) -> i128 {
+  require 0 <= start < end <= @tally.keys.size
+  proved require @is_whole()
+  claim @is_whole_cost(result, start, end, @of(start, end))
+
+  if @measure is :median {
+    distance_from_median(@tally, start, end)
+  } else {
+    distance_to_maximum(@tally, start, end)
   }
 }
 

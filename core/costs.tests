@@ -48,7 +48,7 @@ test "scores tell apart two divisions whose costs differ by a millionth" (
     for (cost, score) in splits {
       for (other_cost, other_score) in splits {
         if other_cost.sub(cost).compare(Fraction(1, 1_000_000)) >= 0 {
-          expect score.is_less(other_score) == true
+          expect score.is_above(other_score) and not score.is_near(other_score, slack: 2)
         }
       }
     }
@@ -56,7 +56,7 @@ test "scores tell apart two divisions whose costs differ by a millionth" (
 }
 
 // Returns the cost and the score of the classes `0..middle` and `middle..end`.
-fn split(costs: Costs, middle: Int, end: Int) -> (Fraction, Bounds) {
+fn split(costs: Costs, middle: Int, end: Int) -> (Fraction, Score) {
   cost = costs.exact(0, middle).fraction().add(costs.exact(middle, end).fraction())
   (cost, costs.score(0, middle).add(costs.score(middle, end)))
 }

@@ -8,11 +8,12 @@
 
 part proofs/cheapest, proofs/narrowing, proofs/table
 
-import ./bounds { Bounds }
+import hint
 import ./costs { Costs }
 import ./meaning { is_rising }
 import ./paths { is_division }
 import ./ruling { Rules, is_allowed, is_too_wide }
+import ./scoring { Score }
 import ./sizes { is_too_small }
 import ./subtotal { Subtotal }
 import ./tally { Tally }
@@ -24,7 +25,7 @@ data Layer { ends: List<Int>, parents: List<Int> } where ends.size == parents.si
 // `scores` and `subtotals` are for the rows of the last layer. A score is for the row's whole
 // division, and a subtotal is for as many of its first classes as a comparison has needed so far.
 // A row inherits its parent's, so that data with many ties doesn't add up every class for each tie.
-type Table { layers: List<Layer>, scores: List<Bounds>, subtotals: List<Frozen<Subtotal>> }
+type Table { layers: List<Layer>, scores: List<Score>, subtotals: List<Frozen<Subtotal>> }
 
 // The rows `first..=last` of a layer, which a new class may follow.
 data Window { first: Int, last: Int } where first <= last
@@ -172,7 +173,7 @@ fn reachable_ends(
 fn Table.new() -> Table {
   Table {
     layers: [Layer { ends: [0], parents: [0] }],
-    scores: [Bounds.exactly(0)],
+    scores: [Score.from_whole(0)],
     subtotals: [Frozen.of(Subtotal())],
   }
 }
@@ -190,7 +191,7 @@ fn Table.add_layer(edit self, costs: Costs, take ends: List<Int>, windows: [Wind
     is_best_parent(costs, old @layers, (old ends)[row], window.first, window.last, parent)
   }
 
-  var parents = List.filled(ends.size, 0), scores = List.filled(ends.size, Bounds.exactly(0))
+  var parents = List.filled(ends.size, 0), scores = List.filled(ends.size, Score.from_whole(0))
   for pass in reverse 0..ends.size.bit_width() {
     invariant every i, window in windows {
       if (i + 1) % (1 << pass) == 0 {
@@ -224,12 +225,14 @@ fn Table.add_layer(edit self, costs: Costs, take ends: List<Int>, windows: [Wind
 }
 
 // Returns the row that's cheapest to extend to `end`, with the new score. The first wins a tie.
-fn Table.best_parent(edit self, costs: Costs, end: Int, window: Window) -> (Int, Bounds) {
+fn Table.best_parent(edit self, costs: Costs, end: Int, window: Window) -> (Int, Score) {
   proved require @has_costs(costs)
     and can_extend(costs.tally, @layers, window.first, window.last, end)
   claim @layers == old @layers and @has_costs(costs)
   claim is_best_parent(costs, @layers, end, window.first, window.last, result.0)
   claim is_extended_score(costs, @layers, result.0, end, result.1)
+
+  if costs.is_whole() { return @best_whole_parent(costs, end, window) }
 
   var best = window.first, best_score = @extended_score(costs, best, end)
   for row in window.first + 1..=window.last {
@@ -239,8 +242,12 @@ fn Table.best_parent(edit self, costs: Costs, end: Int, window: Window) -> (Int,
     spec our_cost = extended_cost(costs, @layers, row, end)
     spec best_cost = extended_cost(costs, @layers, best, end)
     score = @extended_score(costs, row, end)
-    proof costs.scores_compare(score, best_score, end, our_cost, best_cost)
-    is_cheaper = score.is_less(best_score) else @is_cheaper_to_extend(costs, row, best, end)
+    proof costs.scores_compare(score, best_score, end, our_cost, best_cost, @layers.size)
+    is_cheaper = if not score.is_near(best_score, @layers.size) {
+      score.is_above(best_score)
+    } else {
+      @is_cheaper_to_extend(costs, row, best, end)
+    }
 
     // Whichever way it was settled, the comparison is exact.
     prove is_cheaper == (our_cost < best_cost)
@@ -250,15 +257,46 @@ fn Table.best_parent(edit self, costs: Costs, end: Int, window: Window) -> (Int,
   (best, best_score)
 }
 
+// Does the same where no score is rounded, which takes only an i128 and is quicker.
+fn Table.best_whole_parent(self, costs: Costs, end: Int, window: Window) -> (Int, Score) {
+  proved require costs.is_whole() and has_scores(costs, @layers, @scores)
+  proved require can_extend(costs.tally, @layers, window.first, window.last, end)
+  claim is_best_parent(costs, @layers, end, window.first, window.last, result.0)
+  claim is_extended_score(costs, @layers, result.0, end, result.1)
+
+  var best = window.first, least = @extended_whole(costs, best, end)
+  for row in window.first + 1..=window.last {
+    invariant is_best_parent(costs, @layers, end, window.first, row - 1, best)
+
+    cost = @extended_whole(costs, row, end)
+    proof scaling_keeps_order(least, cost, costs.unit())
+    if cost < least {
+      hint.cold_path()  // Keeping this a branch makes the median a tenth faster.
+      (best, least) = (row, cost)
+    }
+  }
+
+  (best, Score.from_whole(-least))
+}
+
+// Returns the cost of extending a row of the last layer to `end`.
+inline fn Table.extended_whole(self, costs: Costs, row: Int, end: Int) -> i128 {
+  proved require costs.is_whole() and has_scores(costs, @layers, @scores)
+  proved require can_extend(costs.tally, @layers, row, row, end)
+  claim costs.is_whole_cost(result, 0, end, extended_cost(costs, @layers, row, end))
+
+  start = @layers[@layers.size - 1].ends[row]
+  costs.whole(start, end) - @scores[row].to_whole()
+}
+
 // Returns the score of extending a row of the last layer to `end`.
-inline fn Table.extended_score(self, costs: Costs, row: Int, end: Int) -> Bounds {
+inline fn Table.extended_score(self, costs: Costs, row: Int, end: Int) -> Score {
   proved require has_scores(costs, @layers, @scores)
     and can_extend(costs.tally, @layers, row, row, end)
   claim is_extended_score(costs, @layers, row, end, result)
 
   start = @layers[@layers.size - 1].ends[row]
   added = costs.score(start, end)
-  proof costs.scores_fit(@scores[row], added, start, end, row_cost(costs, @layers, row))
   score = @scores[row].add(added)
   proof costs.scores_add(
     @scores[row],
@@ -268,6 +306,7 @@ inline fn Table.extended_score(self, costs: Costs, row: Int, end: Int) -> Bounds
     end,
     row_cost(costs, @layers, row),
     costs.of(start, end),
+    @layers.size - 1,
   )
   score
 }

@@ -1,4 +1,4 @@
-// Adds up exact costs, for a division's total and for the comparisons that bounds can't settle.
+// Adds up exact costs, for a division's total and for the comparisons that scores can't settle.
 
 part proofs/subtotal
 

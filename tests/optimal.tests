@@ -146,19 +146,24 @@ test "the largest costs that keys and weights allow are exact" {
   expect_cheapest(items, each(Measure.all))
 }
 
-test "costs that differ by less than the bounds can show are told apart" (
-  nudges: [SmallWeight; 6],
-) {
-  // The two far keys make a unit of score worth 2^61, far more than a nudge changes a cost.
+test "small nudges to heavy weights are told apart beside far keys" (nudges: [SmallWeight; 6]) {
   heavy = Int.max_value() / 9
   near = List.filled_by(6, i => Item { key: i, weight: heavy - nudges[i] })
   far = [Int.min_value(), Int.max_value()].map(key => Item { key, weight: heavy })
   expect_cheapest(near + far, :mean)
 }
 
-// `periodic` has many exact ties. In `swamped`, two far keys leave every comparison among the
-// others to big integers.
-type Shape = scattered | periodic | swamped
+// In each of these, the rounded scores alone would choose other breaks.
+test "costs that differ by less than the scores can show are told apart" {
+  nudges: List<Int> = each([0, 0, 1, 2, 2, 1, 0], [1, 2, 2, 1, 1, 0, 2, 1])
+  heavy = Int.max_value() / nudges.size
+  items = List.filled_by(nudges.size, i => Item { key: i, weight: heavy - nudges[i] })
+  expect_cheapest(items, :mean)
+}
+
+// `periodic` has many exact ties, and `nudged` has costs so close that only big integers can tell
+// them apart. In `swamped`, two far keys make the scores as large as they get.
+type Shape = scattered | periodic | swamped | nudged
 
 fn sample(shape: Shape, edit rng: random.Rng) -> List<Item> {
   List.filled_by(36, i => match shape {
@@ -167,6 +172,7 @@ fn sample(shape: Shape, edit rng: random.Rng) -> List<Item> {
     :swamped if i == 0 => Item { key: Int.min_value(), weight: 1 << 60 }
     :swamped if i == 1 => Item { key: Int.max_value(), weight: 1 << 60 }
     :swamped => Item { key: rng.below(100), weight: rng.below(6) }
+    :nudged => Item { key: i, weight: Int.max_value() / 36 - rng.below(2) }
   })
 }
 
@@ -204,7 +210,7 @@ test "dozens of keys get the textbook algorithm's divisions" {
 
 test "dozens of keys get the textbook algorithm's divisions within weight limits" {
   var rng = random.new(each(1, 2))
-  shape = each(Shape.all)
+  shape = each(Shape.scattered, :periodic, :swamped)
   items = sample(shape, edit rng)
 
   // A far key has to fit in a class, and then it has room for only a little more.

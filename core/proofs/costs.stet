@@ -10,39 +10,41 @@ pub proof fn Costs.quadrangle(self, a: Int, b: Int, c: Int, d: Int) {
   meaning.quadrangle(@tally.source, @chosen_measure(), keys[a], keys[b], keys[c - 1], keys[d - 1])
 }
 
-pub proof fn Costs.scores_fit(self, first: Bounds, last: Bounds, start: Int, end: Int, cost: Int) {
-  require @is_score(first, 0, start, cost), @is_score(last, start, end, @of(start, end))
-  claim first.can_add(last)
-
-  if @measure is :mean(sums) { sums.sum_fits(@tally, first, last, start, end) }
-}
-
 pub proof fn Costs.scores_add(
   self,
-  first: Bounds,
-  last: Bounds,
-  sum: Bounds,
+  first: Score,
+  last: Score,
+  sum: Score,
   start: Int,
   end: Int,
   first_cost: Int,
   last_cost: Int,
+  count: Int,
 ) {
-  require @is_score(first, 0, start, first_cost), @is_score(last, start, end, last_cost)
-  require sum.low == first.low + last.low, sum.high == first.high + last.high
-  claim @is_score(sum, 0, end, first_cost + last_cost)
+  require @is_score(first, 0, start, first_cost, count), @is_score(last, start, end, last_cost, 1)
+  require sum.steps() == first.steps() + last.steps()
+  require if first.fraction == 0 { sum.fraction == last.fraction }
+  claim @is_score(sum, 0, end, first_cost + last_cost, count + 1)
 }
 
+// Scores compare as costs do, if they're further apart than rounding can make them.
 pub proof fn Costs.scores_compare(
   self,
-  ours: Bounds,
-  theirs: Bounds,
+  ours: Score,
+  theirs: Score,
   end: Int,
   our_cost: Int,
   their_cost: Int,
+  count: Int,
 ) {
-  require @is_score(ours, 0, end, our_cost), @is_score(theirs, 0, end, their_cost)
-  claim if ours.is_less(theirs) is some(is_less) { is_less == (our_cost < their_cost) }
+  require @is_score(ours, 0, end, our_cost, count), @is_score(theirs, 0, end, their_cost, count)
 
-  unfold @is_score(ours, 0, end, our_cost)
-  if @measure is :mean(sums) { sums.score_follows_cost(@tally, end, our_cost, their_cost) }
+  spec lead = ours.steps() - theirs.steps()
+  claim if @is_whole() or not -count <= lead <= count { (lead > 0) == (our_cost < their_cost) }
+
+  unfold @is_score(ours, 0, end, our_cost, count)
+  unfold @is_score(theirs, 0, end, their_cost, count)
+  scaling_keeps_order(lead, 0, @unit())
+  scaling_keeps_order(lead, count, @unit())
+  scaling_keeps_order(-count, lead, @unit())
 }

@@ -148,13 +148,3 @@ pub proof fn cost_to_maximum(items: [Item], low: Int, high: Int) {
 
   distances_to_maximum(items, low, high, parts(items))
 }
-
-pub proof fn squares_are_limited(items: [Item], low: Int, high: Int) {
-  decreases items.size
-  claim squares(items, low, high) <= weight(items, low, high) * (1 << 126)
-
-  if items.last() is some(item) {
-    squares_are_limited(items[..items.size - 1], low, high)
-    mul_monotonic(item.key * item.key, 1 << 126, item.weight)
-  }
-}

@@ -27,7 +27,7 @@ spec fn is_solved(
   end: Int,
   window: Window,
   parent: Int,
-  score: Bounds,
+  score: Score,
 ) -> Bool {
   opaque
 
@@ -120,7 +120,7 @@ proof fn narrowing_is_safe(
   ends: [Int],
   windows: [Window],
   parents: [Int],
-  scores: [Bounds],
+  scores: [Score],
   row: Int,
   gap: Int,
 ) {
@@ -166,7 +166,7 @@ proof fn narrowing_leaves_a_row(
   ends: [Int],
   windows: [Window],
   parents: [Int],
-  scores: [Bounds],
+  scores: [Score],
   row: Int,
   gap: Int,
 ) {

@@ -1,20 +1,13 @@
-// Ties the running sums of squares to the cost of a class.
+// Ties the running sums of squares to the cost of a class, and to its score.
 
 part of squares
 
-// The sum of weight * (key - center)^2 over a class.
-spec fn squares_about(items: [meaning.Item], low: Int, high: Int, center: Int) -> Int {
-  meaning.squares(items, low, high)
-    - 2 * center * meaning.moment(items, low, high)
-    + center * center * meaning.weight(items, low, high)
-}
-
 // Q for the first `end` keys.
-spec fn squares_below(tally: Tally, center: Int, end: Int) -> Int {
+pub spec fn squares_below(tally: Tally, end: Int) -> Int {
   opaque
 
   if 0 < end <= tally.keys.size {
-    squares_about(tally.source, tally.keys[0], tally.keys[end - 1], center)
+    meaning.squares(tally.source, tally.keys[0], tally.keys[end - 1])
   } else {
     0
   }
@@ -23,15 +16,14 @@ spec fn squares_below(tally: Tally, center: Int, end: Int) -> Int {
 pub spec fn Squares.is_for(self, tally: Tally) -> Bool {
   opaque
 
-  is_scale(squares_below(tally, @center, tally.keys.size), @magnifier, @shift)
-    and @below.size == tally.keys.size + 1
-    and every i, sum in @below { sum.value() == squares_below(tally, @center, i) }
+  @below.size == tally.keys.size + 1
+    and every i, sum in @below { sum.value() == squares_below(tally, i) }
 }
 
-proof fn squares_of_class(tally: Tally, center: Int, start: Int, end: Int) {
+proof fn squares_of_class(tally: Tally, start: Int, end: Int) {
   require 0 <= start < end <= tally.keys.size
-  claim squares_below(tally, center, end) - squares_below(tally, center, start)
-    == squares_about(tally.source, tally.keys[start], tally.keys[end - 1], center)
+  claim squares_below(tally, end) - squares_below(tally, start)
+    == meaning.squares(tally.source, tally.keys[start], tally.keys[end - 1])
 
   if start > 0 {
     meaning.totals_split(
@@ -44,86 +36,82 @@ proof fn squares_of_class(tally: Tally, center: Int, start: Int, end: Int) {
   }
 }
 
-proof fn squares_take_key(tally: Tally, center: Int, at: Int) {
+proof fn squares_take_key(tally: Tally, at: Int) {
   require 0 <= at < tally.keys.size
 
   spec key = tally.keys[at]
-  claim squares_below(tally, center, at + 1) - squares_below(tally, center, at)
-    == meaning.moment_about(tally.source, key, key, center) * (key - center)
+  claim squares_below(tally, at + 1) - squares_below(tally, at)
+    == meaning.moment(tally.source, key, key) * key
 
-  squares_of_class(tally, center, at, at + 1)
+  squares_of_class(tally, at, at + 1)
   meaning.totals_of_one_key(tally.source, key)
 }
 
 // A class costs Q - S^2 / W.
-proof fn Squares.has_cost(self, tally: Tally, start: Int, end: Int) {
-  require @is_for(tally), 0 <= start < end <= tally.keys.size
+proof fn has_cost(tally: Tally, start: Int, end: Int) {
+  require 0 <= start < end <= tally.keys.size
 
   spec low = tally.keys[start]
   spec high = tally.keys[end - 1]
-  spec moment = meaning.moment_about(tally.source, low, high, @center)
-  claim @below.size == tally.keys.size + 1
+  spec moment = meaning.moment(tally.source, low, high)
+  spec squares = squares_below(tally, end) - squares_below(tally, start)
   claim meaning.cost(tally.source, low, high, :mean) * tally.weight(start, end)
-    == ((@below[end].value() - @below[start].value()) * tally.weight(start, end) - moment * moment)
+    == (squares * tally.weight(start, end) - moment * moment)
       * meaning.cost_unit(tally.source, :mean)
 
-  unfold @is_for(tally)
   tally.adds_up(start, end)
-  squares_of_class(tally, @center, start, end)
+  squares_of_class(tally, start, end)
   meaning.cost_from_mean(tally.source, low, high)
 }
 
-// The score of any classes that cover the keys `start..end` and have this cost, times `score_unit`.
-pub spec fn Squares.true_score(self, tally: Tally, start: Int, end: Int, cost: Int) -> Int {
-  squares = squares_below(tally, @center, end) - squares_below(tally, @center, start)
-  (cost - squares * meaning.cost_unit(tally.source, :mean)) * @magnifier * @magnifier
+// Q less the class's cost, in a score's steps, times the unit of cost.
+pub spec fn true_steps(tally: Tally, start: Int, end: Int) -> Int {
+  require 0 <= start < end <= tally.keys.size
+
+  squares = squares_below(tally, end) - squares_below(tally, start)
+  cost = meaning.cost(tally.source, tally.keys[start], tally.keys[end - 1], :mean)
+  (squares * meaning.cost_unit(tally.source, :mean) - cost) * (1 << 64)
 }
 
-pub spec fn Squares.score_unit(self, tally: Tally) -> Int {
-  claim result > 0
-
-  meaning.cost_unit(tally.source, :mean) * (1 << max(@shift, 0))
-}
-
-pub proof fn Squares.score_follows_cost(self, tally: Tally, end: Int, lower: Int, higher: Int) {
-  require @is_for(tally)
-  claim (lower < higher) == (@true_score(tally, 0, end, lower) < @true_score(tally, 0, end, higher))
-}
-
-// A class's score is -S^2 / W, scaled.
-proof fn Squares.has_score(self, tally: Tally, start: Int, end: Int) {
-  require @is_for(tally), 0 <= start < end <= tally.keys.size
+// That's S^2 / W.
+proof fn has_score(tally: Tally, start: Int, end: Int) {
+  require 0 <= start < end <= tally.keys.size
 
   spec low = tally.keys[start]
   spec high = tally.keys[end - 1]
-  spec moment = meaning.moment_about(tally.source, low, high, @center)
-  spec score = @true_score(tally, start, end, meaning.cost(tally.source, low, high, :mean))
-  claim if tally.weight(start, end) == 0 { score == 0 }
-  claim -score * tally.weight(start, end)
-    == moment * moment * @magnifier * @magnifier * meaning.cost_unit(tally.source, :mean)
+  spec weight = tally.weight(start, end)
+  spec moment = meaning.moment(tally.source, low, high)
+  claim -weight * (1 << 63) <= moment <= weight * (1 << 63)
+  claim if weight == 0 { true_steps(tally, start, end) == 0 }
+  claim true_steps(tally, start, end) * weight
+    == moment * moment * (1 << 64) * meaning.cost_unit(tally.source, :mean)
 
-  unfold @is_for(tally)
-  @has_cost(tally, start, end)
-  if tally.weight(start, end) == 0 {
+  has_cost(tally, start, end)
+  tally.moment_fits(start, end, 0)
+  mul_monotonic(-(1 << 63), low, weight)
+  mul_monotonic(high, 1 << 63, weight)
+  if weight == 0 {
     tally.adds_up(start, end)
-    squares_of_class(tally, @center, start, end)
+    squares_of_class(tally, start, end)
     meaning.weightless_is_free(tally.source, low, high, :mean)
     meaning.weightless_totals(tally.source, low, high)
   }
 }
 
-// Restates bounds on square / (weight * divisor) as bounds on top / (unit * divisor).
-proof fn bounds_rescale(
-  bounds: Bounds,
-  square: Int,
-  weight: Int,
-  divisor: Int,
-  unit: Int,
-  top: Int,
-) {
-  require weight > 0, unit > 0, top * weight == square * unit
-  require bounds.has_ratio(square, weight * divisor)
-  claim bounds.has_ratio(top, unit * divisor)
+// Restates what's known of moment^2 / weight in terms of top / unit, which is the same number.
+proof fn square_is_score(square: Score, moment: Int, weight: Int, top: Int, unit: Int) {
+  spec rest = moment * moment * (1 << 64) - square.steps() * weight
 
-  scaling_keeps_order(bounds.high * weight * divisor, square, unit)
+  require weight > 0, unit > 0, 0 <= moment <= weight * (1 << 63), 0 <= rest < weight
+  require top * weight == moment * moment * (1 << 64) * unit
+
+  claim 0 <= top - square.steps() * unit <= unit
+  claim 0 <= square.steps() <= weight * (1 << 190)
+
+  prove (top - square.steps() * unit) * weight == rest * unit
+  mul_monotonic(rest, weight, unit)
+  scaling_keeps_order(top - square.steps() * unit, unit, weight)
+  product_grows(moment, moment, weight * (1 << 63), weight * (1 << 63))
+  scaling_keeps_order(square.steps(), weight * (1 << 190), weight)
+  scaling_keeps_order(square.steps(), -1, weight)
 }

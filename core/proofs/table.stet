@@ -44,14 +44,8 @@ spec fn is_best_parent(
   }
 }
 
-spec fn is_extended_score(
-  costs: Costs,
-  layers: [Layer],
-  row: Int,
-  end: Int,
-  score: Bounds,
-) -> Bool {
-  costs.is_score(score, 0, end, extended_cost(costs, layers, row, end))
+spec fn is_extended_score(costs: Costs, layers: [Layer], row: Int, end: Int, score: Score) -> Bool {
+  costs.is_score(score, 0, end, extended_cost(costs, layers, row, end), layers.size)
 }
 
 spec fn is_subtotal(costs: Costs, edges: [Int], subtotal: Subtotal) -> Bool {
@@ -59,9 +53,9 @@ spec fn is_subtotal(costs: Costs, edges: [Int], subtotal: Subtotal) -> Bool {
     and subtotal.is_ratio(paths.cost(costs, edges[..subtotal.count + 1]), costs.unit())
 }
 
-spec fn has_scores(costs: Costs, layers: [Layer], scores: [Bounds]) -> Bool {
+spec fn has_scores(costs: Costs, layers: [Layer], scores: [Score]) -> Bool {
   scores.size == last_ends(layers).size and every row, end in last_ends(layers) {
-    costs.is_score(scores[row], 0, end, row_cost(costs, layers, row))
+    costs.is_score(scores[row], 0, end, row_cost(costs, layers, row), layers.size - 1)
   }
 }
 
@@ -95,7 +89,7 @@ spec fn Table.has_costs(self, costs: Costs) -> Bool {
 }
 
 proof fn first_row_is_free(costs: Costs, table: Table) {
-  require table.layers == [Layer { ends: [0], parents: [0] }], table.scores == [Bounds.exactly(0)]
+  require table.layers == [Layer { ends: [0], parents: [0] }], table.scores == [Score.from_whole(0)]
   require table.subtotals.size == 1, table.subtotals[0].count == 0, table.subtotals[0].is_zero()
   claim table.has_costs(costs) and path(table.layers, 0) == [0]
 }

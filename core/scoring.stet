@@ -1,0 +1,97 @@
+// Numbers in fixed point, which settle nearly every comparison without big integers. They have room
+// for any score, so a far-out key takes no precision from the others.
+
+// `high` and `low` are the whole part, and `fraction` is the 64 bits after the point.
+pub data Score { high: i128, low: u64, fraction: u64 }
+
+// The score as a number of steps, where a step is 2^-64.
+pub spec fn Score.steps(self) -> Int { @high * (1 << 128) + @low * (1 << 64) + @fraction }
+
+// Says that two such scores can be added or subtracted.
+pub spec fn Score.has_room(self) -> Bool { -(1 << 253) <= @steps() <= 1 << 253 }
+
+pub fn Score.from_whole(whole: i128) -> Score {
+  claim result.steps() == whole * (1 << 64) and result.fraction == 0
+
+  Score { high: whole >> 64, low: u64.wrap(whole), fraction: 0 }
+}
+
+pub inline fn Score.to_whole(self) -> i128 {
+  proved require @fraction == 0 and -(1 << 63) <= @high < 1 << 63
+  claim result * (1 << 64) == @steps()
+
+  (@high << 64) + @low
+}
+
+pub inline fn Score.add(self, other: Score) -> Score {
+  proved require -(1 << 126) < @high < 1 << 126 and -(1 << 126) < other.high < 1 << 126
+  claim result.steps() == @steps() + other.steps()
+
+  fraction = i128(@fraction) + other.fraction
+  low = i128(@low) + other.low + (fraction >> 64)
+  Score { high: @high + other.high + (low >> 64), low: u64.wrap(low), fraction: u64.wrap(fraction) }
+}
+
+inline fn Score.sub(self, other: Score) -> Score {
+  proved require -(1 << 126) < @high < 1 << 126 and -(1 << 126) < other.high < 1 << 126
+  claim result.steps() == @steps() - other.steps()
+
+  fraction = i128(@fraction) - other.fraction
+  low = i128(@low) - other.low + (fraction >> 64)
+  Score { high: @high - other.high + (low >> 64), low: u64.wrap(low), fraction: u64.wrap(fraction) }
+}
+
+pub inline fn Score.is_above(self, other: Score) -> Bool {
+  proved require @has_room() and other.has_room()
+  claim result == (@steps() > other.steps())
+
+  other.sub(self).high < 0
+}
+
+// Says that the scores are at most `slack` steps apart.
+pub inline fn Score.is_near(self, other: Score, slack: Size) -> Bool {
+  proved require @has_room() and other.has_room()
+  claim result == (-slack <= @steps() - other.steps() <= slack)
+
+  // The first test nearly always settles it.
+  gap = other.sub(self)
+  gap.fraction +% u64(slack) <= 2 * u64(slack)
+    and if gap.fraction <= u64(slack) {
+      gap.high == 0 and gap.low == 0
+    } else {
+      gap.high == -1 and gap.low == u64.max_value()
+    }
+}
+
+// Returns value^2 / divisor, rounded down to a step. The square needn't fit in an i128.
+pub inline fn Score.of_square_over(value: i128, divisor: Int) -> Score {
+  proved require divisor > 0 and 0 <= value <= divisor * (1 << 63)
+  claim 0 <= value * value * (1 << 64) - result.steps() * divisor < divisor
+
+  // value^2 / divisor is quotient * (value + remainder) + remainder^2 / divisor.
+  (quotient, remainder) = divide(value, divisor)
+  proof product_grows(remainder, remainder, divisor - 1, 1 << 63)
+  (carry, leftover) = divide(i128(remainder) * remainder, divisor)
+  (fraction, _) = leftover.div_wide(0, u64(divisor))
+
+  // The large factor is split in two, so that neither product overflows.
+  factor = value + remainder
+  prove value * value == (quotient * factor + carry) * divisor + leftover
+  proof {
+    scaling_keeps_order(quotient, 1 << 63, divisor)
+    scaling_keeps_order(carry, 1 << 63, divisor)
+    product_grows(u64.wrap(factor), quotient, (1 << 64) - 1, 1 << 63)
+    product_grows(factor >> 64, quotient, 1 << 63, 1 << 63)
+  }
+
+  low = i128(u64.wrap(factor)) * quotient + carry
+  Score { high: (factor >> 64) * quotient + (low >> 64), low: u64.wrap(low), fraction }
+}
+
+// Returns the quotient, which has to fit in a u64, and the remainder.
+fn divide(dividend: i128, divisor: Int) -> (u64, u64) {
+  proved require 0 <= dividend < divisor * (1 << 64)
+  claim result.0 * divisor + result.1 == dividend and result.1 < divisor
+
+  u64(dividend >> 64).div_wide(u64.wrap(dividend), u64(divisor))
+}
