@@ -52,4 +52,20 @@ fn check_far_keys() {
   _ = race("the highest key for the last item", ending_at(Int.max_value()), ending_at(4999), 400)
 }
 
-fn main() { check_far_keys() }
+fn catalog(unsold: Int) -> Items {
+  List.filled_by(
+    200_000,
+    i => (scattered(i), if i % 100 == 0 { 1 + i * i % 999_983 } else { unsold }),
+  )
+}
+
+fn check_weightless_items() {
+  name = "a weight for one item in 100"
+  breaks = race(name, catalog(0), catalog(1), 10).0.breaks()
+  if breaks.first() != 90_909_235 or breaks.last() != 906_641_638 { fail WrongDivision { name } }
+}
+
+fn main() {
+  check_weightless_items()
+  check_far_keys()
+}
