@@ -65,7 +65,15 @@ fn check_weightless_items() {
   if breaks.first() != 90_909_235 or breaks.last() != 906_641_638 { fail WrongDivision { name } }
 }
 
+fn check_equal_weights() {
+  name = "equal weights for the upper half"
+  half = List.filled_by(8000, i => (i, if i < 4000 { varied(i) } else { 500_000_000 }))
+  breaks = race(name, half, List.filled_by(8000, i => (i, varied(i))), 400).0.breaks()
+  if breaks.last_items(2) != [7964, 7982] { fail WrongDivision { name } }
+}
+
 fn main() {
+  check_equal_weights()
   check_weightless_items()
   check_far_keys()
 }
