@@ -5,7 +5,7 @@ part proofs/costs
 import big { Integer }
 import ../fraction { Fraction }
 import ./meaning
-import ./scoring { Score }
+import ./scoring { Rounded, Score }
 import ./squares { Squares }
 import ./tally { Tally }
 
@@ -178,11 +178,12 @@ pub fn Costs.is_whole(self) -> Bool { @measure is not :mean(_) }
 
 // Returns a class's score, which is quick to work out. Of two divisions of the same keys, the one
 // whose true scores have the higher sum is the cheaper.
-pub inline fn Costs.score(self, start: Int, end: Int) -> Score {
+pub inline fn Costs.score(self, start: Int, end: Int) -> Rounded {
   require 0 <= start < end <= @tally.keys.size
-  claim @is_score(result, start, end, @of(start, end), 1)
+  claim @is_score(result.score, start, end, @of(start, end), 1)
+  claim result.loss.is_ratio(@shortfall(result.score, start, end, @of(start, end)), @unit())
 
-  if @is_whole() { return Score.from_whole(-@whole(start, end)) }
+  if @is_whole() { return Rounded.from_whole(-@whole(start, end)) }
   squares.score(@tally, start, end)
 }
 

@@ -58,5 +58,5 @@ test "scores tell apart two divisions whose costs differ by a millionth" (
 // Returns the cost and the score of the classes `0..middle` and `middle..end`.
 fn split(costs: Costs, middle: Int, end: Int) -> (Fraction, Score) {
   cost = costs.exact(0, middle).fraction().add(costs.exact(middle, end).fraction())
-  (cost, costs.score(0, middle).add(costs.score(middle, end)))
+  (cost, costs.score(0, middle).score.add(costs.score(middle, end).score))
 }

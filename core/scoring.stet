@@ -4,6 +4,11 @@
 // `high` and `low` are the whole part, and `fraction` is the 64 bits after the point.
 pub data Score { high: i128, low: u64, fraction: u64 }
 
+// What rounding a score down took from it, which is top / bottom of a step.
+pub data Loss { top: u64, bottom: Int }
+
+pub data Rounded { score: Score, loss: Loss }
+
 // The score as a number of steps, where a step is 2^-64.
 pub spec fn Score.steps(self) -> Int { @high * (1 << 128) + @low * (1 << 64) + @fraction }
 
@@ -63,16 +68,38 @@ pub inline fn Score.is_near(self, other: Score, slack: Size) -> Bool {
     }
 }
 
+// Says that the loss is amount / unit of a step.
+pub spec fn Loss.is_ratio(self, amount: Int, unit: Int) -> Bool {
+  opaque
+
+  @bottom > 0 and amount * @bottom == @top * unit
+}
+
+// Says that two losses are plainly the same, without reducing them.
+pub fn Loss.matches(self, other: Loss) -> Bool {
+  @top == other.top and (@top == 0 or @bottom == other.bottom)
+}
+
+pub proof fn matching_losses_are_equal(a: Loss, b: Loss, a_amount: Int, b_amount: Int, unit: Int) {
+  require a.is_ratio(a_amount, unit), b.is_ratio(b_amount, unit)
+  claim if a.matches(b) { a_amount == b_amount }
+}
+
+pub fn Rounded.from_whole(whole: i128) -> Rounded {
+  Rounded { score: Score.from_whole(whole), loss: Loss { top: 0, bottom: 1 } }
+}
+
 // Returns value^2 / divisor, rounded down to a step. The square needn't fit in an i128.
-pub inline fn Score.of_square_over(value: i128, divisor: Int) -> Score {
+pub inline fn Rounded.of_square_over(value: i128, divisor: Int) -> Rounded {
   proved require divisor > 0 and 0 <= value <= divisor * (1 << 63)
-  claim 0 <= value * value * (1 << 64) - result.steps() * divisor < divisor
+  claim result.score.steps() * divisor + result.loss.top == value * value * (1 << 64)
+  claim result.loss.top < result.loss.bottom == divisor
 
   // value^2 / divisor is quotient * (value + remainder) + remainder^2 / divisor.
   (quotient, remainder) = divide(value, divisor)
   proof product_grows(remainder, remainder, divisor - 1, 1 << 63)
   (carry, leftover) = divide(i128(remainder) * remainder, divisor)
-  (fraction, _) = leftover.div_wide(0, u64(divisor))
+  (fraction, lost) = leftover.div_wide(0, u64(divisor))
 
   // The large factor is split in two, so that neither product overflows.
   factor = value + remainder
@@ -85,7 +112,10 @@ pub inline fn Score.of_square_over(value: i128, divisor: Int) -> Score {
   }
 
   low = i128(u64.wrap(factor)) * quotient + carry
-  Score { high: (factor >> 64) * quotient + (low >> 64), low: u64.wrap(low), fraction }
+  Rounded {
+    score: Score { high: (factor >> 64) * quotient + (low >> 64), low: u64.wrap(low), fraction },
+    loss: Loss { top: lost, bottom: divisor },
+  }
 }
 
 // Returns the quotient, which has to fit in a u64, and the remainder.

@@ -5,17 +5,28 @@ fn Score.big_steps(self) -> Integer {
   whole.shl(64).add(Integer.from_i128(@fraction))
 }
 
-expect Score.of_square_over(12, 9) == Score.from_whole(16)
-expect Score.of_square_over(3, 2) == Score { high: 0, low: 4, fraction: 1 << 63 }
-expect Score.of_square_over(10, 3) == Score { high: 0, low: 33, fraction: u64.max_value() / 3 }
+expect Rounded.of_square_over(12, 9).score == Score.from_whole(16)
+expect Rounded.of_square_over(3, 2).score == Score { high: 0, low: 4, fraction: 1 << 63 }
+
+expect Rounded.of_square_over(10, 3) == Rounded {
+  score: Score { high: 0, low: 33, fraction: u64.max_value() / 3 },
+  loss: Loss { top: 1, bottom: 3 },
+}
+
+expect Loss { top: 0, bottom: 3 }.matches(Loss { top: 0, bottom: 5 })
+expect Loss { top: 1, bottom: 3 }.matches(Loss { top: 1, bottom: 3 })
+expect not Loss { top: 1, bottom: 3 }.matches(Loss { top: 1, bottom: 5 })
+expect not Loss { top: 1, bottom: 3 }.matches(Loss { top: 2, bottom: 3 })
 
 type Divisor = Int where it > 0
 
 test "a square's score agrees with big integers" (quotient: Int, extra: Divisor, divisor: Divisor) {
   value = (i128(quotient) * divisor + extra % divisor).abs()
   square = Integer.from_i128(value).pow(2).shl(64)
-  expect Score.of_square_over(value, divisor).big_steps()
-    == square.div_rounded(Integer.from_int(divisor), :floor)
+  exact = try square.div_rem_floor(Integer.from_int(divisor))
+  rounded = Rounded.of_square_over(value, divisor)
+  expect rounded.score.big_steps() == exact.quotient
+  expect Integer.from_i128(rounded.loss.top) == exact.remainder and rounded.loss.bottom == divisor
 }
 
 // A step either side of a whole number, or of a multiple of 2^64, carries into each part.

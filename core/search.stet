@@ -10,10 +10,11 @@ part proofs/cheapest, proofs/narrowing, proofs/table
 
 import hint
 import ./costs { Costs }
+import ./grouping { Groups }
 import ./meaning { is_rising }
 import ./paths { is_division }
 import ./ruling { Rules, is_allowed, is_too_wide }
-import ./scoring { Score }
+import ./scoring { Loss, Rounded, Score }
 import ./sizes { is_too_small }
 import ./subtotal { Subtotal }
 import ./tally { Tally }
@@ -22,10 +23,15 @@ import ./tally { Tally }
 // division of the first `ends[row]` keys adds a class to row `parents[row]` of the layer before.
 data Layer { ends: List<Int>, parents: List<Int> } where ends.size == parents.size
 
-// `scores` and `subtotals` are for the rows of the last layer. A score is for the row's whole
-// division, and a subtotal is for as many of its first classes as a comparison has needed so far.
-// A row inherits its parent's, so that data with many ties doesn't add up every class for each tie.
-type Table { layers: List<Layer>, scores: List<Score>, subtotals: List<Frozen<Subtotal>> }
+// The other fields are for the rows of the last layer. A score is for the row's whole division, and
+// a subtotal is for as many of its first classes as a comparison has needed so far. A row inherits
+// its parent's, so that data with many ties doesn't add up every class for each tie.
+type Table {
+  layers: List<Layer>,
+  scores: List<Score>,
+  groups: Groups,
+  subtotals: List<Frozen<Subtotal>>,
+}
 
 // The rows `first..=last` of a layer, which a new class may follow.
 data Window { first: Int, last: Int } where first <= last
@@ -174,6 +180,7 @@ fn Table.new() -> Table {
   Table {
     layers: [Layer { ends: [0], parents: [0] }],
     scores: [Score.from_whole(0)],
+    groups: Groups(),
     subtotals: [Frozen.of(Subtotal())],
   }
 }
@@ -192,10 +199,12 @@ fn Table.add_layer(edit self, costs: Costs, take ends: List<Int>, windows: [Wind
   }
 
   var parents = List.filled(ends.size, 0), scores = List.filled(ends.size, Score.from_whole(0))
+  var losses = List.filled(ends.size, Loss { top: 0, bottom: 1 })
   for pass in reverse 0..ends.size.bit_width() {
     invariant every i, window in windows {
       if (i + 1) % (1 << pass) == 0 {
-        is_solved(costs, @layers, ends[i], window, parents[i], scores[i])
+        is_solved(costs, @layers, ends[i], window, parents[i])
+          and is_extension(costs, @layers, @scores, parents[i], ends[i], scores[i], losses[i])
       }
     }
 
@@ -204,69 +213,80 @@ fn Table.add_layer(edit self, costs: Costs, take ends: List<Int>, windows: [Wind
       invariant (row + 1) % (2 * gap) == gap
       invariant every i, window in windows {
         if (i + 1) % (2 * gap) == 0 or (i < row and (i + 1) % (2 * gap) == gap) {
-          is_solved(costs, @layers, ends[i], window, parents[i], scores[i])
+          is_solved(costs, @layers, ends[i], window, parents[i])
+            and is_extension(costs, @layers, @scores, parents[i], ends[i], scores[i], losses[i])
         }
       }
 
       var first = windows[row].first, last = windows[row].last
       if row >= gap { first = max(first, parents[row - gap]) }
       if row + gap < ends.size { last = min(last, parents[row + gap]) }
-      proof narrowing_leaves_a_row(costs, @layers, ends, windows, parents, scores, row, gap)
-      (parents[row], scores[row]) = @best_parent(costs, ends[row], Window { first, last })
-      proof narrowing_is_safe(costs, @layers, ends, windows, parents, scores, row, gap)
+      proof narrowing_leaves_a_row(costs, @layers, ends, windows, parents, row, gap)
+      (parent, rounded) = @best_parent(costs, ends[row], Window { first, last })
+      (parents[row], scores[row], losses[row]) = (parent, rounded.score, rounded.loss)
+      proof narrowing_is_safe(costs, @layers, ends, windows, parents, row, gap)
     }
   }
 
-  spec inherited = @subtotals
+  spec before = self
   @scores = scores
+  @groups = @groups.after(@layers.size, parents, losses)
   @subtotals = parents.map(parent => @subtotals[parent])
   @layers.push(Layer { ends, parents })
-  proof layer_has_costs(costs, old @layers, inherited, self)
+  proof layer_has_costs(costs, before, losses, self)
 }
 
 // Returns the row that's cheapest to extend to `end`, with the new score. The first wins a tie.
-fn Table.best_parent(edit self, costs: Costs, end: Int, window: Window) -> (Int, Score) {
+fn Table.best_parent(edit self, costs: Costs, end: Int, window: Window) -> (Int, Rounded) {
   proved require @has_costs(costs)
     and can_extend(costs.tally, @layers, window.first, window.last, end)
-  claim @layers == old @layers and @has_costs(costs)
+  claim @layers == old @layers and @scores == old @scores and @has_costs(costs)
   claim is_best_parent(costs, @layers, end, window.first, window.last, result.0)
-  claim is_extended_score(costs, @layers, result.0, end, result.1)
+  claim is_extension(costs, @layers, @scores, result.0, end, result.1.score, result.1.loss)
 
   if costs.is_whole() { return @best_whole_parent(costs, end, window) }
 
-  var best = window.first, best_score = @extended_score(costs, best, end)
+  var best = window.first, theirs = @extended_score(costs, best, end)
   for row in window.first + 1..=window.last {
     // `best` is the first of the cheapest rows so far.
     invariant is_best_parent(costs, @layers, end, window.first, row - 1, best)
+    invariant is_extension(costs, @layers, @scores, best, end, theirs.score, theirs.loss)
 
     spec our_cost = extended_cost(costs, @layers, row, end)
     spec best_cost = extended_cost(costs, @layers, best, end)
-    score = @extended_score(costs, row, end)
-    proof costs.scores_compare(score, best_score, end, our_cost, best_cost, @layers.size)
-    is_cheaper = if not score.is_near(best_score, @layers.size) {
-      score.is_above(best_score)
+    ours = @extended_score(costs, row, end)
+    proof {
+      @losses_add_up(costs, row, end, ours.score, ours.loss, best, end, theirs.score, theirs.loss)
+      costs.scores_compare(ours.score, theirs.score, end, our_cost, best_cost, @layers.size)
+    }
+
+    is_settled = not ours.score.is_near(theirs.score, slack: @layers.size)
+      or (@groups.are_together(row, best) and ours.loss.matches(theirs.loss))
+    is_cheaper = if is_settled {
+      ours.score.is_above(theirs.score)
     } else {
       @is_cheaper_to_extend(costs, row, best, end)
     }
 
     // Whichever way it was settled, the comparison is exact.
     prove is_cheaper == (our_cost < best_cost)
-    if is_cheaper { (best, best_score) = (row, score) }
+    if is_cheaper { (best, theirs) = (row, ours) }
   }
 
-  (best, best_score)
+  (best, theirs)
 }
 
 // Does the same where no score is rounded, which takes only an i128 and is quicker.
-fn Table.best_whole_parent(self, costs: Costs, end: Int, window: Window) -> (Int, Score) {
+inline fn Table.best_whole_parent(self, costs: Costs, end: Int, window: Window) -> (Int, Rounded) {
   proved require costs.is_whole() and has_scores(costs, @layers, @scores)
   proved require can_extend(costs.tally, @layers, window.first, window.last, end)
   claim is_best_parent(costs, @layers, end, window.first, window.last, result.0)
-  claim is_extended_score(costs, @layers, result.0, end, result.1)
+  claim is_extension(costs, @layers, @scores, result.0, end, result.1.score, result.1.loss)
 
   var best = window.first, least = @extended_whole(costs, best, end)
   for row in window.first + 1..=window.last {
     invariant is_best_parent(costs, @layers, end, window.first, row - 1, best)
+    invariant costs.is_whole_cost(least, 0, end, extended_cost(costs, @layers, best, end))
 
     cost = @extended_whole(costs, row, end)
     proof scaling_keeps_order(least, cost, costs.unit())
@@ -276,7 +296,8 @@ fn Table.best_whole_parent(self, costs: Costs, end: Int, window: Window) -> (Int
     }
   }
 
-  (best, Score.from_whole(-least))
+  proof @whole_is_extension(costs, best, end, least)
+  (best, Rounded.from_whole(-least))
 }
 
 // Returns the cost of extending a row of the last layer to `end`.
@@ -289,18 +310,18 @@ inline fn Table.extended_whole(self, costs: Costs, row: Int, end: Int) -> i128 {
   costs.whole(start, end) - @scores[row].to_whole()
 }
 
-// Returns the score of extending a row of the last layer to `end`.
-inline fn Table.extended_score(self, costs: Costs, row: Int, end: Int) -> Score {
+// Returns the score of extending a row of the last layer to `end`, and what the new class lost.
+inline fn Table.extended_score(self, costs: Costs, row: Int, end: Int) -> Rounded {
   proved require has_scores(costs, @layers, @scores)
     and can_extend(costs.tally, @layers, row, row, end)
-  claim is_extended_score(costs, @layers, row, end, result)
+  claim is_extension(costs, @layers, @scores, row, end, result.score, result.loss)
 
   start = @layers[@layers.size - 1].ends[row]
   added = costs.score(start, end)
-  score = @scores[row].add(added)
+  score = @scores[row].add(added.score)
   proof costs.scores_add(
     @scores[row],
-    added,
+    added.score,
     score,
     start,
     end,
@@ -308,7 +329,7 @@ inline fn Table.extended_score(self, costs: Costs, row: Int, end: Int) -> Score 
     costs.of(start, end),
     @layers.size - 1,
   )
-  score
+  Rounded { score, loss: added.loss }
 }
 
 // Compares the exact costs of extending two rows of the last layer to `end`.
@@ -319,11 +340,11 @@ fn Table.is_cheaper_to_extend(edit self, costs: Costs, row: Int, rival: Int, end
 
   spec our_cost = extended_cost(costs, old @layers, row, end)
   spec their_cost = extended_cost(costs, old @layers, rival, end)
-  claim @layers == old @layers and @has_costs(costs)
+  claim @layers == old @layers and @scores == old @scores and @has_costs(costs)
   claim result == (our_cost < their_cost)
 
-  // Rows with one parent differ only in their last two classes. A key of weight 0 makes such rows
-  // tie, so this is too common to add up all of their classes.
+  // Rows with one parent differ only in their last two classes. Those may tie by chance, and then
+  // it's a waste to add up all of their classes.
   parents = @layers[@layers.size - 1].parents
   if @layers.size > 1 and parents[row] == parents[rival] {
     spec common = row_cost(costs, @layers[..@layers.size - 1], parents[row])

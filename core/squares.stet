@@ -7,7 +7,7 @@ part proofs/squares
 
 import big { Integer }
 import ./meaning
-import ./scoring { Score }
+import ./scoring { Rounded }
 import ./tally { Tally }
 
 // `below[i]` is Q for the first i keys.
@@ -47,19 +47,20 @@ pub fn Squares.cost_times_weight(self, tally: Tally, start: Int, end: Int) -> In
 }
 
 // Returns S^2 / W, rounded down. Q is left out, since its sum is the same in every division.
-pub inline fn score(tally: Tally, start: Int, end: Int) -> Score {
+pub inline fn score(tally: Tally, start: Int, end: Int) -> Rounded {
   proved require 0 <= start < end <= tally.keys.size
 
   spec unit = meaning.cost_unit(tally.source, :mean)
-  claim 0 <= true_steps(tally, start, end) - result.steps() * unit <= unit
-  claim 0 <= result.steps() <= tally.weight(start, end) * (1 << 190)
+  spec shortfall = true_steps(tally, start, end) - result.score.steps() * unit
+  claim 0 <= shortfall <= unit and result.loss.is_ratio(shortfall, unit)
+  claim 0 <= result.score.steps() <= tally.weight(start, end) * (1 << 190)
 
   weight = tally.weight(start, end)
   proof has_score(tally, start, end)
-  if weight == 0 { return Score.from_whole(0) }
+  if weight == 0 { return Rounded.from_whole(0) }
 
   moment = tally.moment(start, end, origin: 0).abs()
-  square = Score.of_square_over(moment, weight)
+  square = Rounded.of_square_over(moment, weight)
   proof square_is_score(square, moment, weight, true_steps(tally, start, end), unit)
   square
 }

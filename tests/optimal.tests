@@ -162,8 +162,9 @@ test "costs that differ by less than the scores can show are told apart" {
 }
 
 // `periodic` has many exact ties, and `nudged` has costs so close that only big integers can tell
-// them apart. In `swamped`, two far keys make the scores as large as they get.
-type Shape = scattered | periodic | swamped | nudged
+// them apart. In `swamped`, two far keys make the scores as large as they get. `tailed` and
+// `sparse` have exact ties after classes whose scores are rounded.
+type Shape = scattered | periodic | swamped | nudged | tailed | sparse
 
 fn sample(shape: Shape, edit rng: random.Rng) -> List<Item> {
   List.filled_by(36, i => match shape {
@@ -173,6 +174,8 @@ fn sample(shape: Shape, edit rng: random.Rng) -> List<Item> {
     :swamped if i == 1 => Item { key: Int.max_value(), weight: 1 << 60 }
     :swamped => Item { key: rng.below(100), weight: rng.below(6) }
     :nudged => Item { key: i, weight: Int.max_value() / 36 - rng.below(2) }
+    :tailed => Item { key: i, weight: if i < 12 { 1 + rng.below(1000) } else { 300 } }
+    :sparse => Item { key: i, weight: if rng.below(3) == 0 { 1 + rng.below(1000) } else { 0 } }
   })
 }
 

@@ -25,9 +25,12 @@ pub proof fn Costs.scores_add(
   require sum.steps() == first.steps() + last.steps()
   require if first.fraction == 0 { sum.fraction == last.fraction }
   claim @is_score(sum, 0, end, first_cost + last_cost, count + 1)
+  claim @shortfall(sum, 0, end, first_cost + last_cost)
+    == @shortfall(first, 0, start, first_cost) + @shortfall(last, start, end, last_cost)
 }
 
-// Scores compare as costs do, if they're further apart than rounding can make them.
+// Scores compare as costs do, if they're further apart than rounding can make them, or if it took
+// as much from each.
 pub proof fn Costs.scores_compare(
   self,
   ours: Score,
@@ -40,7 +43,8 @@ pub proof fn Costs.scores_compare(
   require @is_score(ours, 0, end, our_cost, count), @is_score(theirs, 0, end, their_cost, count)
 
   spec lead = ours.steps() - theirs.steps()
-  claim if @is_whole() or not -count <= lead <= count { (lead > 0) == (our_cost < their_cost) }
+  spec is_even = @shortfall(ours, 0, end, our_cost) == @shortfall(theirs, 0, end, their_cost)
+  claim if is_even or not -count <= lead <= count { (lead > 0) == (our_cost < their_cost) }
 
   unfold @is_score(ours, 0, end, our_cost, count)
   unfold @is_score(theirs, 0, end, their_cost, count)

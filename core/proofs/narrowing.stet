@@ -20,23 +20,13 @@ spec fn windows_slide(tally: Tally, starts: [Int], ends: [Int], windows: [Window
     }
 }
 
-// Says that a row has the best parent in its whole window, and that parent's score.
-spec fn is_solved(
-  costs: Costs,
-  layers: [Layer],
-  end: Int,
-  window: Window,
-  parent: Int,
-  score: Score,
-) -> Bool {
+// Says that a row has the best parent in its whole window.
+spec fn is_solved(costs: Costs, layers: [Layer], end: Int, window: Window, parent: Int) -> Bool {
   opaque
 
-  claim if result {
-    window.first <= parent <= window.last and is_extended_score(costs, layers, parent, end, score)
-  }
+  claim if result { window.first <= parent <= window.last }
 
   is_best_parent(costs, layers, end, window.first, window.last, parent)
-    and is_extended_score(costs, layers, parent, end, score)
 }
 
 // An earlier parent loses at least as much to a later one when the class ends later.
@@ -120,13 +110,12 @@ proof fn narrowing_is_safe(
   ends: [Int],
   windows: [Window],
   parents: [Int],
-  scores: [Score],
   row: Int,
   gap: Int,
 ) {
   require windows_slide(costs.tally, last_ends(layers), ends, windows)
   require 0 <= row < ends.size, gap > 0
-  require ends.size == windows.size, ends.size == parents.size, ends.size == scores.size
+  require ends.size == windows.size, ends.size == parents.size
 
   spec (before, after) = (row - gap, row + gap)
   spec first = if before >= 0 {
@@ -141,14 +130,12 @@ proof fn narrowing_is_safe(
     windows[row].last
   }
 
-  require before < 0
-    or is_solved(costs, layers, ends[before], windows[before], parents[before], scores[before])
+  require before < 0 or is_solved(costs, layers, ends[before], windows[before], parents[before])
   require after >= ends.size
-    or is_solved(costs, layers, ends[after], windows[after], parents[after], scores[after])
+    or is_solved(costs, layers, ends[after], windows[after], parents[after])
   require is_best_parent(costs, layers, ends[row], first, last, parents[row])
-  require is_extended_score(costs, layers, parents[row], ends[row], scores[row])
 
-  claim is_solved(costs, layers, ends[row], windows[row], parents[row], scores[row])
+  claim is_solved(costs, layers, ends[row], windows[row], parents[row])
 
   if before >= 0 {
     earlier_parents_lose(costs, layers, ends, windows, before, parents[before], row)
@@ -166,20 +153,18 @@ proof fn narrowing_leaves_a_row(
   ends: [Int],
   windows: [Window],
   parents: [Int],
-  scores: [Score],
   row: Int,
   gap: Int,
 ) {
   require windows_slide(costs.tally, last_ends(layers), ends, windows)
   require 0 <= row < ends.size, gap > 0
-  require ends.size == windows.size, ends.size == parents.size, ends.size == scores.size
+  require ends.size == windows.size, ends.size == parents.size
 
   spec (before, after) = (row - gap, row + gap)
 
-  require before < 0
-    or is_solved(costs, layers, ends[before], windows[before], parents[before], scores[before])
+  require before < 0 or is_solved(costs, layers, ends[before], windows[before], parents[before])
   require after >= ends.size
-    or is_solved(costs, layers, ends[after], windows[after], parents[after], scores[after])
+    or is_solved(costs, layers, ends[after], windows[after], parents[after])
 
   claim before < 0 or parents[before] <= windows[row].last
   claim after >= ends.size or parents[after] >= windows[row].first

@@ -99,19 +99,23 @@ proof fn has_score(tally: Tally, start: Int, end: Int) {
 }
 
 // Restates what's known of moment^2 / weight in terms of top / unit, which is the same number.
-proof fn square_is_score(square: Score, moment: Int, weight: Int, top: Int, unit: Int) {
-  spec rest = moment * moment * (1 << 64) - square.steps() * weight
+proof fn square_is_score(square: Rounded, moment: Int, weight: Int, top: Int, unit: Int) {
+  spec steps = square.score.steps()
+  spec shortfall = top - steps * unit
 
-  require weight > 0, unit > 0, 0 <= moment <= weight * (1 << 63), 0 <= rest < weight
+  require unit > 0,
+    0 <= moment <= weight * (1 << 63),
+    square.loss.top < square.loss.bottom == weight
+  require steps * weight + square.loss.top == moment * moment * (1 << 64)
   require top * weight == moment * moment * (1 << 64) * unit
 
-  claim 0 <= top - square.steps() * unit <= unit
-  claim 0 <= square.steps() <= weight * (1 << 190)
+  claim 0 <= shortfall <= unit and square.loss.is_ratio(shortfall, unit)
+  claim 0 <= steps <= weight * (1 << 190)
 
-  prove (top - square.steps() * unit) * weight == rest * unit
-  mul_monotonic(rest, weight, unit)
-  scaling_keeps_order(top - square.steps() * unit, unit, weight)
+  prove shortfall * weight == square.loss.top * unit
+  mul_monotonic(square.loss.top, weight, unit)
+  scaling_keeps_order(shortfall, unit, weight)
   product_grows(moment, moment, weight * (1 << 63), weight * (1 << 63))
-  scaling_keeps_order(square.steps(), weight * (1 << 190), weight)
-  scaling_keeps_order(square.steps(), -1, weight)
+  scaling_keeps_order(steps, weight * (1 << 190), weight)
+  scaling_keeps_order(steps, -1, weight)
 }
