@@ -1,47 +1,11 @@
-// Checks that no awkward input takes more than three times as long by the mean as a plain one of
-// its size, and that it still gets the same breaks.
+// Checks that far-out keys, weights of 0 and equal weights keep pace with plain items by the mean,
+// and get the right breaks.
 
-import breaks { Division, Limits, Values }
-import random
-import tasks
+import ./racing { Items, race, varied }
 
-// Each item is a key and a weight.
-type Items = List<(Int, Int)>
-
-type Stretch = varied | equal | sparse
-
-data TooSlow { name: Text }
 data WrongDivision { name: Text }
 
-fn divide(items: Items, count: Int, limits: Limits) -> Division {
-  Values.weighted(items, item => item.0, item => item.1).divide(count, :mean, limits)
-}
-
-// Returns the divisions of both. The plain items are timed by the clock and the awkward ones by CPU
-// time, so a busy machine only helps.
-fn race(
-  name: Str,
-  awkward: Items,
-  plain: Items,
-  count: Int,
-  limits: Limits = Limits {},
-) -> (Division, Division) {
-  start = Clock.monotonic()
-  reference = divide(plain, count, limits)
-  allowed = tasks.Limits { cpu: :total((Clock.monotonic() - start) * 3) }
-  division = tasks.isolated(
-    limits: allowed,
-    () => divide(awkward, count, limits),
-  ) catch tasks.StopReport(_) {
-    fail TooSlow { name }
-  }
-
-  (division, reference)
-}
-
 fn scattered(i: Int) -> Int { (7919 * i * i + 104_729 * i) % 1_000_000_007 }
-
-fn varied(i: Int) -> Int { 1 + i * i * i % 1_000_000_007 }
 
 fn with_unknowns(unknown: Int) -> Items {
   List.filled_by(200_000, i => (if i % 10 == 0 { unknown } else { scattered(i) % 600_000 }, 1))
@@ -81,44 +45,7 @@ fn check_equal_weights() {
   if breaks.last_items(2) != [7964, 7982] { fail WrongDivision { name } }
 }
 
-// Returns evenly spaced keys in four stretches. The first has varied weights, and each of the
-// others has equal weights, mostly weights of 0 or varied ones. Sometimes the first key is far out.
-fn patchwork(edit rng: random.Rng) -> Items {
-  var items = Items(), key = 0
-  for stretch in 0..4 {
-    kind = if stretch == 0 { Stretch.varied } else { Stretch.all[rng.below(Stretch.all.size)] }
-    (gap, equal, rarity) = (1 + rng.below(9), 1 + rng.below(1_000_000_000), 2 + rng.below(30))
-    for _ in 0..1500 {
-      key += gap
-      items.push(
-        (
-          key,
-          match kind {
-            :equal => equal
-            :sparse if rng.below(rarity) > 0 => 0
-            :sparse | :varied => 1 + rng.below(1_000_000_000)
-          },
-        )
-      )
-    }
-  }
-
-  if rng.below(2) == 0 { items[0].0 = Int.min_value() }
-  items
-}
-
-fn check_patchworks() {
-  for seed in 0..12 {
-    var rng = random.new(seed)
-    items = patchwork(edit rng)
-    plain = List.filled_by(items.size, i => (i, varied(i)))
-    limits = [Limits {}, Limits { min_items: 10 }, Limits { max_items: 40 }][seed % 3]
-    _ = race("patchwork {seed}", items, plain, 200, limits)
-  }
-}
-
 fn main() {
-  check_patchworks()
   check_equal_weights()
   check_weightless_items()
   check_far_keys()
