@@ -55,6 +55,8 @@ pub fn Subtotal.plus(self, cost: Cost) -> Subtotal {
 pub fn Subtotal.is_less(self, other: Subtotal) -> Bool {
   claim result == @is_below(other)
 
+  // Divisions that tie often have classes of the same weights, and multiplying is the slowest step.
+  if @denominator == other.denominator { return @numerator.compare(other.numerator) < 0 }
   @numerator.mul(other.denominator).compare(other.numerator.mul(@denominator)) < 0
 }
 

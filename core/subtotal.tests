@@ -20,3 +20,11 @@ test "subtotals add and compare as fractions do" (
   expect Fraction.from_big(subtotal.numerator, subtotal.denominator) == fraction
   expect subtotal.is_less(other_subtotal) == (fraction.compare(other_fraction) < 0)
 }
+
+test "subtotals with one denominator compare by their numerators" (
+  a: Int,
+  b: Int,
+  over: Denominator,
+) {
+  expect add_up([(a, over)]).0.is_less(add_up([(b, over)]).0) == (a < b)
+}
