@@ -1,7 +1,7 @@
 # Notes
 
 ## Open questions about the spec
-None.
+- Does a run of equal weights have to be quick even if its keys aren't evenly spaced? I took it that it needn't. With gaps that repeat a pattern, such as 3, 3, 4, it's still slow in hundreds of classes, and README.md gives the times.
 
 ## Rules that must always hold
 1. No other division into that many consecutive classes, within my limits, pins and permitted values, costs less.

@@ -143,9 +143,18 @@ Any Int can be a key, a pin or a listed value. `divide` and `compare` give the f
 4. `:count_ruled_out(fewest, most)`, if the pins and permitted values rule out the count, whatever the limits. Those are the fewest and the most classes that they allow. `compare` gives this only if its maximum is below the fewest.
 5. `:limits_unmet`.
 
-For n distinct keys and k classes, time grows as k n log n, with another factor of log n under `:median`, and memory as k n. A million distinct keys in ten classes take from 2 to 17 seconds, depending on the measure and the data, and about 500 MB. bench/main.stet measures the time. With a step, pins or a list of 100,000 values they take about as long, or less, however many multiples lie between the keys. Two things cost more:
-- `compare` lists every item in each Choice, so a million items in 100 choices take 800 MB, however few their keys. Every count for 3,000 weighted items takes 6 seconds.
-- Under `:mean`, costs that tie or nearly tie are compared as big integers, which grow with each class if the weights vary. So with hundreds of classes, a key as far out as `Int.max_value()`, or a long repeating run of keys and weights, makes time grow as k² or k³. 5,000 weighted items in 400 classes then take up to 18 seconds and not 0.4. Adding up many classes costs more too, so 100,000 pins among a million items take 15 seconds with weights of up to a billion, and 0.6 with weights of up to a thousand.
+For n distinct keys and k classes, time grows as k n log n, with another factor of log n under `:median`, and memory as k n. A million distinct keys in ten classes take from 2 to 10 seconds in a native build, depending on the measure and the data, and about 500 MB. bench/main.stet measures the time. Weights of 0, far-out keys and runs of evenly spaced keys with equal weights take about as long as any others. With a step, pins or a list of 100,000 values they take about as long, or less, however many multiples lie between the keys. Three things cost more:
+- `compare` lists every item in each Choice, so a million items in 100 choices take 800 MB, however few their keys. Every count for 3,000 items takes 7 seconds with weights of up to a thousand, and 17 with weights of up to a billion.
+- Under `:mean`, adding up many classes takes long integers. So 100,000 pins among a million items take 15 seconds with weights of up to a billion, and 0.6 with weights of up to a thousand.
+- Under `:mean`, a long run whose weights or gaps repeat a pattern has many exact ties, which are settled by big integers. Those grow with each class of varied weights below the run, so with hundreds of classes, time then grows as k² or k³. In this table, i counts from 0, and varied weights go up to a billion.
+
+| Keys | Weights | A million in 10 classes | 8,000 in 400 | 20,000 in 1,000 |
+|-|-|-|-|-|
+| i | varied, or with the upper half all equal | 3 s | 0.7 s | 5 s |
+| 2i or 2i + 1, at random | varied, with the upper half all equal | 3 s | 1.1 s | 14 s |
+| i | 1, 2, 3, 1, 2, 3 and so on | 6 s | 2.7 s | 29 s |
+| 10i / 3, rounded down | varied, with the upper half all equal | 5 s | 8 s | 180 s |
+| i | varied, with three weights in turn for the upper half | 3 s | 12 s | 250 s |
 
 `class_for` takes time in log k, however many items there are. A million questions to ten classes take about 0.1 seconds by the nearest representative, and 0.004 by the other rules.
 
@@ -180,11 +189,12 @@ The claims are at the top of each function in breaks.stet, with their terms in p
 - A Division or a Class can't be rebuilt with a field left out (test/rebuild.sh).
 - With no minimum size, a gain is never negative. With any limits or placement, it's never larger than the one before.
 - Time grows about in step with the number of classes, up to 512 of them, on 1,500 scattered keys (test/growth.stet).
+- Under `:mean`, weights of 0, far-out keys and runs of evenly spaced keys with equal weights take at most three times as long as plain items, on up to 200,000 items (test/pace.stet) and on drawn mixtures of them (test/patchwork.stet).
 - A million keys under a step, a long list or 100,000 pins take at most a few times as long as five classes with no placement, under `:maximum` (test/legend.stet).
 - A million questions to ten classes of a million items take under two seconds by each rule, in an unoptimized build, which is at least three times as slow (test/lookup.stet).
 - Order and repeats don't matter in pins or in a list, and pinning a division's breaks gives that division back, except that a `:nearest` lookup becomes `:legend`.
 - Where an item of weight 0, or of a small weight, goes.
 
-Memory, and the times under "Calls", are only measured. Under `:mean`, many weights of 0 or far-out keys can take several times longer than those, as REVIEWS.md shows.
+Memory, and the times under "Calls", are only measured.
 
 The tests also check the proved rules, in case a definition is wrong. They compare whole answers with a model that tries every division of small inputs, and with the textbook algorithm on dozens of keys, under limits on both items and weight, and under steps, lists and pins. They include exact ties, and the largest keys and weights.
