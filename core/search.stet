@@ -250,7 +250,6 @@ fn Table.best_parent(edit self, costs: Costs, end: Int, window: Window) -> (Int,
   for row in window.first + 1..=window.last {
     // `best` is the first of the cheapest rows so far.
     invariant is_best_parent(costs, @layers, end, window.first, row - 1, best)
-    invariant is_extension(costs, @layers, @scores, best, end, theirs.score, theirs.loss)
 
     spec our_cost = extended_cost(costs, @layers, row, end)
     spec best_cost = extended_cost(costs, @layers, best, end)
@@ -289,7 +288,6 @@ inline fn Table.best_whole_parent(self, costs: Costs, end: Int, window: Window) 
     invariant costs.is_whole_cost(least, 0, end, extended_cost(costs, @layers, best, end))
 
     cost = @extended_whole(costs, row, end)
-    proof scaling_keeps_order(least, cost, costs.unit())
     if cost < least {
       hint.cold_path()  // Keeping this a branch makes the median a tenth faster.
       (best, least) = (row, cost)

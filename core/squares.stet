@@ -18,6 +18,7 @@ pub fn Squares.new(tally: Tally) -> Squares {
 
   var below = List<Integer>(), total = Integer.from_int(0)
   for i, key in tally.keys {
+    // `total` is Q for the keys so far.
     invariant below.size == i and total.value() == squares_below(tally, i)
     invariant every j, sum in below { sum.value() == squares_below(tally, j) }
 

@@ -69,7 +69,6 @@ proof fn Values.nearest_is_between_midpoints(
     or key <= classes[at].high
     or 2 * (parts * key) < @point(classes[at], measure) + @point(classes[at + 1], measure)
 
-  @classes_rise(division, measure, limits)
   if at > 0 { @halfway_is_exact(division, measure, limits, at, key) }
   if at + 1 < classes.size { @halfway_is_exact(division, measure, limits, at + 1, key) }
 }

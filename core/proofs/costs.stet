@@ -47,8 +47,5 @@ pub proof fn Costs.scores_compare(
   claim if is_even or not -count <= lead <= count { (lead > 0) == (our_cost < their_cost) }
 
   unfold @is_score(ours, 0, end, our_cost, count)
-  unfold @is_score(theirs, 0, end, their_cost, count)
-  scaling_keeps_order(lead, 0, @unit())
   scaling_keeps_order(lead, count, @unit())
-  scaling_keeps_order(-count, lead, @unit())
 }

@@ -93,7 +93,6 @@ proof fn has_score(tally: Tally, start: Int, end: Int) {
   if weight == 0 {
     tally.adds_up(start, end)
     squares_of_class(tally, start, end)
-    meaning.weightless_is_free(tally.source, low, high, :mean)
     meaning.weightless_totals(tally.source, low, high)
   }
 }
@@ -113,9 +112,6 @@ proof fn square_is_score(square: Rounded, moment: Int, weight: Int, top: Int, un
   claim 0 <= steps <= weight * (1 << 190)
 
   prove shortfall * weight == square.loss.top * unit
-  mul_monotonic(square.loss.top, weight, unit)
-  scaling_keeps_order(shortfall, unit, weight)
   product_grows(moment, moment, weight * (1 << 63), weight * (1 << 63))
   scaling_keeps_order(steps, weight * (1 << 190), weight)
-  scaling_keeps_order(steps, -1, weight)
 }

@@ -179,9 +179,7 @@ proof fn Table.whole_is_extension(self, costs: Costs, row: Int, end: Int, cost: 
   spec rounded = Rounded.from_whole(-cost)
   claim is_extension(costs, @layers, @scores, row, end, rounded.score, rounded.loss)
 
-  prove row_shortfall(costs, @layers, @scores, row) == 0
   prove extended_shortfall(costs, @layers, row, end, rounded.score) == 0
-  prove is_extended_score(costs, @layers, row, end, rounded.score)
 }
 
 proof fn first_row_is_free(costs: Costs, table: Table) {
