@@ -1,8 +1,4 @@
-fn plain(keys: [Int]) -> Values { Values.of(keys, key => key) }
-
-fn weighted(pairs: [(Int, Int)]) -> Values {
-  Values.weighted(pairs, pair => pair.0, pair => pair.1)
-}
+import ./tests/inputs { plain, weighted }
 
 test "classes follow the clumps" {
   division = plain([50, 2, 11, 1, 10, 2]).divide(3, :mean)

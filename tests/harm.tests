@@ -1,8 +1,9 @@
 // What would mislead a user, checked with no model, and on more keys than a model can handle. These
 // would catch a mistake that the code shared with core/meaning.stet and tests/model.tests.
 
-import breaks { Choice, Division, Fraction, Limits, Measure, Placement, Values }
+import breaks { Choice, Division, Fraction, Limits, Measure, Placement }
 import random
+import ./inputs { plain, weighted }
 
 // Returns pairs of a key and a weight, in clumps, with some equal keys and some weights of 0.
 fn clumps(seed: u32) -> List<(Int, Int)> {
@@ -16,22 +17,30 @@ fn compare(
   limits: Limits = Limits {},
   placement: Placement = Placement {},
 ) -> List<Choice> {
-  Values.weighted(pairs, pair => pair.0, pair => pair.1).compare(9, measure, limits, placement)
+  weighted(pairs).compare(9, measure, limits, placement)
 }
 
 fn costs(choices: [Choice]) -> List<Fraction> { choices.map(choice => choice.division.cost) }
 
+fn gains(choices: [Choice]) -> List<Fraction> { choices.filter_map(choice => choice.gain) }
+
+fn expect_no_negative_gain(choices: [Choice]) {
+  for gain in gains(choices) { expect gain.compare(Fraction(0)) >= 0 }
+}
+
+fn expect_no_growing_gain(choices: [Choice]) {
+  found = gains(choices)
+  for i in 1..found.size { expect found[i].compare(found[i - 1]) <= 0 }
+}
+
 test "with no minimum size, another class is never a loss" (seed: u32, measure: Measure) {
   limits = each(Limits {}, Limits { max_items: 70, max_weight: 100 })
-  for gain in compare(clumps(seed), measure, limits).filter_map(choice => choice.gain) {
-    expect gain.compare(Fraction(0)) >= 0
-  }
+  expect_no_negative_gain(compare(clumps(seed), measure, limits))
 }
 
 test "a user who stops at a small gain misses no larger one" (seed: u32, measure: Measure) {
   limits = each(Limits {}, Limits { min_items: 15, max_items: 70, min_weight: 20, max_weight: 100 })
-  gains = compare(clumps(seed), measure, limits).filter_map(choice => choice.gain)
-  for i in 1..gains.size { expect gains[i].compare(gains[i - 1]) <= 0 }
+  expect_no_growing_gain(compare(clumps(seed), measure, limits))
 }
 
 type Minimum = Int where 0 <= it <= 40
@@ -45,9 +54,8 @@ test "gains behave the same way under other limits" (
   maximums = Limits { max_items: items.0 + items.1, max_weight: weights.0 + weights.1 }
   limits = each(maximums, Limits { ..maximums, min_items: items.0, min_weight: weights.0 })
   choices = compare(clumps(seed), measure, limits) catch :limits_unmet { [] }
-  gains = choices.filter_map(choice => choice.gain)
-  for i in 1..gains.size { expect gains[i].compare(gains[i - 1]) <= 0 }
-  if limits == maximums { expect gains.all(gain => gain.compare(Fraction(0)) >= 0) }
+  expect_no_growing_gain(choices)
+  if limits == maximums { expect_no_negative_gain(choices) }
 }
 
 test "moving every key by the same amount changes no cost" (seed: u32, measure: Measure) {
@@ -60,7 +68,7 @@ test "moving every key by the same amount changes no cost" (seed: u32, measure: 
 test "a weight costs as much as that many items" (seed: u32, measure: Measure) {
   pairs = clumps(seed).map(((key, weight)) => (key, weight + 1))
   keys = pairs.flat_map(((key, weight)) => List.filled(weight, key))
-  expect costs(Values.of(keys, key => key).compare(9, measure)) == costs(compare(pairs, measure))
+  expect costs(plain(keys).compare(9, measure)) == costs(compare(pairs, measure))
 }
 
 type Step = Int where 1 <= it <= 120
@@ -86,7 +94,7 @@ test "a reader of the legend puts every item in its class" (
 }
 
 test "pinning a legend's breaks gives that legend back" (seed: u32, measure: Measure, step: Step) {
-  values = Values.weighted(clumps(seed), pair => pair.0, pair => pair.1)
+  values = weighted(clumps(seed))
   for choice in values.compare(9, measure, placement: placement_of(step)) {
     pins = choice.division.breaks()
     expect values.divide(pins.size + 1, measure, placement: Placement { pins }) == choice.division
@@ -94,7 +102,7 @@ test "pinning a legend's breaks gives that legend back" (seed: u32, measure: Mea
 }
 
 test "pinning free breaks changes only how a key finds its class" (seed: u32, measure: Measure) {
-  values = Values.weighted(clumps(seed), pair => pair.0, pair => pair.1)
+  values = weighted(clumps(seed))
   free = values.divide(5, measure)
   pinned = values.divide(5, measure, placement: Placement { pins: free.breaks() })
   expect pinned == if measure is :maximum { free } else { Division { ..free, lookup: :legend } }
@@ -106,9 +114,8 @@ test "under a placement, gains shrink and are never negative" (
   step: Step,
 ) {
   choices = compare(clumps(seed), measure, Limits {}, placement_of(step))
-  gains = choices.filter_map(choice => choice.gain)
-  for i in 1..gains.size { expect gains[i].compare(gains[i - 1]) <= 0 }
-  expect gains.all(gain => gain.compare(Fraction(0)) >= 0)
+  expect_no_growing_gain(choices)
+  expect_no_negative_gain(choices)
 }
 
 test "a step is the same as a list of its multiples, in any order and with repeats" (

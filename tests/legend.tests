@@ -1,17 +1,14 @@
 // Worked examples of steps, lists and pins.
 
-import breaks { Division, Fraction, Limits, Placement, Problem, Values }
-
-fn plain(keys: [Int]) -> Values { Values.of(keys, key => key) }
-
-fn changes() -> Values { plain([-12, -9, -2, 1, 3, 14, 18]) }
+import breaks { Division, Fraction, Limits, Placement, Problem }
+import ./inputs { changes, districts, plain, products }
 
 fn step(size: Int, pins: [Int] = []) -> Placement { Placement { permitted: :step(size), pins } }
 
 fn legend(division: Division) -> Text { "{division.breaks()} cost {division.cost}" }
 
 test "a step or pins move the breaks, and the classes with them" {
-  values = plain([8, 13, 16, 19, 22, 38, 42])
+  values = districts()
   expect legend(values.divide(3, :mean)) == "[16, 38] cost 77/2"
 
   rounded = values.divide(3, :mean, placement: step(10))
@@ -53,8 +50,7 @@ test "the lowest pin that would leave a class empty is named" {
 }
 
 test "a list permits just its values" {
-  pairs = [(12, 340), (15, 510), (28, 220), (30, 410), (60, 25)]
-  values = Values.weighted(pairs, pair => pair.0, pair => pair.1)
+  values = products()
   listed = Placement { permitted: :list([50, 20, 40, 20, 13, 100]) }
 
   boxes = values.divide(3, :maximum, placement: listed)

@@ -1,18 +1,7 @@
 // Worked examples of finding the class for a key.
 
-import breaks { Division, Limits, Measure, Placement, Values }
-
-fn plain(keys: [Int]) -> Values { Values.of(keys, key => key) }
-
-fn weighted(pairs: [(Int, Int)]) -> Values {
-  Values.weighted(pairs, pair => pair.0, pair => pair.1)
-}
-
-fn districts() -> Values { plain([8, 13, 16, 19, 22, 38, 42]) }
-
-fn products() -> Values {
-  weighted([(12, 340), (15, 510), (28, 220), (30, 410), (60, 25)])
-}
+import breaks { Division, Limits, Measure, Placement }
+import ./inputs { changes, districts, plain, products, weighted }
 
 fn representatives(division: Division) -> Text {
   division.classes.map(class => "{class.representative}").join(" ")
@@ -56,8 +45,7 @@ test "the legend decides even if the placement moved no break" {
 }
 
 test "a key at a round break gets the class that starts there" {
-  changes = plain([-12, -9, -2, 1, 3, 14, 18])
-  division = changes.divide(3, :median, placement: Placement { permitted: :step(5) })
+  division = changes().divide(3, :median, placement: Placement { permitted: :step(5) })
   expect division.breaks() == [-5, 10]
   expect classes_for(division, [-6, -5, 9, 10]) == [0, 1, 1, 2]
 }
@@ -134,7 +122,6 @@ test "boxes that are rebuilt with all their parts still fit" {
 }
 
 test "a legend that's rebuilt with all its parts keeps its breaks" {
-  changes = plain([-12, -9, -2, 1, 3, 14, 18])
-  division = rebuilt(changes.divide(3, :median, placement: Placement { permitted: :step(5) }))
+  division = rebuilt(changes().divide(3, :median, placement: Placement { permitted: :step(5) }))
   expect division.breaks() == [-5, 10] and division.class_for(10) == 2
 }
