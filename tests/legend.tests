@@ -1,6 +1,6 @@
 // Worked examples of steps, lists and pins.
 
-import breaks { Division, Fraction, Limits, Placement, Problem }
+import breaks { Choice, Division, Fraction, Limits, Placement, Problem }
 import ./inputs { changes, districts, plain, products }
 
 fn step(size: Int, pins: [Int] = []) -> Placement { Placement { permitted: :step(size), pins } }
@@ -42,6 +42,12 @@ test "the first refusal that applies is given" {
   expect changes().divide(0, :median, placement: step(0, [0])) fails :bad_step
 }
 
+test "too few keys are reported before an empty class, and that before the limits" {
+  (values, limits, placement) = (plain([1, 2, 3]), Limits { min_items: 5 }, Placement { pins: [9] })
+  expect values.divide(4, :mean, limits, placement) fails :too_few_keys(3)
+  expect values.divide(1, :mean, limits, placement) fails :empty_class(9)
+}
+
 test "the lowest pin that would leave a class empty is named" {
   expect changes().divide(2, :median, placement: Placement { pins: [-12] }) fails :empty_class(-12)
   expect changes().divide(2, :median, placement: Placement { pins: [19] }) fails :empty_class(19)
@@ -61,6 +67,16 @@ test "a list permits just its values" {
   expect values.divide(2, :maximum, placement: Placement {
     permitted: :list([]),
   }) fails :count_ruled_out(1, 1)
+}
+
+test "with an empty list, a pin is the only break" {
+  values = plain([1, 2, 3, 11, 12, 13])
+  placement = Placement { permitted: :list([]), pins: [10] }
+  division = values.divide(2, :mean, Limits {}, placement)
+  expect legend(division) == "[10] cost 4"
+  expect division.class_for(9) == 0 and division.class_for(10) == 1
+  expect values.divide(3, :mean, Limits {}, placement) fails :count_ruled_out(2, 2)
+  expect values.compare(5, :mean, Limits {}, placement) == [Choice { division, gain: none }]
 }
 
 test "the multiple that's nearest halfway is reported" {

@@ -1,7 +1,12 @@
 // Worked examples of finding the class for a key.
 
-import breaks { Division, Limits, Measure, Placement }
+import big { Integer }
+import breaks { Class, Division, Fraction, Limits, Measure, Placement }
 import ./inputs { changes, districts, plain, products, weighted }
+
+fn ranges(division: Division) -> List<(Int, Int)> {
+  division.classes.map(class => (class.low, class.high))
+}
 
 fn representatives(division: Division) -> Text {
   division.classes.map(class => "{class.representative}").join(" ")
@@ -77,10 +82,6 @@ test "a distance that's shorter by less than a float can show is still shorter" 
   expect division.class_for(50) == expected
 }
 
-fn ranges(division: Division) -> List<(Int, Int)> {
-  division.classes.map(class => (class.low, class.high))
-}
-
 test "an item's key gets the item's class, even if a full one is nearer" {
   division = plain([1, 2, 3, 100]).divide(2, :mean, Limits { max_items: 2 })
   expect division.breaks() == [3]
@@ -112,6 +113,56 @@ test "a key of weight 0 widens the range that gets its class" {
   expect classes_for(division, [2, 3, 4, 50]) == [0, 1, 1, 1]
 }
 
+test "items that all weigh nothing still have classes, and so does a key between them" {
+  (measure, expected) =
+    each((Measure.mean, "3 5"), (Measure.median, "3 5"), (Measure.maximum, "3 9"))
+  division = weighted([(3, 0), (5, 0), (9, 0)]).divide(2, measure)
+  expect ranges(division) == [(3, 3), (5, 9)] and division.cost == Fraction(0)
+  expect representatives(division) == expected
+  expect division.class_for(4) == 1
+}
+
+test "a single class takes every key by the mean" {
+  division = plain([4, 7, 20]).divide(1, :mean)
+  expect division.breaks().is_empty() and division.cost == Fraction(434, 3)
+  expect representatives(division) == "31/3"
+  expect classes_for(division, [Int.min_value(), Int.max_value()]) == [0, 0]
+}
+
+test "a single box takes just the keys that fit it" {
+  division = plain([4, 7, 20]).divide(1, :maximum)
+  expect division.breaks().is_empty() and division.cost == Fraction(29)
+  expect classes_for(division, [Int.min_value(), 20, 21]) == [0, 0, none]
+}
+
+// The minimum size makes one class wide, so its mean is far below its highest key.
+fn wide_and_narrow() -> Division {
+  plain([0, 50, 60, 100, 101, 102]).divide(2, :mean, Limits { min_items: 3 })
+}
+
+test "the class changes halfway between the means, and not halfway between the ranges" {
+  division = wide_and_narrow()
+  expect division.breaks() == [100] and division.cost == Fraction(6206, 3)
+  expect representatives(division) == "110/3 101"
+  expect classes_for(division, [61, 68, 69, 99]) == [0, 0, 1, 1]
+}
+
+test "each of ten clumps meets the next halfway between their representatives" {
+  keys = List.filled_by(30, i => 1000 * (i / 3) + i % 3)
+  division = plain(keys).divide(10, each(Measure.mean, :median))
+  for clump in 0..9 {
+    expect classes_for(division, [1000 * clump + 500, 1000 * clump + 501]) == [clump, clump + 1]
+  }
+}
+
+test "a product that's below a pin gets the box above it, if the one below is too small" {
+  values = weighted([(1, 5), (2, 5), (10, 0), (20, 5), (21, 5)])
+  boxes = values.divide(2, :maximum, placement: Placement { pins: [15] })
+  expect boxes.breaks() == [15] and boxes.cost == Fraction(90)
+  expect representatives(boxes) == "10 21"
+  expect classes_for(boxes, [10, 11, 22]) == [0, 1, none]
+}
+
 fn rebuilt(division: Division) -> Division {
   Division { classes, cost, moved_breaks, lookup } = division
   Division { classes, cost, moved_breaks, lookup }
@@ -124,4 +175,24 @@ test "boxes that are rebuilt with all their parts still fit" {
 test "a legend that's rebuilt with all its parts keeps its breaks" {
   division = rebuilt(changes().divide(3, :median, placement: Placement { permitted: :step(5) }))
   expect division.breaks() == [-5, 10] and division.class_for(10) == 2
+}
+
+// Writes the numerator and the denominator as decimal text, and reads them back.
+fn through_text(fraction: Fraction) -> Fraction {
+  numerator = Integer.parse_decimal(fraction.numerator.decimal()) else panic("it's a number")
+  denominator = Integer.parse_decimal(fraction.denominator.decimal()) else panic("it's a number")
+  Fraction.from_big(numerator, denominator)
+}
+
+test "a division whose fractions are saved as text is rebuilt as it was" {
+  original = wide_and_narrow()
+  classes = original.classes.map(class => Class {
+    ..class,
+    representative: through_text(class.representative),
+    cost: through_text(class.cost),
+  })
+
+  division = Division { ..original, classes, cost: through_text(original.cost) }
+  expect division == original
+  expect classes_for(division, [68, 69]) == [0, 1]
 }
