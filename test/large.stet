@@ -1,6 +1,7 @@
 // Divides a million items with 100,000 evenly spaced keys, whose best classes are known.
 
 import breaks { Limits, Measure, Values }
+import ./helpers/timing { check_answer }
 
 const key_count = 100_000
 
@@ -13,16 +14,13 @@ fn expected_sizes(measure: Measure) -> List<Int> {
   }
 }
 
-fn main() -> u8 {
+fn main() {
   // 7,919 is prime, so this visits each key ten times, out of order.
   values = Values.of(List.filled_by(10 * key_count, i => i * 7919 % key_count), key => key)
   for measure in Measure.all {
     division = values.divide(5, measure, Limits { min_items: 1000 })
-    if division.classes.map(class => Int(class.members.size)) != expected_sizes(measure) {
-      Log.line("wrong classes for the {measure.name}, with breaks at {division.breaks()}")
-      return 1
-    }
+    sizes = division.classes.map(class => Int(class.members.size))
+    name = "the {measure.name}, with breaks at {division.breaks()}"
+    check_answer(name, sizes == expected_sizes(measure))
   }
-
-  0
 }

@@ -2,7 +2,7 @@
 
 import breaks { Limits, Measure, Values }
 import random
-import tasks
+import ./helpers/timing { run_within, timed }
 
 const item_count = 1500
 const few_classes = 16
@@ -48,36 +48,16 @@ fn Call.run(self, values: Values, count: Int, measure: Measure) {
   }
 }
 
-// The few classes are timed by the clock and the many by CPU time, so a busy machine only helps.
-fn Call.keeps_pace(self, values: Values, measure: Measure) -> Bool {
-  start = Clock.monotonic()
-  @run(values, few_classes, measure)
-  allowed = (Clock.monotonic() - start) * (@slack * many_classes / few_classes)
-
-  limits = tasks.Limits { cpu: :total(max(allowed, shortest_limit)) }
-  tasks.isolated(
-    limits: limits,
-    () => @run(values, many_classes, measure),
-  ) catch tasks.StopReport(_) {
-    return false
-  }
-
-  true
-}
-
-fn main() -> u8 {
-  var has_failed = false
+fn main() {
   for weights in Weights.all {
     values = sample(weights)
     for measure in Measure.all {
       for call in Call.all {
-        if not call.keeps_pace(values, measure) {
-          Log.line("{call.name} is too slow for the {measure.name} with {weights.name} weights")
-          has_failed = true
-        }
+        name = "{call.name} by the {measure.name} with {weights.name} weights"
+        (_, elapsed) = timed(() => call.run(values, few_classes, measure))
+        limit = max(elapsed * (call.slack * many_classes / few_classes), shortest_limit)
+        run_within(name, limit, () => call.run(values, many_classes, measure))
       }
     }
   }
-
-  if has_failed { 1 } else { 0 }
 }

@@ -2,13 +2,13 @@
 
 import breaks { Limits }
 import random
-import ./racing { Items, race, varied }
+import ./helpers/plain_items { Items, time_against_plain, varied_weight }
 
 type Stretch = varied | equal | sparse
 
 // Returns evenly spaced keys in four stretches. The first has varied weights, and each of the
 // others has equal weights, mostly weights of 0 or varied ones. Sometimes the first key is far out.
-fn patchwork(edit rng: random.Rng) -> Items {
+fn mixture(edit rng: random.Rng) -> Items {
   var items = Items(), key = 0
   for stretch in 0..4 {
     kind = if stretch == 0 { Stretch.varied } else { Stretch.all[rng.below(Stretch.all.size)] }
@@ -32,9 +32,9 @@ fn patchwork(edit rng: random.Rng) -> Items {
 fn main() {
   for seed in 0..12 {
     var rng = random.new(seed)
-    items = patchwork(edit rng)
-    plain = List.filled_by(items.size, i => (i, varied(i)))
+    items = mixture(edit rng)
+    plain = List.filled_by(items.size, i => (i, varied_weight(i)))
     limits = [Limits {}, Limits { min_items: 10 }, Limits { max_items: 40 }][seed % 3]
-    _ = race("patchwork {seed}", items, plain, 200, limits)
+    _ = time_against_plain("mixture {seed}", items, plain, 200, limits)
   }
 }

@@ -2,7 +2,7 @@
 // take only a little longer than dividing them with no placement.
 
 import breaks { Limits, Placement, Values }
-import tasks
+import ./helpers/timing { check_answer, run_within, timed }
 
 const key_count = 1_000_000
 const class_count = 5
@@ -47,25 +47,11 @@ fn Case.holds(self, values: Values) -> Bool {
   values.divide(@breaks.size + 1, :maximum, Limits {}, @placement).breaks() == @breaks
 }
 
-fn main() -> u8 {
+fn main() {
   values = Values.of(List.filled_by(key_count, i => i * gap), key => key)
-
-  // This is timed by the clock and the cases by CPU time, so a busy machine only helps.
-  start = Clock.monotonic()
-  _ = values.divide(class_count, :maximum)
-  limits = tasks.Limits { cpu: :total((Clock.monotonic() - start) * 3 + 500ms) }
-
+  (_, elapsed) = timed(() => values.divide(class_count, :maximum))
   for case in cases() {
-    holds = tasks.isolated(limits: limits, () => case.holds(values)) catch tasks.StopReport(_) {
-      Log.line("too slow with {case.name}")
-      return 1
-    }
-
-    if not holds {
-      Log.line("wrong breaks with {case.name}")
-      return 1
-    }
+    holds = run_within(case.name, elapsed * 3 + 500ms, () => case.holds(values))
+    check_answer(case.name, holds)
   }
-
-  0
 }

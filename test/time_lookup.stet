@@ -3,11 +3,14 @@
 
 import breaks { Division, Measure, Placement, Values }
 import random
-import tasks
+import ./helpers/timing { check_answer, run_within }
 
 const item_count = 1_000_000
 const question_count = 1_000_000
 const class_count = 10
+
+// Scripts aren't optimized, which makes a question three to five times as slow as in a release.
+const time_limit = 2s
 
 // The keys are in ten narrow clumps, which start this far apart.
 const gap = Int.max_value() / class_count
@@ -34,7 +37,7 @@ fn finds_every_clump(division: Division) -> Bool {
   true
 }
 
-fn main() -> u8 {
+fn main() {
   var rng = random.new(1)
   pairs = List.filled_by(item_count, i => {
     (
@@ -44,24 +47,8 @@ fn main() -> u8 {
   })
 
   values = Values.weighted(pairs, pair => pair.0, pair => pair.1)
-
-  // Scripts aren't optimized, which makes a question three to five times as slow as in a release.
-  limits = tasks.Limits { cpu: :total(2s) }
   for case in cases() {
     division = values.divide(class_count, case.measure, placement: case.placement)
-    holds = tasks.isolated(
-      limits: limits,
-      () => finds_every_clump(division),
-    ) catch tasks.StopReport(_) {
-      Log.line("too slow with {case.name}")
-      return 1
-    }
-
-    if not holds {
-      Log.line("wrong class with {case.name}")
-      return 1
-    }
+    check_answer(case.name, run_within(case.name, time_limit, () => finds_every_clump(division)))
   }
-
-  0
 }
