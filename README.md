@@ -191,7 +191,7 @@ The claims are at the top of each function in breaks.stet, with their terms in p
 - Time grows about in step with the number of classes, up to 512 of them, on 1,500 scattered keys (test/time_many_classes.stet).
 - Under `:mean`, weights of 0, far-out keys and runs of evenly spaced keys with equal weights take at most three times as long as plain items, on up to 200,000 items (test/time_awkward_items.stet) and on drawn mixtures of them (test/time_mixed_weights.stet).
 - A million keys under a step, a long list or 100,000 pins take at most a few times as long as five classes with no placement, under `:maximum` (test/time_legend.stet).
-- A million questions to ten classes of a million items take under two seconds by each rule, in an unoptimized build, which is at least three times as slow (test/time_lookup.stet).
+- A million questions to ten classes of a million items take under two seconds by each rule, whether their keys are within the ranges or between them, in an unoptimized build, which is at least three times as slow (test/time_lookup.stet).
 - Order and repeats don't matter in pins or in a list, and pinning a division's breaks gives that division back, except that a `:nearest` lookup becomes `:legend`.
 - Where an item of weight 0, or of a small weight, goes.
 

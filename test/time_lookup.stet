@@ -1,5 +1,6 @@
-// Asks a million questions of ten classes under each rule, which has to take under a second. The
-// keys and weights are large, so that the means are long fractions.
+// Asks ten classes about a million keys within their ranges, and a million between them, under each
+// rule. Each million has to take under a second. The keys and weights are large, so that the means
+// are long fractions.
 
 import breaks { Division, Measure, Placement, Values }
 import random
@@ -15,15 +16,22 @@ const time_limit = 2s
 // The keys are in ten narrow clumps, which start this far apart.
 const gap = Int.max_value() / class_count
 
-data Case { name: Text, measure: Measure, placement: Placement = Placement {} }
+// No clump is wider than this.
+const clump_width = 1000 * question_count
+
+// Which of its two neighbors a key between two clumps belongs with.
+type Neighbor = nearer | higher | lower
+
+data Case { name: Text, measure: Measure, placement: Placement = Placement {}, neighbor: Neighbor }
 
 fn cases() -> List<Case> {
+  (stepped, pinned) = (Placement { permitted: :step(1) }, Placement { pins: [gap] })
   [
-    Case { name: "the nearest mean", measure: :mean },
-    Case { name: "the nearest median", measure: :median },
-    Case { name: "the smallest box", measure: :maximum },
-    Case { name: "moved breaks", measure: :mean, placement: Placement { permitted: :step(1) } },
-    Case { name: "unmoved breaks", measure: :mean, placement: Placement { pins: [gap] } },
+    Case { name: "the nearest mean", measure: :mean, neighbor: :nearer },
+    Case { name: "the nearest median", measure: :median, neighbor: :nearer },
+    Case { name: "the smallest box", measure: :maximum, neighbor: :higher },
+    Case { name: "moved breaks", measure: :mean, placement: stepped, neighbor: :nearer },
+    Case { name: "unmoved breaks", measure: :mean, placement: pinned, neighbor: :lower },
   ]
 }
 
@@ -35,6 +43,28 @@ fn finds_every_clump(division: Division) -> Bool {
   }
 
   true
+}
+
+// Each key lies between two clumps, a little to one side of halfway. Only such keys are compared
+// with the representatives.
+fn finds_every_neighbor(division: Division, neighbor: Neighbor) -> Bool {
+  for i in 0..question_count {
+    (clump, is_past_halfway) = (i / 2 % (class_count - 1), i % 2 == 1)
+    key = clump * gap + gap / 2 + if is_past_halfway { clump_width + i } else { -1 - i }
+    expected = match neighbor {
+      :nearer if is_past_halfway => clump + 1
+      :higher => clump + 1
+      :nearer | :lower => clump
+    }
+
+    if division.class_for(key) != expected { return false }
+  }
+
+  true
+}
+
+fn check_questions(name: Str, ask: concurrent fn() -> Bool) {
+  check_answer(name, run_within(name, time_limit, ask))
 }
 
 fn main() {
@@ -49,6 +79,7 @@ fn main() {
   values = Values.weighted(pairs, pair => pair.0, pair => pair.1)
   for case in cases() {
     division = values.divide(class_count, case.measure, placement: case.placement)
-    check_answer(case.name, run_within(case.name, time_limit, () => finds_every_clump(division)))
+    check_questions("{case.name}, in a clump", () => finds_every_clump(division))
+    check_questions("{case.name}, in a gap", () => finds_every_neighbor(division, case.neighbor))
   }
 }
