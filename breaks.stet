@@ -386,11 +386,11 @@ fn Values.cheapest_divisions(
     paths.cuts_limit_counts(@tally, Rules { limits, cuts }, placement)
   }
 
-  if most < cuts.fewest[0] or cuts.most[0] < fewest {
-    fail :count_ruled_out(cuts.fewest[0], cuts.most[0])
+  if most < cuts.pinned_after[0] or cuts.open_after[0] < fewest {
+    fail :count_ruled_out(cuts.pinned_after[0], cuts.open_after[0])
   }
 
-  prove meaning.can_divide(@items(), max(fewest, cuts.fewest[0]), Limits {}, placement)
+  prove meaning.can_divide(@items(), max(fewest, cuts.pinned_after[0]), Limits {}, placement)
   rules = Rules { limits, cuts }
   class_costs = Costs(@tally, measure)
   found = search.cheapest_edges(class_costs, rules, fewest, min(most, key_count))

@@ -1,4 +1,6 @@
-// The terms that the claims in breaks.stet use, and the claims about defaults and about two calls.
+// The terms that the claims in breaks.stet use, and then the package's other claims: about the
+// defaults, which side of a break an item is on, the class that `class_for` gives a key, and the
+// items' order.
 
 part of breaks
 

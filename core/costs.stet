@@ -52,7 +52,7 @@ pub spec fn Costs.unit(self) -> Int {
   meaning.cost_unit(@tally.source, @chosen_measure())
 }
 
-// How many steps a score is below the true one, multiplied by `unit()`, for any classes that cover
+// How many ticks a score is below the true one, multiplied by `unit()`, for any classes that cover
 // `start..end` and have this cost. The true score is Q less the cost, where Q is 0 but for the
 // mean.
 pub spec fn Costs.shortfall(self, score: Score, start: Int, end: Int, cost: Int) -> Int {
@@ -62,10 +62,10 @@ pub spec fn Costs.shortfall(self, score: Score, start: Int, end: Int, cost: Int)
     squares.squares_below(@tally, end) - squares.squares_below(@tally, start)
   }
 
-  (base * @unit() - cost) * (1 << 64) - score.steps() * @unit()
+  (base * @unit() - cost) * (1 << 64) - score.ticks() * @unit()
 }
 
-// Says that this is the score of `count` such classes, each rounded down by at most a step.
+// Says that this is the score of `count` such classes, each rounded down by at most a tick.
 pub spec fn Costs.is_score(
   self,
   score: Score,
@@ -83,10 +83,10 @@ pub spec fn Costs.is_score(
   if @is_whole() {
     shortfall == 0
       and score.fraction == 0
-      and 0 <= -score.steps() <= most_distance(@tally, start, end) * (1 << 64)
+      and 0 <= -score.ticks() <= most_distance(@tally, start, end) * (1 << 64)
   } else {
     0 <= shortfall <= count * @unit()
-      and 0 <= score.steps() <= @tally.weight(start, end) * (1 << 190)
+      and 0 <= score.ticks() <= @tally.weight(start, end) * (1 << 190)
   }
 }
 

@@ -4,17 +4,18 @@ fn cuts_of(keys: [Int], placement: Placement) -> Cuts {
   Cuts(keys, Marks.of(placement) else panic("the step is positive"))
 }
 
-expect cuts_of([], Placement {}).most == [0]
+expect cuts_of([], Placement {}).open_after == [0]
 
 test "with no placement, every edge is open and just the last is pinned" {
   cuts = cuts_of(sample, Placement {})
-  expect cuts.fewest == [1, 1, 1, 1, 1, 1, 1, 0] and cuts.most == [7, 6, 5, 4, 3, 2, 1, 0]
+  expect cuts.pinned_after == [1, 1, 1, 1, 1, 1, 1, 0]
+    and cuts.open_after == [7, 6, 5, 4, 3, 2, 1, 0]
 }
 
 test "a step opens the edges that have a multiple, and a pin opens its own" {
   cuts = cuts_of(sample, Placement { permitted: :step(10), pins: [2] })
   expect [1, 2, 3, 4, 5, 6, 7].filter(edge => cuts.is_open(edge)) == [1, 3, 4, 5, 7]
-  expect cuts.fewest[0] == 2 and cuts.most[0] == 5
+  expect cuts.pinned_after[0] == 2 and cuts.open_after[0] == 5
 }
 
 test "a class may start or end at a pin, but not cross it" {

@@ -106,7 +106,7 @@ pub spec fn has_every_end(
 }
 
 // Says that `ends` has each place in `first..=last` where a class from one of `starts` can end.
-pub spec fn has_every_step(
+pub spec fn has_every_next_end(
   tally: Tally,
   rules: Rules,
   starts: [Int],

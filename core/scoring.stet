@@ -1,36 +1,37 @@
 // Numbers in fixed point, which settle nearly every comparison without big integers. They have room
-// for any score, so a far-out key takes no precision from the others.
+// for any score, so a far-out key takes no precision from the others. A tick is 2^-64, which
+// is the least that two scores can differ by.
 
 // `high` and `low` are the whole part, and `fraction` is the 64 bits after the point.
 pub data Score { high: i128, low: u64, fraction: u64 }
 
-// What rounding a score down took from it, which is top / bottom of a step.
+// What rounding a score down took from it, which is top / bottom of a tick.
 pub data Loss { top: u64, bottom: Int }
 
 pub data Rounded { score: Score, loss: Loss }
 
-// The score as a number of steps, where a step is 2^-64.
-pub spec fn Score.steps(self) -> Int { @high * (1 << 128) + @low * (1 << 64) + @fraction }
+// The score as a number of ticks.
+pub spec fn Score.ticks(self) -> Int { @high * (1 << 128) + @low * (1 << 64) + @fraction }
 
 // Says that two such scores can be added or subtracted.
-pub spec fn Score.has_room(self) -> Bool { -(1 << 253) <= @steps() <= 1 << 253 }
+pub spec fn Score.has_room(self) -> Bool { -(1 << 253) <= @ticks() <= 1 << 253 }
 
 pub fn Score.from_whole(whole: i128) -> Score {
-  claim result.steps() == whole * (1 << 64) and result.fraction == 0
+  claim result.ticks() == whole * (1 << 64) and result.fraction == 0
 
   Score { high: whole >> 64, low: u64.wrap(whole), fraction: 0 }
 }
 
 pub inline fn Score.to_whole(self) -> i128 {
   proved require @fraction == 0 and -(1 << 63) <= @high < 1 << 63
-  claim result * (1 << 64) == @steps()
+  claim result * (1 << 64) == @ticks()
 
   (@high << 64) + @low
 }
 
 pub inline fn Score.add(self, other: Score) -> Score {
   proved require -(1 << 126) < @high < 1 << 126 and -(1 << 126) < other.high < 1 << 126
-  claim result.steps() == @steps() + other.steps()
+  claim result.ticks() == @ticks() + other.ticks()
 
   fraction = i128(@fraction) + other.fraction
   low = i128(@low) + other.low + (fraction >> 64)
@@ -39,7 +40,7 @@ pub inline fn Score.add(self, other: Score) -> Score {
 
 inline fn Score.sub(self, other: Score) -> Score {
   proved require -(1 << 126) < @high < 1 << 126 and -(1 << 126) < other.high < 1 << 126
-  claim result.steps() == @steps() - other.steps()
+  claim result.ticks() == @ticks() - other.ticks()
 
   fraction = i128(@fraction) - other.fraction
   low = i128(@low) - other.low + (fraction >> 64)
@@ -48,15 +49,15 @@ inline fn Score.sub(self, other: Score) -> Score {
 
 pub inline fn Score.is_above(self, other: Score) -> Bool {
   proved require @has_room() and other.has_room()
-  claim result == (@steps() > other.steps())
+  claim result == (@ticks() > other.ticks())
 
   other.sub(self).high < 0
 }
 
-// Says that the scores are at most `slack` steps apart.
+// Says that the scores are at most `slack` ticks apart.
 pub inline fn Score.is_near(self, other: Score, slack: Size) -> Bool {
   proved require @has_room() and other.has_room()
-  claim result == (-slack <= @steps() - other.steps() <= slack)
+  claim result == (-slack <= @ticks() - other.ticks() <= slack)
 
   // The first test nearly always settles it.
   gap = other.sub(self)
@@ -68,7 +69,7 @@ pub inline fn Score.is_near(self, other: Score, slack: Size) -> Bool {
     }
 }
 
-// Says that the loss is amount / unit of a step.
+// Says that the loss is amount / unit of a tick.
 pub spec fn Loss.is_ratio(self, amount: Int, unit: Int) -> Bool {
   opaque
 
@@ -89,10 +90,10 @@ pub fn Rounded.from_whole(whole: i128) -> Rounded {
   Rounded { score: Score.from_whole(whole), loss: Loss { top: 0, bottom: 1 } }
 }
 
-// Returns value^2 / divisor, rounded down to a step. The square needn't fit in an i128.
+// Returns value^2 / divisor, rounded down to a tick. The square needn't fit in an i128.
 pub inline fn Rounded.of_square_over(value: i128, divisor: Int) -> Rounded {
   proved require divisor > 0 and 0 <= value <= divisor * (1 << 63)
-  claim result.score.steps() * divisor + result.loss.top == value * value * (1 << 64)
+  claim result.score.ticks() * divisor + result.loss.top == value * value * (1 << 64)
   claim result.loss.top < result.loss.bottom == divisor
 
   // value^2 / divisor is quotient * (value + remainder) + remainder^2 / divisor.

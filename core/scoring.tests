@@ -1,6 +1,6 @@
 import big { Integer }
 
-fn Score.big_steps(self) -> Integer {
+fn Score.big_ticks(self) -> Integer {
   whole = Integer.from_i128(@high).shl(64).add(Integer.from_i128(@low))
   whole.shl(64).add(Integer.from_i128(@fraction))
 }
@@ -25,11 +25,11 @@ test "a square's score agrees with big integers" (quotient: Int, extra: Divisor,
   square = Integer.from_i128(value).pow(2).shl(64)
   exact = try square.div_rem_floor(Integer.from_int(divisor))
   rounded = Rounded.of_square_over(value, divisor)
-  expect rounded.score.big_steps() == exact.quotient
+  expect rounded.score.big_ticks() == exact.quotient
   expect Integer.from_i128(rounded.loss.top) == exact.remainder and rounded.loss.bottom == divisor
 }
 
-// A step either side of a whole number, or of a multiple of 2^64, carries into each part.
+// A tick either side of a whole number, or of a multiple of 2^64, carries into each part.
 test "scores add and compare as big integers do" (whole: Int, fraction: u64, slack: u8) {
   ours = each(Score.from_whole(whole), Score { high: whole, low: u64.max_value(), fraction })
   nudge = each(
@@ -42,9 +42,9 @@ test "scores add and compare as big integers do" (whole: Int, fraction: u64, sla
   )
 
   theirs = ours.add(nudge)
-  expect theirs.big_steps() == ours.big_steps().add(nudge.big_steps())
-  expect theirs.is_above(ours) == (nudge.big_steps().sign() == 1)
+  expect theirs.big_ticks() == ours.big_ticks().add(nudge.big_ticks())
+  expect theirs.is_above(ours) == (nudge.big_ticks().sign() == 1)
 
-  is_near = nudge.big_steps().abs().compare(Integer.from_int(slack)) <= 0
+  is_near = nudge.big_ticks().abs().compare(Integer.from_int(slack)) <= 0
   expect ours.is_near(theirs, slack) == is_near and theirs.is_near(ours, slack) == is_near
 }

@@ -9,7 +9,7 @@
 part proofs/cheapest, proofs/narrowing, proofs/table
 
 import ./costs { Costs }
-import ./grouping { Groups }
+import ./loss_groups { LossGroups }
 import ./meaning { is_rising }
 import ./paths { is_division }
 import ./ruling { Rules, is_allowed, is_too_wide }
@@ -28,7 +28,7 @@ data Layer { ends: List<Int>, parents: List<Int> } where ends.size == parents.si
 type Table {
   layers: List<Layer>,
   scores: List<Score>,
-  groups: Groups,
+  groups: LossGroups,
   subtotals: List<Frozen<Subtotal>>,
 }
 
@@ -131,7 +131,7 @@ fn reachable_ends(
   claim is_rising(result.0) and every end in result.0 { first_end <= end <= last_end }
   claim are_windows(tally, rules, starts, result.0, result.1)
   claim windows_slide(tally, starts, result.0, result.1)
-  claim paths.has_every_step(tally, rules, starts, result.0, first_end, last_end)
+  claim paths.has_every_next_end(tally, rules, starts, result.0, first_end, last_end)
 
   var ends = List<Int>(), windows = List<Window>(), first = 0, next = 0
   earliest = starts.first() else return (ends, windows)
@@ -179,7 +179,7 @@ fn Table.new() -> Table {
   Table {
     layers: [Layer { ends: [0], parents: [0] }],
     scores: [Score.from_whole(0)],
-    groups: Groups(),
+    groups: LossGroups(),
     subtotals: [Frozen.of(Subtotal())],
   }
 }

@@ -52,9 +52,9 @@ pub inline fn score(tally: Tally, start: Int, end: Int) -> Rounded {
   proved require 0 <= start < end <= tally.keys.size
 
   spec unit = meaning.cost_unit(tally.source, :mean)
-  spec shortfall = true_steps(tally, start, end) - result.score.steps() * unit
+  spec shortfall = true_ticks(tally, start, end) - result.score.ticks() * unit
   claim 0 <= shortfall <= unit and result.loss.is_ratio(shortfall, unit)
-  claim 0 <= result.score.steps() <= tally.weight(start, end) * (1 << 190)
+  claim 0 <= result.score.ticks() <= tally.weight(start, end) * (1 << 190)
 
   weight = tally.weight(start, end)
   proof has_score(tally, start, end)
@@ -62,6 +62,6 @@ pub inline fn score(tally: Tally, start: Int, end: Int) -> Rounded {
 
   moment = tally.moment(start, end, origin: 0).abs()
   square = Rounded.of_square_over(moment, weight)
-  proof square_is_score(square, moment, weight, true_steps(tally, start, end), unit)
+  proof square_is_score(square, moment, weight, true_ticks(tally, start, end), unit)
   square
 }

@@ -22,7 +22,7 @@ pub proof fn Costs.scores_add(
   count: Int,
 ) {
   require @is_score(first, 0, start, first_cost, count), @is_score(last, start, end, last_cost, 1)
-  require sum.steps() == first.steps() + last.steps()
+  require sum.ticks() == first.ticks() + last.ticks()
   require if first.fraction == 0 { sum.fraction == last.fraction }
   claim @is_score(sum, 0, end, first_cost + last_cost, count + 1)
   claim @shortfall(sum, 0, end, first_cost + last_cost)
@@ -42,7 +42,7 @@ pub proof fn Costs.scores_compare(
 ) {
   require @is_score(ours, 0, end, our_cost, count), @is_score(theirs, 0, end, their_cost, count)
 
-  spec lead = ours.steps() - theirs.steps()
+  spec lead = ours.ticks() - theirs.ticks()
   spec is_even = @shortfall(ours, 0, end, our_cost) == @shortfall(theirs, 0, end, their_cost)
   claim if is_even or not -count <= lead <= count { (lead > 0) == (our_cost < their_cost) }
 

@@ -129,7 +129,10 @@ spec fn earliest_edges(cuts: Cuts, extra: Int, end: Int) -> [Int] {
 spec fn edges_taken(cuts: Cuts, extra: Int, end: Int) -> Int {
   require 0 <= end <= cuts.key_count()
 
-  min(cuts.most[0] - cuts.most[end], cuts.fewest[0] - cuts.fewest[end] + extra)
+  min(
+    cuts.open_after[0] - cuts.open_after[end],
+    cuts.pinned_after[0] - cuts.pinned_after[end] + extra,
+  )
 }
 
 proof fn earliest_edges_are_a_path(tally: Tally, rules: Rules, extra: Int, end: Int) {
@@ -141,7 +144,7 @@ proof fn earliest_edges_are_a_path(tally: Tally, rules: Rules, extra: Int, end: 
   claim edges.size == edges_taken(rules.cuts, extra, end) + 1 and 1 <= edges.size <= end + 1
   claim is_path(tally, rules, edges)
   claim 0 <= edges[edges.size - 1] <= end
-    and rules.cuts.fewest[edges[edges.size - 1]] == rules.cuts.fewest[end]
+    and rules.cuts.pinned_after[edges[edges.size - 1]] == rules.cuts.pinned_after[end]
 
   if end > 0 { earliest_edges_are_a_path(tally, rules, extra, end - 1) }
 }
@@ -171,12 +174,12 @@ pub proof fn cuts_give_counts(tally: Tally, cuts: Cuts, marks: Marks) {
   require cuts.is_for(tally.keys, marks.source),
     not meaning.has_empty_class(tally.source, marks.source.pins)
   require tally.keys.size > 0
-  claim 1 <= cuts.fewest[0] <= cuts.most[0]
-  claim every count in cuts.fewest[0]..=cuts.most[0] {
+  claim 1 <= cuts.pinned_after[0] <= cuts.open_after[0]
+  claim every count in cuts.pinned_after[0]..=cuts.open_after[0] {
     meaning.can_divide(tally.source, count, Limits {}, marks.source)
   } by {
     rules = Rules { limits: Limits {}, cuts }
-    extra = count - cuts.fewest[0]
+    extra = count - cuts.pinned_after[0]
     earliest_edges_are_a_path(tally, rules, extra, tally.keys.size)
     edges_can_divide(tally, rules, marks, earliest_edges(cuts, extra, tally.keys.size))
   }
@@ -186,14 +189,14 @@ pub proof fn cuts_limit_counts(tally: Tally, rules: Rules, placement: Placement)
   require rules.cuts.is_for(tally.keys, placement)
   claim every count: Int {
     if meaning.can_divide(tally.source, count, rules.limits, placement) {
-      rules.cuts.fewest[0] <= count <= rules.cuts.most[0]
+      rules.cuts.pinned_after[0] <= count <= rules.cuts.open_after[0]
     }
   }
 
   prove every spans: List<Span> {
     if meaning.is_division(tally.source, spans, rules.limits)
         and meaning.has_legend(spans, placement) {
-      rules.cuts.fewest[0] <= spans.size <= rules.cuts.most[0]
+      rules.cuts.pinned_after[0] <= spans.size <= rules.cuts.open_after[0]
     }
   } by {
     legend_has_edges(tally, rules, placement, spans)

@@ -29,7 +29,9 @@ pub proof fn path_uses_cuts(tally: Tally, rules: Rules, edges: [Int], from: Int,
 
   spec (cuts, start, end) = (rules.cuts, edges[from], edges[to])
   claim 0 <= start <= end <= cuts.key_count()
-  claim cuts.fewest[start] - cuts.fewest[end] <= to - from <= cuts.most[start] - cuts.most[end]
+  claim cuts.pinned_after[start] - cuts.pinned_after[end]
+    <= to - from
+    <= cuts.open_after[start] - cuts.open_after[end]
 
   if from < to { path_uses_cuts(tally, rules, edges, from, to - 1) }
 }
@@ -72,7 +74,7 @@ pub proof fn ends_grow(
     if rules.cuts.leaves_room(end, fewest - count, most - count) { first <= end <= last }
   }
 
-  require has_every_step(tally, rules, starts, ends, first, last)
+  require has_every_next_end(tally, rules, starts, ends, first, last)
   claim has_every_end(tally, rules, ends, count, fewest, most)
 
   prove every rival: List<Int> {

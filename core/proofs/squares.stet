@@ -64,8 +64,8 @@ proof fn has_cost(tally: Tally, start: Int, end: Int) {
   meaning.cost_from_mean(tally.source, low, high)
 }
 
-// Q less the class's cost, in a score's steps, times the unit of cost.
-pub spec fn true_steps(tally: Tally, start: Int, end: Int) -> Int {
+// Q less the class's cost, in a score's ticks, times the unit of cost.
+pub spec fn true_ticks(tally: Tally, start: Int, end: Int) -> Int {
   require 0 <= start < end <= tally.keys.size
 
   squares = squares_below(tally, end) - squares_below(tally, start)
@@ -82,8 +82,8 @@ proof fn has_score(tally: Tally, start: Int, end: Int) {
   spec weight = tally.weight(start, end)
   spec moment = meaning.moment(tally.source, low, high)
   claim -weight * (1 << 63) <= moment <= weight * (1 << 63)
-  claim if weight == 0 { true_steps(tally, start, end) == 0 }
-  claim true_steps(tally, start, end) * weight
+  claim if weight == 0 { true_ticks(tally, start, end) == 0 }
+  claim true_ticks(tally, start, end) * weight
     == moment * moment * (1 << 64) * meaning.cost_unit(tally.source, :mean)
 
   has_cost(tally, start, end)
@@ -99,19 +99,19 @@ proof fn has_score(tally: Tally, start: Int, end: Int) {
 
 // Restates what's known of moment^2 / weight in terms of top / unit, which is the same number.
 proof fn square_is_score(square: Rounded, moment: Int, weight: Int, top: Int, unit: Int) {
-  spec steps = square.score.steps()
-  spec shortfall = top - steps * unit
+  spec ticks = square.score.ticks()
+  spec shortfall = top - ticks * unit
 
   require unit > 0,
     0 <= moment <= weight * (1 << 63),
     square.loss.top < square.loss.bottom == weight
-  require steps * weight + square.loss.top == moment * moment * (1 << 64)
+  require ticks * weight + square.loss.top == moment * moment * (1 << 64)
   require top * weight == moment * moment * (1 << 64) * unit
 
   claim 0 <= shortfall <= unit and square.loss.is_ratio(shortfall, unit)
-  claim 0 <= steps <= weight * (1 << 190)
+  claim 0 <= ticks <= weight * (1 << 190)
 
   prove shortfall * weight == square.loss.top * unit
   product_grows(moment, moment, weight * (1 << 63), weight * (1 << 63))
-  scaling_keeps_order(steps, weight * (1 << 190), weight)
+  scaling_keeps_order(ticks, weight * (1 << 190), weight)
 }

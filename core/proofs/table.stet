@@ -91,7 +91,7 @@ spec fn has_scores(costs: Costs, layers: [Layer], scores: [Score]) -> Bool {
 }
 
 // Says that rounding has taken as much from any two rows that are in one group.
-spec fn has_groups(costs: Costs, layers: [Layer], scores: [Score], groups: Groups) -> Bool {
+spec fn has_groups(costs: Costs, layers: [Layer], scores: [Score], groups: LossGroups) -> Bool {
   opaque
 
   claim if result {

@@ -9,22 +9,24 @@ import ./scoring { Loss }
 // A group is named after the row that started it, which may be in an earlier layer.
 data Name { layer: Int, row: Int }
 
-pub type Groups { pub readonly layer: Int, names: List<Name> }
+pub type LossGroups { pub readonly layer: Int, names: List<Name> }
   claim every name in @names { name.layer <= @layer }
 
 // Starts with layer 0, which has one row.
-pub fn Groups.new() -> Groups { Groups { layer: 0, names: [Name { layer: 0, row: 0 }] } }
+pub fn LossGroups.new() -> LossGroups {
+  LossGroups { layer: 0, names: [Name { layer: 0, row: 0 }] }
+}
 
-pub spec fn Groups.row_count(self) -> Int { @names.size }
+pub spec fn LossGroups.row_count(self) -> Int { @names.size }
 
-pub fn Groups.are_together(self, row: Int, other: Int) -> Bool {
+pub fn LossGroups.are_together(self, row: Int, other: Int) -> Bool {
   proved require 0 <= row < @row_count() and 0 <= other < @row_count()
 
   @names[row] == @names[other]
 }
 
 // Says that two rows are together only if their parents were, and their own classes lost as much.
-pub spec fn Groups.follows(self, before: Groups, parents: [Int], losses: [Loss]) -> Bool {
+pub spec fn LossGroups.follows(self, before: LossGroups, parents: [Int], losses: [Loss]) -> Bool {
   @row_count() == parents.size == losses.size
     and (every parent in parents { 0 <= parent < before.row_count() })
     and every i in 0..parents.size {
@@ -37,7 +39,7 @@ pub spec fn Groups.follows(self, before: Groups, parents: [Int], losses: [Loss])
 }
 
 // Returns the groups of a later layer, given each row's parent and what its own class lost.
-pub fn Groups.after(self, layer: Int, parents: [Int], losses: [Loss]) -> Groups {
+pub fn LossGroups.after(self, layer: Int, parents: [Int], losses: [Loss]) -> LossGroups {
   proved require layer > @layer and parents.size == losses.size
   proved require every parent in parents { 0 <= parent < @row_count() }
   claim result.layer == layer and result.follows(self, parents, losses)
@@ -67,5 +69,5 @@ pub fn Groups.after(self, layer: Int, parents: [Int], losses: [Loss]) -> Groups 
     }
   }
 
-  Groups { layer, names }
+  LossGroups { layer, names }
 }
