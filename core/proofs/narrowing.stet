@@ -2,24 +2,6 @@
 
 part of search
 
-// Says that each window has starts for its end, and that a later end's window is never earlier.
-spec fn windows_slide(tally: Tally, starts: [Int], ends: [Int], windows: [Window]) -> Bool {
-  opaque
-
-  ends.size == windows.size
-    and is_rising(starts)
-    and is_rising(ends)
-    and (every start in starts { start >= 0 })
-    and every j, window in windows {
-      0 <= window.first
-        and window.last < starts.size
-        and starts[window.last] < ends[j] <= tally.keys.size
-        and every i in 0..j {
-          windows[i].first <= window.first and windows[i].last <= window.last
-        }
-    }
-}
-
 // Says that a row has the best parent in its whole window.
 spec fn is_solved(costs: Costs, layers: [Layer], end: Int, window: Window, parent: Int) -> Bool {
   opaque
