@@ -8,29 +8,22 @@
 
 part proofs/cheapest, proofs/narrowing, proofs/table
 
+import ./comparing/exact { Subtotals }
 import ./costs { Costs }
+import ./layers {
+  Layer, can_extend, extended_cost, follows, is_best_parent, is_chain, last_edges, last_ends, path,
+  row_cost,
+}
 import ./loss_groups { LossGroups }
 import ./meaning { is_rising }
 import ./paths { is_division }
 import ./ruling { Rules }
 import ./scoring { Loss, Rounded, Score }
-import ./subtotal { Subtotal }
 import ./tally { Tally }
 import ./windows { Window, are_windows, is_window, reachable_ends, windows_slide }
 
-// Layer c has a row for each prefix of the keys that can be divided into c classes. The cheapest
-// division of the first `ends[row]` keys adds a class to row `parents[row]` of the layer before.
-data Layer { ends: List<Int>, parents: List<Int> } where ends.size == parents.size
-
-// The other fields are for the rows of the last layer. A score is for the row's whole division, and
-// a subtotal is for as many of its first classes as a comparison has needed so far. A row inherits
-// its parent's, so that data with many ties doesn't add up every class for each tie.
-type Table {
-  layers: List<Layer>,
-  scores: List<Score>,
-  groups: LossGroups,
-  subtotals: List<Frozen<Subtotal>>,
-}
+// The other fields are for the rows of the last layer. A score is for the row's whole division.
+type Table { layers: List<Layer>, scores: List<Score>, groups: LossGroups, subtotals: Subtotals }
 
 // Returns the edges of the cheapest division for each number of classes in `fewest..=most` that the
 // rules allow. Class i is `edges[i]..edges[i + 1]`.
@@ -89,7 +82,10 @@ pub fn cheapest_edges(costs: Costs, rules: Rules, fewest: Int, most: Int) -> Lis
     prove table.layers == layers + [table.layers[count]]
     proof layer_is_cheapest(costs, rules, layers, fewest, most, windows, table.layers[count])
 
-    if furthest == size { found.push(table.last_edges(proof_only(costs.tally))) }
+    if furthest == size {
+      found.push(last_edges(table.layers, proof_only(costs.tally)))
+    }
+
     proof paths.counts_grow(costs.tally, rules, before, found, fewest, reached, count, most)
   }
 
@@ -103,7 +99,7 @@ fn Table.new() -> Table {
     layers: [Layer { ends: [0], parents: [0] }],
     scores: [Score.from_whole(0)],
     groups: LossGroups(),
-    subtotals: [Frozen.of(Subtotal())],
+    subtotals: Subtotals(),
   }
 }
 
@@ -153,7 +149,7 @@ fn Table.add_layer(edit self, costs: Costs, take ends: List<Int>, windows: [Wind
   spec before = self
   @scores = scores
   @groups = @groups.after(@layers.size, parents, losses)
-  @subtotals = parents.map(parent => @subtotals[parent])
+  @subtotals = @subtotals.after(parents)
   @layers.push(Layer { ends, parents })
   proof layer_has_costs(costs, before, losses, self)
 }
@@ -186,7 +182,7 @@ fn Table.best_parent(edit self, costs: Costs, end: Int, window: Window) -> (Int,
     is_cheaper = if is_settled {
       ours.score.is_above(theirs.score)
     } else {
-      @is_cheaper_to_extend(costs, row, best, end)
+      @subtotals.is_cheaper_to_extend(costs, @layers, row, best, end)
     }
 
     // Whichever way it was settled, the comparison is exact.
@@ -249,110 +245,4 @@ inline fn Table.extended_score(self, costs: Costs, row: Int, end: Int) -> Rounde
     @layers.size - 1,
   )
   Rounded { score, loss: added.loss }
-}
-
-// Compares the exact costs of extending two rows of the last layer to `end`.
-fn Table.is_cheaper_to_extend(edit self, costs: Costs, row: Int, rival: Int, end: Int) -> Bool {
-  proved require @has_costs(costs)
-    and can_extend(costs.tally, @layers, row, row, end)
-    and can_extend(costs.tally, @layers, rival, rival, end)
-
-  spec our_cost = extended_cost(costs, old @layers, row, end)
-  spec their_cost = extended_cost(costs, old @layers, rival, end)
-  claim @layers == old @layers and @scores == old @scores and @has_costs(costs)
-  claim result == (our_cost < their_cost)
-
-  // Rows with one parent differ only in their last two classes. Those may tie by chance, and then
-  // it's a waste to add up all of their classes.
-  parents = @layers[@layers.size - 1].parents
-  if @layers.size > 1 and parents[row] == parents[rival] {
-    spec common = row_cost(costs, @layers[..@layers.size - 1], parents[row])
-    ours = cost_after_parent(costs, @layers, row, end)
-    theirs = cost_after_parent(costs, @layers, rival, end)
-    proof ours.compares_numerators(theirs, our_cost - common, their_cost - common, costs.unit())
-    return ours.is_less(theirs)
-  }
-
-  ours = exact_cost(costs, @layers, row, end, edit @subtotals[row])
-  theirs = exact_cost(costs, @layers, rival, end, edit @subtotals[rival])
-  ours.is_less(theirs)
-}
-
-// Returns the cost of a row's own class, and of one more that ends at `end`.
-fn cost_after_parent(costs: Costs, layers: [Layer], row: Int, end: Int) -> Subtotal {
-  proved require layers.size > 1
-  proved require is_chain(costs.tally, layers) and can_extend(costs.tally, layers, row, row, end)
-
-  spec parent_cost =
-    row_cost(costs, layers[..layers.size - 1], layers[layers.size - 1].parents[row])
-  claim result.is_ratio(extended_cost(costs, layers, row, end) - parent_cost, costs.unit())
-
-  layer = layers[layers.size - 1]
-  (start, middle) = (layers[layers.size - 2].ends[layer.parents[row]], layer.ends[row])
-  (own, added) = (costs.exact(start, middle), costs.exact(middle, end))
-  empty = Subtotal()
-  one = empty.plus(own)
-  both = one.plus(added)
-  proof {
-    one.adds_numerators(empty, own, 0, costs.of(start, middle), costs.unit())
-    both.adds_numerators(one, added, costs.of(start, middle), costs.of(middle, end), costs.unit())
-  }
-
-  both
-}
-
-// Returns the cost of extending a row of the last layer to `end`. On the way, it completes that
-// row's subtotal.
-fn exact_cost(
-  costs: Costs,
-  layers: [Layer],
-  row: Int,
-  end: Int,
-  edit subtotal: Frozen<Subtotal>,
-) -> Subtotal {
-  spec edges = path(layers, row)
-  proved require is_chain(costs.tally, layers) and can_extend(costs.tally, layers, row, row, end)
-  proved require is_subtotal(costs, edges, subtotal)
-  claim is_subtotal(costs, edges, subtotal)
-  claim result.is_ratio(extended_cost(costs, layers, row, end), costs.unit())
-
-  var child = row
-  spec var total = paths.cost(costs, edges[..subtotal.count + 1])
-  for layer in reverse subtotal.count + 1..layers.size {
-    invariant 0 <= child < layers[layer - 1].ends.size
-    invariant edges[..layer] == path(layers[..layer], child)
-    invariant subtotal.count == (old subtotal).count + layers.size - layer
-      and subtotal.is_ratio(total, costs.unit())
-    invariant total - paths.cost(costs, edges[..(old subtotal).count + 1])
-      == paths.cost(costs, edges) - paths.cost(costs, edges[..layer])
-
-    parent = layers[layer].parents[child]
-    (start, next) = (layers[layer - 1].ends[parent], layers[layer].ends[child])
-    cost = costs.exact(start, next)
-    longer = subtotal.plus(cost)
-    proof longer.adds_numerators(subtotal, cost, total, costs.of(start, next), costs.unit())
-    spec total += costs.of(start, next)
-    subtotal = Frozen.of(longer)
-    child = parent
-  }
-
-  subtotal.plus(costs.exact(layers[layers.size - 1].ends[row], end))
-}
-
-// Returns the edges of the division in the last row of the last layer.
-fn Table.last_edges(self, tally: ProofOnly<Tally>) -> List<Int> {
-  proved require is_chain(tally, @layers) and not last_ends(@layers).is_empty()
-  claim result == path(@layers, last_ends(@layers).size - 1)
-
-  var edges = List.filled(@layers.size, 0), row = @layers[@layers.size - 1].ends.size - 1
-  spec whole = path(@layers, row)
-  for count, layer in reverse @layers {
-    invariant whole[..count] == path(@layers[..count], row)
-    invariant every i in count..edges.size { edges[i] == whole[i] }
-
-    edges[count] = layer.ends[row]
-    row = layer.parents[row]
-  }
-
-  edges
 }
