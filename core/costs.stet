@@ -53,15 +53,9 @@ pub spec fn Costs.unit(self) -> Int {
 }
 
 // How many ticks a score is below the true one, multiplied by `unit()`, for any classes that cover
-// `start..end` and have this cost. The true score is Q less the cost, where Q is 0 but for the
-// mean.
+// `start..end` and have this cost. The true score is Q less the cost, as in squares.stet.
 pub spec fn Costs.shortfall(self, score: Score, start: Int, end: Int, cost: Int) -> Int {
-  base = if @is_whole() {
-    0
-  } else {
-    squares.squares_below(@tally, end) - squares.squares_below(@tally, start)
-  }
-
+  base = squares.squares_below(@tally, end) - squares.squares_below(@tally, start)
   (base * @unit() - cost) * (1 << 64) - score.ticks() * @unit()
 }
 
@@ -79,15 +73,8 @@ pub spec fn Costs.is_score(
   claim if result { score.has_room() }
 
   if not 0 <= start <= end <= @tally.keys.size { return false }
-  shortfall = @shortfall(score, start, end, cost)
-  if @is_whole() {
-    shortfall == 0
-      and score.fraction == 0
-      and 0 <= -score.ticks() <= most_distance(@tally, start, end) * (1 << 64)
-  } else {
-    0 <= shortfall <= count * @unit()
-      and 0 <= score.ticks() <= @tally.weight(start, end) * (1 << 190)
-  }
+  0 <= @shortfall(score, start, end, cost) <= count * @unit()
+    and 0 <= score.ticks() <= @tally.weight(start, end) * (1 << 190)
 }
 
 // Says that a whole number is this cost, which classes that cover `start..end` could have.
@@ -173,17 +160,17 @@ pub fn Costs.exact(self, start: Int, end: Int) -> Cost {
   }
 }
 
-// Says that every cost is a whole number, so that no score is rounded.
+// Says that every cost is a whole number, as it is under the median or the maximum.
 pub fn Costs.is_whole(self) -> Bool { @measure is not :mean(_) }
 
-// Returns a class's score, which is quick to work out. Of two divisions of the same keys, the one
-// whose true scores have the higher sum is the cheaper.
+// Returns a class's score under the mean, which is quicker to work out than its cost. Of two
+// divisions of the same keys, the one whose true scores have the higher sum is the cheaper.
 pub inline fn Costs.score(self, start: Int, end: Int) -> Rounded {
   require 0 <= start < end <= @tally.keys.size
+  proved require not @is_whole()
   claim @is_score(result.score, start, end, @of(start, end), 1)
   claim result.loss.is_ratio(@shortfall(result.score, start, end, @of(start, end)), @unit())
 
-  if @is_whole() { return Rounded.from_whole(-@whole(start, end)) }
   squares.score(@tally, start, end)
 }
 

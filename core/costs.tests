@@ -33,7 +33,7 @@ test "the widest and heaviest class is exact" {
 }
 
 // Big integers are slow, so a plain difference mustn't need them, whatever other keys there are.
-test "scores tell apart two divisions whose costs differ by a millionth" (
+test "scores and whole costs tell apart two divisions whose costs differ by a millionth" (
   seed: u32,
   others: [(Int, Weight)],
   measure: Measure,
@@ -44,19 +44,30 @@ test "scores tell apart two divisions whose costs differ by a millionth" (
   tally = fitted_tally(near + [far] + others)
   costs = Costs(tally, measure)
   for end in 3..=min(tally.keys.size, 8) {
-    splits = List.filled_by(end - 1, i => split(costs, i + 1, end))
-    for (cost, score) in splits {
-      for (other_cost, other_score) in splits {
+    exact = List.filled_by(end - 1, i => exact_split(costs, i + 1, end))
+    for i, cost in exact {
+      for j, other_cost in exact {
         if other_cost.sub(cost).compare(Fraction(1, 1_000_000)) >= 0 {
-          expect score.is_above(other_score) and not score.is_near(other_score, slack: 2)
+          expect is_plainly_cheaper(costs, i + 1, j + 1, end)
         }
       }
     }
   }
 }
 
-// Returns the cost and the score of the classes `0..middle` and `middle..end`.
-fn split(costs: Costs, middle: Int, end: Int) -> (Fraction, Score) {
-  cost = costs.exact(0, middle).fraction().add(costs.exact(middle, end).fraction())
-  (cost, costs.score(0, middle).score.add(costs.score(middle, end).score))
+// Returns the cost of the classes `0..middle` and `middle..end`.
+fn exact_split(costs: Costs, middle: Int, end: Int) -> Fraction {
+  costs.exact(0, middle).fraction().add(costs.exact(middle, end).fraction())
+}
+
+// Says that it takes no big integers to prefer a split at `middle` to one at `rival`.
+fn is_plainly_cheaper(costs: Costs, middle: Int, rival: Int, end: Int) -> Bool {
+  if costs.is_whole() {
+    return costs.whole(0, middle) + costs.whole(middle, end)
+      < costs.whole(0, rival) + costs.whole(rival, end)
+  }
+
+  ours = costs.score(0, middle).score.add(costs.score(middle, end).score)
+  theirs = costs.score(0, rival).score.add(costs.score(rival, end).score)
+  ours.is_above(theirs) and not ours.is_near(theirs, slack: 2)
 }

@@ -8,6 +8,9 @@ import ./tally { Tally }
 // division of the first `ends[row]` keys adds a class to row `parents[row]` of the layer before.
 pub data Layer { ends: List<Int>, parents: List<Int> } where ends.size == parents.size
 
+// Returns just layer 0, whose one row divides no keys into no classes.
+pub fn first_layers() -> List<Layer> { [Layer { ends: [0], parents: [0] }] }
+
 // Returns the edges of the division in the last row of the last layer.
 pub fn last_edges(layers: [Layer], tally: ProofOnly<Tally>) -> List<Int> {
   proved require is_chain(tally, layers) and not last_ends(layers).is_empty()

@@ -16,19 +16,6 @@ pub spec fn Score.ticks(self) -> Int { @high * (1 << 128) + @low * (1 << 64) + @
 // Says that two such scores can be added or subtracted.
 pub spec fn Score.has_room(self) -> Bool { -(1 << 253) <= @ticks() <= 1 << 253 }
 
-pub fn Score.from_whole(whole: i128) -> Score {
-  claim result.ticks() == whole * (1 << 64) and result.fraction == 0
-
-  Score { high: whole >> 64, low: u64.wrap(whole), fraction: 0 }
-}
-
-pub inline fn Score.to_whole(self) -> i128 {
-  proved require @fraction == 0 and -(1 << 63) <= @high < 1 << 63
-  claim result * (1 << 64) == @ticks()
-
-  (@high << 64) + @low
-}
-
 pub inline fn Score.add(self, other: Score) -> Score {
   proved require -(1 << 126) < @high < 1 << 126 and -(1 << 126) < other.high < 1 << 126
   claim result.ticks() == @ticks() + other.ticks()
@@ -86,8 +73,8 @@ pub proof fn matching_losses_are_equal(a: Loss, b: Loss, a_amount: Int, b_amount
   claim if a.matches(b) { a_amount == b_amount }
 }
 
-pub fn Rounded.from_whole(whole: i128) -> Rounded {
-  Rounded { score: Score.from_whole(whole), loss: Loss { top: 0, bottom: 1 } }
+pub fn Rounded.zero() -> Rounded {
+  Rounded { score: Score { high: 0, low: 0, fraction: 0 }, loss: Loss { top: 0, bottom: 1 } }
 }
 
 // Returns value^2 / divisor, rounded down to a tick. The square needn't fit in an i128.
@@ -126,3 +113,29 @@ fn divide(dividend: i128, divisor: Int) -> (u64, u64) {
 
   u64(dividend >> 64).div_wide(u64.wrap(dividend), u64(divisor))
 }
+
+// Stands in for a List<Rounded>. The search reads each score many times and each loss once, and on
+// a million keys it's up to a tenth quicker if the scores lie next to each other.
+pub type RoundedList { pub readonly scores: List<Score>, pub readonly losses: List<Loss> }
+  where scores.size == losses.size
+
+pub fn RoundedList.zeros(size: Size) -> RoundedList {
+  zero = Rounded.zero()
+  RoundedList { scores: List.filled(size, zero.score), losses: List.filled(size, zero.loss) }
+}
+
+pub spec fn RoundedList.size(self) -> Int { @scores.size }
+
+pub spec fn RoundedList.at(self, index: Int) -> Rounded {
+  require 0 <= index < @size()
+
+  Rounded { score: @scores[index], loss: @losses[index] }
+}
+
+pub inline fn RoundedList.set(edit self, index: Int, rounded: Rounded) {
+  proved require 0 <= index < @size()
+
+  (@scores[index], @losses[index]) = (rounded.score, rounded.loss)
+}
+
+pub fn RoundedList.into_scores(take self) -> List<Score> { take @scores }

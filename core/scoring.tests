@@ -1,5 +1,9 @@
 import big { Integer }
 
+fn Score.from_whole(whole: i128) -> Score {
+  Score { high: whole >> 64, low: u64.wrap(whole), fraction: 0 }
+}
+
 fn Score.big_ticks(self) -> Integer {
   whole = Integer.from_i128(@high).shl(64).add(Integer.from_i128(@low))
   whole.shl(64).add(Integer.from_i128(@fraction))

@@ -6,24 +6,21 @@
 // and permitted values keep that true, since if they allow a..d and b..c, they allow the other two.
 // proofs/quadrangle.stet and proofs/narrowing.stet prove these.
 
-part proofs/cheapest, proofs/narrowing, proofs/table
+part proofs/cheapest, proofs/narrowing
 
-import ./comparing/exact { Subtotals }
+import ./comparing { RowCosts }
 import ./costs { Costs }
 import ./layers {
-  Layer, can_extend, extended_cost, follows, is_best_parent, is_chain, last_edges, last_ends, path,
-  row_cost,
+  Layer, can_extend, extended_cost, first_layers, is_best_parent, last_edges, last_ends, path,
 }
-import ./loss_groups { LossGroups }
 import ./meaning { is_rising }
 import ./paths { is_division }
 import ./ruling { Rules }
-import ./scoring { Loss, Rounded, Score }
-import ./tally { Tally }
 import ./windows { Window, are_windows, is_window, reachable_ends, windows_slide }
 
-// The other fields are for the rows of the last layer. A score is for the row's whole division.
-type Table { layers: List<Layer>, scores: List<Score>, groups: LossGroups, subtotals: Subtotals }
+type Table { layers: List<Layer>, row_costs: RowCosts }
+
+spec fn Table.has_costs(self, costs: Costs) -> Bool { @row_costs.are_for(costs, @layers) }
 
 // Returns the edges of the cheapest division for each number of classes in `fewest..=most` that the
 // rules allow. Class i is `edges[i]..edges[i + 1]`.
@@ -40,12 +37,8 @@ pub fn cheapest_edges(costs: Costs, rules: Rules, fewest: Int, most: Int) -> Lis
   claim every i in 1..result.size { result[i].size == result[i - 1].size + 1 }
 
   size = costs.tally.keys.size
-  var table = Table(), found = List<List<Int>>()
-  proof {
-    first_row_is_free(costs, table)
-    first_layer_is_best(costs, rules, table.layers, fewest, most)
-  }
-
+  var table = Table(costs), found = List<List<Int>>()
+  proof first_layer_is_best(costs, rules, table.layers, fewest, most)
   for count in 1..=most {
     invariant table.layers.size == count and table.has_costs(costs)
     invariant is_best_layer(costs, rules, table.layers, fewest, most)
@@ -93,15 +86,7 @@ pub fn cheapest_edges(costs: Costs, rules: Rules, fewest: Int, most: Int) -> Lis
   found
 }
 
-// Starts with layer 0, whose one row divides no keys into no classes.
-fn Table.new() -> Table {
-  Table {
-    layers: [Layer { ends: [0], parents: [0] }],
-    scores: [Score.from_whole(0)],
-    groups: LossGroups(),
-    subtotals: Subtotals(),
-  }
-}
+fn Table.new(costs: Costs) -> Table { Table { layers: first_layers(), row_costs: RowCosts(costs) } }
 
 // Finds the best parent for each end. Each pass solves the rows halfway between those that are
 // solved, and looks only between their parents.
@@ -116,23 +101,25 @@ fn Table.add_layer(edit self, costs: Costs, take ends: List<Int>, windows: [Wind
     is_best_parent(costs, old @layers, (old ends)[row], window.first, window.last, parent)
   }
 
-  var parents = List.filled(ends.size, 0), scores = List.filled(ends.size, Score.from_whole(0))
-  var losses = List.filled(ends.size, Loss { top: 0, bottom: 1 })
+  var parents = List.filled(ends.size, 0)
+  @row_costs.start_layer(ends.size)
   for pass in reverse 0..ends.size.bit_width() {
+    invariant @has_costs(costs) and @row_costs.next_size() == ends.size
     invariant every i, window in windows {
       if (i + 1) % (1 << pass) == 0 {
         is_solved(costs, @layers, ends[i], window, parents[i])
-          and is_extension(costs, @layers, @scores, parents[i], ends[i], scores[i], losses[i])
+          and @row_costs.has_next(costs, @layers, i, parents[i], ends[i])
       }
     }
 
     gap = 1 << pass
     for row in gap - 1..ends.size by 2 * gap {
+      invariant @has_costs(costs) and @row_costs.next_size() == ends.size
       invariant (row + 1) % (2 * gap) == gap
       invariant every i, window in windows {
         if (i + 1) % (2 * gap) == 0 or (i < row and (i + 1) % (2 * gap) == gap) {
           is_solved(costs, @layers, ends[i], window, parents[i])
-            and is_extension(costs, @layers, @scores, parents[i], ends[i], scores[i], losses[i])
+            and @row_costs.has_next(costs, @layers, i, parents[i], ends[i])
         }
       }
 
@@ -140,109 +127,13 @@ fn Table.add_layer(edit self, costs: Costs, take ends: List<Int>, windows: [Wind
       if row >= gap { first = max(first, parents[row - gap]) }
       if row + gap < ends.size { last = min(last, parents[row + gap]) }
       proof narrowing_leaves_a_row(costs, @layers, ends, windows, parents, row, gap)
-      (parent, rounded) = @best_parent(costs, ends[row], Window { first, last })
-      (parents[row], scores[row], losses[row]) = (parent, rounded.score, rounded.loss)
+      parents[row] =
+        @row_costs.choose_parent(costs, @layers, row, ends[row], Window { first, last })
       proof narrowing_is_safe(costs, @layers, ends, windows, parents, row, gap)
     }
   }
 
-  spec before = self
-  @scores = scores
-  @groups = @groups.after(@layers.size, parents, losses)
-  @subtotals = @subtotals.after(parents)
-  @layers.push(Layer { ends, parents })
-  proof layer_has_costs(costs, before, losses, self)
-}
-
-// Returns the row that's cheapest to extend to `end`, with the new score. The first wins a tie.
-fn Table.best_parent(edit self, costs: Costs, end: Int, window: Window) -> (Int, Rounded) {
-  proved require @has_costs(costs)
-    and can_extend(costs.tally, @layers, window.first, window.last, end)
-  claim @layers == old @layers and @scores == old @scores and @has_costs(costs)
-  claim is_best_parent(costs, @layers, end, window.first, window.last, result.0)
-  claim is_extension(costs, @layers, @scores, result.0, end, result.1.score, result.1.loss)
-
-  if costs.is_whole() { return @best_whole_parent(costs, end, window) }
-
-  var best = window.first, theirs = @extended_score(costs, best, end)
-  for row in window.first + 1..=window.last {
-    // `best` is the first of the cheapest rows so far.
-    invariant is_best_parent(costs, @layers, end, window.first, row - 1, best)
-
-    spec our_cost = extended_cost(costs, @layers, row, end)
-    spec best_cost = extended_cost(costs, @layers, best, end)
-    ours = @extended_score(costs, row, end)
-    proof {
-      @losses_add_up(costs, row, end, ours.score, ours.loss, best, end, theirs.score, theirs.loss)
-      costs.scores_compare(ours.score, theirs.score, end, our_cost, best_cost, @layers.size)
-    }
-
-    is_settled = not ours.score.is_near(theirs.score, slack: @layers.size)
-      or (@groups.are_together(row, best) and ours.loss.matches(theirs.loss))
-    is_cheaper = if is_settled {
-      ours.score.is_above(theirs.score)
-    } else {
-      @subtotals.is_cheaper_to_extend(costs, @layers, row, best, end)
-    }
-
-    // Whichever way it was settled, the comparison is exact.
-    prove is_cheaper == (our_cost < best_cost)
-    if is_cheaper { (best, theirs) = (row, ours) }
-  }
-
-  (best, theirs)
-}
-
-// Does the same where no score is rounded, which takes only an i128 and is quicker.
-inline fn Table.best_whole_parent(self, costs: Costs, end: Int, window: Window) -> (Int, Rounded) {
-  proved require costs.is_whole() and has_scores(costs, @layers, @scores)
-  proved require can_extend(costs.tally, @layers, window.first, window.last, end)
-  claim is_best_parent(costs, @layers, end, window.first, window.last, result.0)
-  claim is_extension(costs, @layers, @scores, result.0, end, result.1.score, result.1.loss)
-
-  var best = window.first, least = @extended_whole(costs, best, end)
-  for row in window.first + 1..=window.last {
-    invariant is_best_parent(costs, @layers, end, window.first, row - 1, best)
-    invariant costs.is_whole_cost(least, 0, end, extended_cost(costs, @layers, best, end))
-
-    cost = @extended_whole(costs, row, end)
-
-    // Testing a sign is quicker than comparing two i128s, by a tenth of the median's time.
-    if cost - least < 0 { (best, least) = (row, cost) }
-  }
-
-  proof @whole_is_extension(costs, best, end, least)
-  (best, Rounded.from_whole(-least))
-}
-
-// Returns the cost of extending a row of the last layer to `end`.
-inline fn Table.extended_whole(self, costs: Costs, row: Int, end: Int) -> i128 {
-  proved require costs.is_whole() and has_scores(costs, @layers, @scores)
-  proved require can_extend(costs.tally, @layers, row, row, end)
-  claim costs.is_whole_cost(result, 0, end, extended_cost(costs, @layers, row, end))
-
-  start = @layers[@layers.size - 1].ends[row]
-  costs.whole(start, end) - @scores[row].to_whole()
-}
-
-// Returns the score of extending a row of the last layer to `end`, and what the new class lost.
-inline fn Table.extended_score(self, costs: Costs, row: Int, end: Int) -> Rounded {
-  proved require has_scores(costs, @layers, @scores)
-    and can_extend(costs.tally, @layers, row, row, end)
-  claim is_extension(costs, @layers, @scores, row, end, result.score, result.loss)
-
-  start = @layers[@layers.size - 1].ends[row]
-  added = costs.score(start, end)
-  score = @scores[row].add(added.score)
-  proof costs.scores_add(
-    @scores[row],
-    added.score,
-    score,
-    start,
-    end,
-    row_cost(costs, @layers, row),
-    costs.of(start, end),
-    @layers.size - 1,
-  )
-  Rounded { score, loss: added.loss }
+  layer = Layer { ends, parents }
+  @row_costs.finish_layer(costs, @layers, layer)
+  @layers.push(layer)
 }

@@ -58,7 +58,7 @@ pub inline fn score(tally: Tally, start: Int, end: Int) -> Rounded {
 
   weight = tally.weight(start, end)
   proof has_score(tally, start, end)
-  if weight == 0 { return Rounded.from_whole(0) }
+  if weight == 0 { return Rounded.zero() }
 
   moment = tally.moment(start, end, origin: 0).abs()
   square = Rounded.of_square_over(moment, weight)

@@ -9,6 +9,8 @@ import ../subtotal { Subtotal }
 // inherits its parent's, so that data with many ties doesn't add up every class for each tie.
 pub type Subtotals { rows: List<Frozen<Subtotal>> }
 
+pub spec fn Subtotals.row_count(self) -> Int { @rows.size }
+
 // Says that these are the subtotals of the last layer's rows.
 pub spec fn Subtotals.are_for(self, costs: Costs, layers: [Layer]) -> Bool {
   @rows.size == last_ends(layers).size
@@ -25,6 +27,8 @@ pub fn Subtotals.new() -> Subtotals { Subtotals { rows: [Frozen.of(Subtotal())] 
 
 // Returns the subtotals of the next layer, whose rows have these parents.
 pub fn Subtotals.after(self, parents: [Int]) -> Subtotals {
+  proved require every parent in parents { 0 <= parent < @row_count() }
+
   Subtotals { rows: parents.map(parent => @rows[parent]) }
 }
 

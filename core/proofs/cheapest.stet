@@ -19,7 +19,7 @@ spec fn has_cheapest_rows(costs: Costs, rules: Rules, layers: [Layer]) -> Bool {
 }
 
 proof fn first_layer_is_best(costs: Costs, rules: Rules, layers: [Layer], fewest: Int, most: Int) {
-  require layers == [Layer { ends: [0], parents: [0] }]
+  require layers == first_layers()
   claim is_best_layer(costs, rules, layers, fewest, most)
 }
 
