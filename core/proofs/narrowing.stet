@@ -1,6 +1,6 @@
 // Why a row's best parent is between those of the rows on either side of it.
 
-part of search
+part of filling
 
 // Says that a row has the best parent in its whole window.
 spec fn is_solved(costs: Costs, layers: [Layer], end: Int, window: Window, parent: Int) -> Bool {
