@@ -5,7 +5,9 @@
 
 pub module
 
-part promises, proofs/breaks, proofs/lookup
+// promises.stet has the terms that these claims use, and parts/ has how the calls do their work.
+part promises, parts/assembly, parts/lookup, parts/requests, parts/sorting
+part proofs/breaks, proofs/lookup
 
 // This covers core/ too: every index, sum and conversion is proved to fit.
 must only panic explicitly
@@ -246,265 +248,5 @@ pub fn Division.class_for(self, key: Int) -> Int? {
     :smallest_fit => @smallest_fit(key)
     :legend => @class_in_legend(key)
     :nearest => @nearest_class(key)
-  }
-}
-
-// By the maximum, a class's representative is its highest key.
-fn Division.smallest_fit(self, key: Int) -> Int? {
-  at = @classes.partition_point(class => class.high < key)
-  if at < @classes.size { at } else { none }
-}
-
-fn Division.class_in_legend(self, key: Int) -> Int {
-  require not @classes.is_empty()
-
-  breaks = @moved_breaks else return @class_by_lowest_keys(key)
-  breaks.partition_point(value => value <= key)
-}
-
-// Returns the last class that starts at or below the key, or else the first.
-fn Division.class_by_lowest_keys(self, key: Int) -> Int {
-  require not @classes.is_empty()
-
-  @classes[1..].partition_point(class => class.low <= key)
-}
-
-// A representative lies in its class's range, so outside the ranges the nearest is a neighbor's.
-fn Division.nearest_class(self, key: Int) -> Int {
-  require not @classes.is_empty()
-
-  at = @class_by_lowest_keys(key)
-  if key <= @classes[at].high { return at }
-  if at + 1 < @classes.size and @is_halfway_to(at + 1, key) { at + 1 } else { at }
-}
-
-// Says that the key is at least halfway up to this class's representative from the one before.
-fn Division.is_halfway_to(self, at: Int, key: Int) -> Bool {
-  require 0 < at < @classes.size
-
-  fraction.reaches_midpoint(key, @classes[at - 1].representative, @classes[at].representative)
-}
-
-// Moves each break to the value that's to be reported there.
-fn Division.placed(take self, marks: Marks) -> Division {
-  proved require not @classes.is_empty() and @moved_breaks is none
-  proved require every i in 1..@classes.size {
-    @classes[i - 1].high < @classes[i].low
-      and meaning.can_break(marks.source, @classes[i - 1].high, @classes[i].low)
-  }
-
-  claim identical(result.classes, old @classes) and identical(result.cost, old @cost)
-  claim meaning.are_reported(marks.source, spans_of(result.classes), breaks_of(result))
-  claim never panics
-
-  breaks = List.filled_by(@classes.size - 1, i => {
-    marks.break_between(@classes[i].high, @classes[i + 1].low) else panic("the edge is open")
-  })
-
-  if breaks == @breaks() { self } else { Division { ..self, moved_breaks: breaks } }
-}
-
-fn lookup_for(measure: Measure, placement: Placement) -> Lookup {
-  match measure {
-    :maximum => :smallest_fit
-    :mean | :median if placement == Placement {} => :nearest
-    :mean | :median => :legend
-  }
-}
-
-fn Values.from_entries(take entries: List<Entry>) -> Values {
-  proved require every i, entry in entries { entry.position == i }
-  proved require entries.sum(entry => entry.weight) <= Int.max_value()
-  claim result.items() == (old entries).map(entry => entry.item())
-
-  prove entries.map(entry => Int(entry.position)) == range_list(0, entries.size)
-  spec items = entries.map(entry => entry.item())
-  entries.sort_by_int(entry => entry.key)
-  prove every j in 0..entries.size {
-    every i in 0..j {
-      if entries[i].key == entries[j].key { entries[i].position < entries[j].position }
-    }
-  } by {
-    tied_items_kept_order(entries, old entries, i, j, (a, b) => a.key < b.key)
-  }
-
-  Values {
-    tally: Tally(entries, proof_only(items)),
-    positions: entries.map(entry => Int(entry.position)),
-  }
-}
-
-// Returns at least one division: the cheapest for each possible count in `fewest..=most`.
-fn Values.cheapest_divisions(
-  self,
-  measure: Measure,
-  limits: Limits,
-  placement: Placement,
-  fewest: Int,
-  most: Int,
-) -> List<Division> fails Problem {
-  require fewest == 1 or fewest == most
-  claim if succeeds {
-    every division in result {
-      fewest <= division.classes.size <= most
-        and @is_valid(division, measure, limits)
-        and is_placed(division, placement)
-        and division.lookup == lookup_for(measure, placement)
-        and @is_cheapest(division, measure, limits, placement)
-    }
-  }
-
-  claim if succeeds {
-    not result.is_empty()
-      and every i in 1..result.size { result[i].classes.size == result[i - 1].classes.size + 1 }
-  }
-
-  claim every count in fewest..=most {
-    if meaning.has_valid_step(placement)
-        and meaning.can_divide(@items(), count, limits, placement) {
-      succeeds and any division in result { division.classes.size == count }
-    }
-  }
-
-  claim if fails problem { @is_reason(problem, placement, fewest, most) }
-
-  proof {
-    paths.classes_need_keys(@tally, limits, placement)
-    meaning.divisions_empty_no_class(@items(), limits, placement)
-  }
-
-  key_count = @tally.keys.size
-  marks = Marks.of(placement) else fail :bad_step
-  if most < 1 { fail :no_classes }
-  if fewest > key_count { fail :too_few_keys(key_count) }
-  if marks.emptying_pin(@tally) is some(pin) { fail :empty_class(pin) }
-
-  cuts = Cuts(@tally.keys, marks)
-  proof {
-    paths.cuts_give_counts(@tally, cuts, marks)
-    paths.cuts_limit_counts(@tally, Rules { limits: Limits {}, cuts }, placement)
-    paths.cuts_limit_counts(@tally, Rules { limits, cuts }, placement)
-  }
-
-  if most < cuts.pinned_after[0] or cuts.open_after[0] < fewest {
-    fail :count_ruled_out(cuts.pinned_after[0], cuts.open_after[0])
-  }
-
-  prove meaning.can_divide(@items(), max(fewest, cuts.pinned_after[0]), Limits {}, placement)
-  rules = Rules { limits, cuts }
-  class_costs = Costs(@tally, measure)
-  found = search.cheapest_edges(class_costs, rules, fewest, min(most, key_count))
-  proof paths.possible_counts_are_found(
-    @tally,
-    rules,
-    placement,
-    found,
-    fewest,
-    min(most, key_count),
-  )
-  if found.is_empty() { fail :limits_unmet }
-
-  lookup = lookup_for(measure, placement)
-  found.map(edges => @legend(class_costs, rules, marks, edges, lookup))
-}
-
-// Returns the division that has these edges, with its breaks placed.
-fn Values.legend(
-  self,
-  class_costs: Costs,
-  rules: Rules,
-  marks: Marks,
-  edges: [Int],
-  lookup: Lookup,
-) -> Division {
-  spec measure = class_costs.chosen_measure()
-  spec placement = marks.source
-  proved require identical(class_costs.tally, @tally) and edges.size > 1
-  proved require rules.cuts.is_for(@tally.keys, placement)
-  proved require not meaning.has_empty_class(@items(), placement.pins)
-  proved require paths.is_division(@tally, rules, edges)
-    and paths.is_cheapest(class_costs, rules, edges)
-  claim result.classes.size == edges.size - 1 and @is_valid(result, measure, rules.limits)
-  claim is_placed(result, placement) and @is_cheapest(result, measure, rules.limits, placement)
-  claim result.lookup == lookup
-
-  division = @division(class_costs, edges, lookup)
-  spec spans = spans_of(division.classes)
-  proof {
-    paths.spans_are_cheapest(class_costs, rules, placement, edges, spans)
-    paths.edges_can_break(@tally, rules, placement, edges, spans)
-  }
-
-  legend = division.placed(marks)
-  proof paths.edges_have_legend(@tally, rules, placement, edges, spans, breaks_of(legend))
-  legend
-}
-
-fn Values.division(self, class_costs: Costs, edges: [Int], lookup: Lookup) -> Division {
-  require edges.first() == 0, edges.size > 1
-  proved require identical(class_costs.tally, @tally)
-  proved require every i in 1..edges.size { 0 <= edges[i - 1] < edges[i] <= @tally.keys.size }
-
-  spec measure = class_costs.chosen_measure()
-  claim paths.has_spans(@tally, edges, spans_of(result.classes)) and result.moved_breaks is none
-  claim result.lookup == lookup
-  claim every rules: Rules {
-    if paths.is_division(@tally, rules, edges) { @is_valid(result, measure, rules.limits) }
-  }
-
-  var classes = List<Class>(), cost = Subtotal()
-  for i in 1..edges.size {
-    invariant classes.size == i - 1 and cost.count == i - 1
-    invariant classes.flat_map(done => done.members) == @positions[..@tally.items(0, edges[i - 1])]
-    invariant every done in classes { @is_class(done, measure) }
-    invariant cost.is_ratio(
-      meaning.total_cost(@items(), spans_of(classes), measure),
-      class_costs.unit(),
-    )
-    invariant every j, done in classes {
-      done.low == @tally.keys[edges[j]]
-        and done.high == @tally.keys[edges[j + 1] - 1]
-        and done.members.size == @tally.items(edges[j], edges[j + 1])
-        and done.weight == @tally.weight(edges[j], edges[j + 1])
-    }
-
-    class = @class(class_costs, edges[i - 1], edges[i])
-    added = class_costs.exact(edges[i - 1], edges[i])
-    spec before = cost
-    cost = cost.plus(added)
-    proof cost.adds_numerators(
-      before,
-      added,
-      meaning.total_cost(@items(), spans_of(classes), measure),
-      meaning.cost(@items(), class.low, class.high, measure),
-      class_costs.unit(),
-    )
-    classes.push(class)
-  }
-
-  prove every rules: Rules {
-    if paths.is_division(@tally, rules, edges) {
-      meaning.is_division(@items(), spans_of(classes), rules.limits)
-    }
-  } by {
-    paths.edges_have_spans(@tally, rules.limits, edges, spans_of(classes))
-  }
-
-  Division { classes, cost: cost.fraction(), moved_breaks: none, lookup }
-}
-
-fn Values.class(self, class_costs: Costs, start: Int, end: Int) -> Class {
-  require 0 <= start < end <= @tally.keys.size
-  proved require identical(class_costs.tally, @tally)
-  claim @is_class(result, class_costs.chosen_measure())
-
-  proof @has_members_by_rank(start, end)
-  Class {
-    low: @tally.keys[start],
-    high: @tally.keys[end - 1],
-    members: @positions[@tally.items(0, start)..@tally.items(0, end)],
-    weight: @tally.weight(start, end),
-    representative: class_costs.representative(start, end),
-    cost: class_costs.exact(start, end).fraction(),
   }
 }
