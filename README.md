@@ -179,7 +179,7 @@ The claims are at the top of each function in breaks.stet, with their terms in p
 - They take Stet's own libraries at their word, for sorting and big integers. They don't rule out a panic inside those, or running out of memory.
 - They don't cover reading your own type of item. `Values.of` and `Values.weighted` should record each key and weight, and refuse only a negative weight or too large a sum. That's proved only for the kinds of item that this package's own code uses, such as Ints. The rules above hold for whatever keys and weights were recorded.
 - They don't cover a Division that you build or change yourself. `class_for` trusts its fields, and gives no warning if they're wrong.
-- `gcd` on big integers isn't proved, so each time that a fraction is reduced, the common factor is checked at run time, and a wrong one panics. Four other calls of `panic` are for a zero divisor or an oversized remainder, which no input should cause. The one in `Division.placed` is proved never to be reached.
+- `gcd` on big integers isn't proved, so each time that a fraction is reduced, the common factor is checked at run time, and a wrong one panics. Four other calls of `panic` are for a zero divisor or an oversized remainder, which no input should cause. The one in `moved_breaks_between` is proved never to be reached.
 - `Fraction(a, b)` and `Fraction.from_big` check at run time that the denominator is positive, `to_fixed` that its places aren't negative, and `breaks()` and `class_for` that the division has a class.
 
 ## What's only tested

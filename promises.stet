@@ -54,13 +54,22 @@ spec fn spans_of(classes: [Class]) -> [meaning.Span] {
   classes.map(class => meaning.Span { low: class.low, high: class.high })
 }
 
-// Says that each item is in one class, whose range has its key, and that the classes meet the
-// limits. Their ranges don't overlap, so equal keys share a class.
 spec fn Values.is_valid(self, division: Division, measure: Measure, limits: Limits) -> Bool {
-  classes = division.classes
+  @are_valid(division.classes, division.cost, measure, limits)
+}
+
+// Says that each item is in one class, whose range has its key, and that the classes meet the
+// limits. Their ranges don't overlap, so equal keys share a class. `cost` is their total.
+spec fn Values.are_valid(
+  self,
+  classes: [Class],
+  cost: Fraction,
+  measure: Measure,
+  limits: Limits,
+) -> Bool {
   classes.flat_map(class => class.members) == @positions
     and meaning.is_division(@items(), spans_of(classes), limits)
-    and division.cost.is_ratio(
+    and cost.is_ratio(
       meaning.total_cost(@items(), spans_of(classes), measure),
       meaning.cost_unit(@items(), measure),
     )

@@ -2,8 +2,7 @@
 
 part of breaks
 
-// Returns the division that has these edges, with its breaks placed.
-fn Values.legend(
+fn Values.division(
   self,
   class_costs: Costs,
   rules: Rules,
@@ -18,32 +17,35 @@ fn Values.legend(
   proved require not meaning.has_empty_class(@items(), placement.pins)
   proved require paths.is_division(@tally, rules, edges)
     and paths.is_cheapest(class_costs, rules, edges)
-  claim result.classes.size == edges.size - 1 and @is_valid(result, measure, rules.limits)
-  claim is_placed(result, placement) and @is_cheapest(result, measure, rules.limits, placement)
-  claim result.lookup == lookup
+  proved require lookup == lookup_for(measure, placement)
+  claim result.classes.size == edges.size - 1
+  claim @is_made_by(result, measure, rules.limits, placement)
+  claim @is_cheapest(result, measure, rules.limits, placement)
 
-  division = @division(class_costs, edges, lookup)
-  spec spans = spans_of(division.classes)
+  (classes, cost) = @classes_and_cost(class_costs, edges)
+  spec spans = spans_of(classes)
   proof {
     paths.spans_are_cheapest(class_costs, rules, placement, edges, spans)
     paths.edges_can_break(@tally, rules, placement, edges, spans)
   }
 
-  legend = division.placed(marks)
-  proof paths.edges_have_legend(@tally, rules, placement, edges, spans, breaks_of(legend))
-  legend
+  moved_breaks = moved_breaks_between(classes, marks)
+  division = Division { classes, cost, moved_breaks, lookup }
+  proof paths.edges_have_legend(@tally, rules, placement, edges, spans, breaks_of(division))
+  division
 }
 
-fn Values.division(self, class_costs: Costs, edges: [Int], lookup: Lookup) -> Division {
+fn Values.classes_and_cost(self, class_costs: Costs, edges: [Int]) -> (List<Class>, Fraction) {
   require edges.first() == 0, edges.size > 1
   proved require identical(class_costs.tally, @tally)
   proved require every i in 1..edges.size { 0 <= edges[i - 1] < edges[i] <= @tally.keys.size }
 
   spec measure = class_costs.chosen_measure()
-  claim paths.has_spans(@tally, edges, spans_of(result.classes)) and result.moved_breaks is none
-  claim result.lookup == lookup
+  claim paths.has_spans(@tally, edges, spans_of(result.0))
   claim every rules: Rules {
-    if paths.is_division(@tally, rules, edges) { @is_valid(result, measure, rules.limits) }
+    if paths.is_division(@tally, rules, edges) {
+      @are_valid(result.0, result.1, measure, rules.limits)
+    }
   }
 
   var classes = List<Class>(), cost = Subtotal()
@@ -84,7 +86,7 @@ fn Values.division(self, class_costs: Costs, edges: [Int], lookup: Lookup) -> Di
     paths.edges_have_spans(@tally, rules.limits, edges, spans_of(classes))
   }
 
-  Division { classes, cost: cost.fraction(), moved_breaks: none, lookup }
+  (classes, cost.fraction())
 }
 
 fn Values.class(self, class_costs: Costs, start: Int, end: Int) -> Class {
@@ -103,21 +105,21 @@ fn Values.class(self, class_costs: Costs, start: Int, end: Int) -> Class {
   }
 }
 
-// Moves each break to the value that's to be reported there.
-fn Division.placed(take self, marks: Marks) -> Division {
-  proved require not @classes.is_empty() and @moved_breaks is none
-  proved require every i in 1..@classes.size {
-    @classes[i - 1].high < @classes[i].low
-      and meaning.can_break(marks.source, @classes[i - 1].high, @classes[i].low)
+// Returns the breaks to report, or none if each is just the lowest key of the class above it.
+fn moved_breaks_between(classes: [Class], marks: Marks) -> List<Int>? {
+  proved require not classes.is_empty()
+  proved require every i in 1..classes.size {
+    classes[i - 1].high < classes[i].low
+      and meaning.can_break(marks.source, classes[i - 1].high, classes[i].low)
   }
 
-  claim identical(result.classes, old @classes) and identical(result.cost, old @cost)
-  claim meaning.are_reported(marks.source, spans_of(result.classes), breaks_of(result))
+  spec reported = if result is some(moved) { moved } else { classes[1..].map(class => class.low) }
+  claim meaning.are_reported(marks.source, spans_of(classes), reported)
   claim never panics
 
-  breaks = List.filled_by(@classes.size - 1, i => {
-    marks.break_between(@classes[i].high, @classes[i + 1].low) else panic("the edge is open")
+  breaks = List.filled_by(classes.size - 1, i => {
+    marks.break_between(classes[i].high, classes[i + 1].low) else panic("the edge is open")
   })
 
-  if breaks == @breaks() { self } else { Division { ..self, moved_breaks: breaks } }
+  if breaks == classes[1..].map(class => class.low) { none } else { breaks }
 }

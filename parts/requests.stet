@@ -73,5 +73,5 @@ fn Values.cheapest_divisions(
   if found.is_empty() { fail :limits_unmet }
 
   lookup = lookup_for(measure, placement)
-  found.map(edges => @legend(class_costs, rules, marks, edges, lookup))
+  found.map(edges => @division(class_costs, rules, marks, edges, lookup))
 }
