@@ -159,16 +159,11 @@ pub fn Values.divide(
   placement: Placement = Placement {},
 ) -> Division fails Problem {
   claim if succeeds {
-    result.classes.size == count
-      and @is_valid(result, measure, limits)
-      and is_placed(result, placement)
+    result.classes.size == count and @is_made_by(result, measure, limits, placement)
   }
 
   // No other division into that many classes, within the limits and the placement, costs less.
   claim if succeeds { @is_cheapest(result, measure, limits, placement) }
-
-  // This is what the claims about `class_for`, in promises.stet, require of a division.
-  claim if succeeds { @is_made_by(result, measure, limits, placement) }
 
   // A request is only refused if no division meets it, or its step is below 1.
   claim if meaning.has_valid_step(placement)
@@ -196,8 +191,6 @@ pub fn Values.compare(
   claim if succeeds {
     every choice in result {
       choice.division.classes.size <= max_count
-        and @is_valid(choice.division, measure, limits)
-        and is_placed(choice.division, placement)
         and @is_made_by(choice.division, measure, limits, placement)
         and @is_cheapest(choice.division, measure, limits, placement)
     }

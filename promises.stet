@@ -155,7 +155,8 @@ spec fn Values.is_reason(
   }
 }
 
-// Says what `divide` and `compare` claim of each division, apart from its being the cheapest.
+// Says what `divide` and `compare` claim of each division, apart from its being the cheapest. It's
+// also what the claims on `class_for` require of one.
 spec fn Values.is_made_by(
   self,
   division: Division,
