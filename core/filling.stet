@@ -65,6 +65,11 @@ pub fn Table.add_layer(edit self, costs: Costs, take ends: List<Int>, windows: [
         @row_costs.choose_parent(costs, @layers, row, ends[row], Window { first, last })
       proof narrowing_is_safe(costs, @layers, ends, windows, parents, row, gap)
     }
+
+    // A multiple of the gap was solved in this pass if it's an odd one, and otherwise before it.
+    prove every i in 0..ends.size {
+      if (i + 1) % gap == 0 { (i + 1) % (2 * gap) == 0 or (i + 1) % (2 * gap) == gap }
+    }
   }
 
   layer = Layer { ends, parents }
