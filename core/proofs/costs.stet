@@ -46,6 +46,5 @@ pub proof fn Costs.scores_compare(
   spec is_even = @shortfall(ours, 0, end, our_cost) == @shortfall(theirs, 0, end, their_cost)
   claim if is_even or not -count <= lead <= count { (lead > 0) == (our_cost < their_cost) }
 
-  unfold @is_score(ours, 0, end, our_cost, count)
   scaling_keeps_order(lead, count, @unit())
 }
