@@ -1,7 +1,17 @@
 # breaks
-A Stet package that groups items along one whole-number key into the tightest possible classes, as for a map's colors or a shop's box sizes. No other division into that many consecutive classes, within your size limits, pins and permitted breaks, costs less. Equal keys share a class, costs are exact, and the order of the items never changes the breaks.
+This Stet package groups items into the tightest possible classes along one whole-number key. A mapmaker can use it to choose which districts share a color, and a shop to choose a few box sizes.
 
-Add it with `stet add PATH_TO_THIS_FOLDER local/breaks`.
+You give it your items, a number of classes and a way to measure how loose a class is, which is called its cost. It returns the division into consecutive classes that costs least, within any limits that you set. Equal keys share a class, costs are exact, and the order of the items never changes the breaks between the classes.
+
+## A first example
+These commands make a program and add the package to it.
+
+```sh
+stet new shop tool empty
+cd shop
+stet add PATH_TO_THIS_FOLDER local/breaks
+```
+Replace src/main.stet with this code, and `stet run` prints the lines below it.
 
 ```stet
 import local/breaks { Limits, Values }
@@ -39,7 +49,35 @@ size number 2 saves 44400
 size number 3 saves 12750
 size number 4 saves 1020
 ```
-For a longer example, build demo/main.stet with `stet build demo/main.stet -o tmp/demo`, and run tmp/demo.
+For a longer example, run `stet run demo/main.stet` in this package's folder.
+
+## Calls
+First make `Values` from your items, with a function that gives each one's key, which can be any Int. You can then divide those values as often as you like.
+
+| Call | What it returns |
+|-|-|
+| `Values.of(items, key)` | The items' keys, ready to divide. Each item weighs 1. |
+| `Values.weighted(items, key, weight)` | The same, with a weight of 0 or more for each item. |
+| `values.divide(count, measure, limits, placement)` | The cheapest `Division` into exactly `count` classes. |
+| `values.compare(max_count, measure, limits, placement)` | A `Choice` for each possible count up to `max_count`. It has the cheapest `division`, and its `gain` over one class fewer. The first has no gain, and a minimum size can make one negative. |
+| `division.class_for(key)` | The position of the class for an item with that key, or `none` if no box fits it. |
+
+The `measure` says which value represents a class, and what the class costs.
+
+| Measure | A class's representative | An item costs its weight times |
+|-|-|-|
+| `:mean` | the weighted mean | its squared distance from the mean, as in Jenks's natural breaks |
+| `:median` | the weighted median | its distance from the median |
+| `:maximum` | the highest key | its distance up to that key |
+
+You can leave out the last two arguments of `divide` and `compare`. In `Limits`, set any of `min_items`, `max_items`, `min_weight` and `max_weight`, and every class meets them. A `Placement` says where breaks may fall, as "A legend" shows below.
+
+An item of weight 0 costs nothing, but counts toward its class's maximum. Between two classes it joins the higher, where the limits and the placement allow. Give it a small weight to make it follow the data, and go where it costs least.
+
+The answers are made of three types:
+- **A Division** has its `classes` in rising order, and their total `cost`. Its `breaks()` are the values at which each class after the first starts. With no placement, each is that class's lowest key.
+- **A Class** has its `low` and `high` keys, its `members` as positions in your list, and its `weight`, `representative` and `cost`.
+- **A Fraction** holds each cost, representative and gain exactly. It prints as `7` or `7/2`, and has `to_fixed(places)`, `to_float()`, `to_int()`, `add`, `sub` and `compare`.
 
 ## A legend
 For a map's legend, say where breaks may fall. You get the cheapest division that has such breaks, which rounding them afterwards often doesn't give.
@@ -73,6 +111,8 @@ that costs 9, and breaks at [-10, 0, 10] cost 13
 A break at b puts the keys below b in lower classes, and the rest in higher ones. It needn't be a key, and every class still has an item. A `Placement` has two fields, both optional:
 - `permitted` is `:step(n)` for the multiples of n, including zero and negative ones, or `:list(values)` for just those values, so an empty list permits none. The default is `:anywhere`.
 - `pins` all have to be breaks, and are permitted even if they're off the step or the list. Order and repeats don't matter in pins or in a list.
+
+Any Int can be a pin or a listed value, and any positive one can be a step.
 
 The break that's reported between two classes is above the lower one's highest key, and at most the higher one's lowest. It's the pin there, if there is one. Else, with a step or a list, it's the permitted value there that's nearest halfway between those keys, the higher on a tie. Else it's the higher class's lowest key.
 
@@ -111,52 +151,54 @@ length 61 fits no box
 
 By the mean or the median, every key has a class. Asking adds no item, so a class that's at its size limit can be the answer.
 
-A Division keeps its rule in `lookup`, as `:smallest_fit`, `:legend` or `:nearest`, and `==` compares that too. To see whether two divisions group the items alike, compare their `classes`. To rebuild a division that you saved, give all four fields as they were: `classes`, `cost`, `moved_breaks` and `lookup`. It then answers as the original does. Code that leaves one out doesn't compile.
+A Division records which of those three rules it follows in its field `lookup`, as `:smallest_fit`, `:legend` or `:nearest`, and `==` compares that too. To see whether two divisions group the items alike, compare their `classes`.
 
-## Calls
-| Call | What it returns |
-|-|-|
-| `Values.of(items, key)` | The items' keys, ready to divide. Each item weighs 1. |
-| `Values.weighted(items, key, weight)` | The same, with a weight of 0 or more for each item. |
-| `values.divide(count, measure, limits, placement)` | The cheapest `Division` into exactly `count` classes. |
-| `values.compare(max_count, measure, limits, placement)` | A `Choice` for each possible count up to `max_count`. It has the cheapest `division`, and its `gain` over one class fewer. The first has no gain, and a minimum size can make one negative. |
-| `division.class_for(key)` | The position of the class for an item with that key, or `none` if no box fits it. |
+## When a call fails
+A call fails with a `Problem`, which prints as a plain message. `Values.weighted` gives `:negative_weight(position)` for the first weight below 0, or `:too_heavy` if there's none and the weights' sum doesn't fit in an Int.
 
-| Measure | A class's representative | An item costs its weight times |
-|-|-|-|
-| `:mean` | the weighted mean | its squared distance from the mean, as in Jenks's natural breaks |
-| `:median` | the weighted median | its distance from the median |
-| `:maximum` | the highest key | its distance up to that key |
-
-- **Limits** are optional. Set any of `min_items`, `max_items`, `min_weight` and `max_weight`, and every class meets them.
-- **A Placement** is optional too, and is described above.
-- **An item of weight 0** costs nothing, but counts toward its class's maximum. Between two classes it joins the higher, where the rules allow. Give it a small weight to make it follow the data, and go where it costs least.
-- **A Division** has its `classes` in rising order, their total `cost`, its `lookup`, and `breaks()`, the value at which each class after the first starts. With no placement, that's its lowest key.
-- **A Class** has its `low` and `high` keys, its `members` as positions in your list, and its `weight`, `representative` and `cost`.
-- **A Fraction** holds each cost, representative and gain exactly. It prints as `7` or `7/2`, and has `to_fixed(places)`, `to_float()`, `to_int()`, `add`, `sub` and `compare`.
-- **A Problem** is what a call fails with: `:negative_weight(position)` for the first weight below 0, `:too_heavy` if there's none and the weights' sum doesn't fit in an Int, or one of the refusals below. Each prints as a plain message.
-
-Any Int can be a key, a pin or a listed value. `divide` and `compare` give the first of these refusals that applies:
+`divide` and `compare` give the first of these refusals that applies:
 1. `:bad_step`, for a step below 1.
 2. `:no_classes` for a count below 1, or `:too_few_keys(distinct)`.
 3. `:empty_class(pin)`, for the lowest pin that has no key below it, or none at or above it and below any next pin.
 4. `:count_ruled_out(fewest, most)`, if the pins and permitted values rule out the count, whatever the limits. Those are the fewest and the most classes that they allow. `compare` gives this only if its maximum is below the fewest.
-5. `:limits_unmet`.
+5. `:limits_unmet`, if every division has a class that's too small or too large.
 
-For n distinct keys and k classes, time grows as k n log n, with another factor of log n under `:median`, and memory as k n. A million distinct keys in ten classes take from 2 to 10 seconds in a native build, depending on the measure and the data, and about 500 MB. bench/main.stet measures the time. Weights of 0, far-out keys and runs of evenly spaced keys with equal weights take about as long as any others. With a step, pins or a list of 100,000 values they take about as long, or less, however many multiples lie between the keys. Three things cost more:
-- `compare` lists every item in each Choice, so a million items in 100 choices take 800 MB, however few their keys. Every count for 3,000 items takes 7 seconds with weights of up to a thousand, and 17 with weights of up to a billion.
-- Under `:mean`, adding up many classes takes long integers. So 100,000 pins among a million items take 15 seconds with weights of up to a billion, and 0.6 with weights of up to a thousand.
-- Under `:mean`, a long run whose weights or gaps repeat a pattern has many exact ties, which are settled by big integers. Those grow with each class of varied weights below the run, so with hundreds of classes, time then grows as k² or k³. In this table, i counts from 0, and varied weights go up to a billion.
+## Saving a division
+A Division has no saved format, because a Fraction has none, so `json.encode` of one doesn't compile. Copy its fields into a record of your own, and save each Fraction's `numerator` and `denominator` as decimal text, since they may not fit in an Int.
 
-| Keys | Weights | A million in 10 classes | 8,000 in 400 | 20,000 in 1,000 |
-|-|-|-|-|-|
-| i | varied, or with the upper half all equal | 3 s | 0.7 s | 5 s |
-| 2i or 2i + 1, at random | varied, with the upper half all equal | 3 s | 1.1 s | 14 s |
-| i | 1, 2, 3, 1, 2, 3 and so on | 6 s | 2.7 s | 29 s |
-| 10i / 3, rounded down | varied, with the upper half all equal | 5 s | 8 s | 180 s |
-| i | varied, with three weights in turn for the upper half | 3 s | 12 s | 250 s |
+```stet
+import big { Integer }
+import json { Json }
+import local/breaks { Fraction, Values }
 
-`class_for` takes time in log k, however many items there are. A million questions to ten classes take about 0.1 seconds by the nearest representative, and 0.004 by the other rules.
+data SavedFraction { numerator: Text, denominator: Text }
+
+SavedFraction is Json
+
+fn saved(fraction: Fraction) -> SavedFraction {
+  SavedFraction { numerator: "{fraction.numerator}", denominator: "{fraction.denominator}" }
+}
+
+// The total of many classes can have more digits than `parse_decimal` reads by default.
+fn parsed(text: Str) -> Integer? { Integer.parse_decimal(text, max_digits: text.size) }
+
+fn rebuilt(fraction: SavedFraction) -> Fraction? {
+  (numerator, denominator) = (try parsed(fraction.numerator), try parsed(fraction.denominator))
+  if denominator.sign() == 1 { Fraction.from_big(numerator, denominator) } else { none }
+}
+
+fn main() {
+  division = Values.of([4, 7, 20], key => key).divide(1, :mean)
+  text = json.encode(saved(division.cost))
+  Console.print(text)
+  if rebuilt(json.decode<SavedFraction>(text)) is some(cost) { Console.print("it cost {cost}") }
+}
+```
+```text
+{"numerator":"434","denominator":"3"}
+it cost 434/3
+```
+Do that for the division's `cost`, and for each class's `representative` and `cost`. To rebuild the division, give each Class all six of its fields, and the Division all four as they were: `classes`, `cost`, `moved_breaks` and `lookup`. It then equals the original, and answers as it does. Code that leaves a field out doesn't compile.
 
 ## What's proved
 These hold for every measure, any limits and placement, and any keys and weights.
@@ -173,7 +215,7 @@ These hold for every measure, any limits and placement, and any keys and weights
 - **A higher key never gets a lower class** from such a division.
 - **`divide`, `compare` and `class_for` always end, and no index or arithmetic in this package goes out of range.**
 
-The claims are at the top of each function in breaks.stet, with their terms in promises.stet, which also has the claims on `class_for` and on the items' order. core/meaning.stet defines a cost, a division and a legend from the items alone, so read those three to check what's promised. That no point represents a class better is `representative_is_best`, in core/proofs/quadrangle.stet. The other lemmas are in proofs/ and core/proofs/.
+The claims are at the top of each function in breaks.stet, with their terms in promises.stet, which also has the claims on `class_for` and on the items' order. core/meaning.stet defines a cost, a division and a legend from the items alone, so read those three to check what's promised. That no point represents a class better is `representative_is_best`, in core/proofs/quadrangle.stet. The other lemmas are in the folders named proofs/.
 
 ### Where the proofs stop
 - They take Stet's own libraries at their word, for sorting and big integers. They don't rule out a panic inside those, or running out of memory.
@@ -195,6 +237,42 @@ The claims are at the top of each function in breaks.stet, with their terms in p
 - Order and repeats don't matter in pins or in a list, and pinning a division's breaks gives that division back, except that a `:nearest` lookup becomes `:legend`.
 - Where an item of weight 0, or of a small weight, goes.
 
-Memory, and the times under "Calls", are only measured.
+The figures under "Time and memory" are only measured.
 
 The tests also check the proved rules, in case a definition is wrong. They compare whole answers with a model that tries every division of small inputs, and with the textbook algorithm on dozens of keys, under limits on both items and weight, and under steps, lists and pins. They include exact ties, and the largest keys and weights.
+
+## Time and memory
+For n distinct keys and k classes, time grows as k n log n, with another factor of log n under `:median`, and memory grows as k n. The times here are from native builds, except under "In a web page". To measure your own machine, run `stet build bench/main.stet -o tmp/bench`, and then `tmp/bench 1000000 10`.
+
+A million distinct keys in ten classes take from 2 to 10 seconds, depending on the measure and the data, and up to about 500 MB. Weights of 0, far-out keys and runs of evenly spaced keys with equal weights take about as long as any others. With a step, pins or a list of 100,000 values they take about as long, or less, however many multiples lie between the keys.
+
+`class_for` takes time in log k, however many items there are. A million questions to ten classes take about 0.1 seconds by the nearest representative, and 0.004 by the other rules.
+
+### What costs more
+- `compare` lists every item in each Choice, so a million items in 100 choices take 800 MB, however few their keys. Comparing every count for 3,000 items takes 1.7 GB. By the mean, that takes 7 seconds with weights of up to a thousand, and 17 with weights of up to a billion.
+- Limits that can't be met may be refused as slowly as a division is found, since it's the search that finds out. Asking a million items for 101 classes of at least 10,000 each, by the mean, takes 24 seconds and 1.1 GB to give `:limits_unmet`.
+- Under `:mean`, adding up many classes takes long integers. So 100,000 pins among a million items take 15 seconds with weights of up to a billion, and 0.6 with weights of up to a thousand.
+- Under `:mean`, a long run whose weights or gaps repeat a pattern has many exact ties, which are settled by big integers. Those grow with each class of varied weights below the run, so with hundreds of classes, time then grows as k² or k³. That includes equal weights on unevenly spaced keys. In this table, i counts from 0, and varied weights go up to a billion.
+
+| Keys | Weights | A million in 10 classes | 8,000 in 400 | 20,000 in 1,000 |
+|-|-|-|-|-|
+| i | varied, or with the upper half all equal | 3 s | 0.7 s | 5 s |
+| 2i or 2i + 1, at random | varied, with the upper half all equal | 3 s | 1.1 s | 14 s |
+| i | 1, 2, 3, 1, 2, 3 and so on | 6 s | 2.7 s | 29 s |
+| 10i / 3, rounded down | varied, with the upper half all equal | 5 s | 8 s | 180 s |
+| i | varied, with three weights in turn for the upper half | 3 s | 12 s | 250 s |
+
+### In a web page
+Choose Wasm for a web page, since the search relies on wide integers, which are slow in JavaScript. Write an `export fn` that calls this package, and build it with `stet build FILE --lib wasm -o DIR`. These times are for 100,000 random keys below a billion, with weights of up to a thousand, in ten classes by the mean.
+
+| Build | Time |
+|-|-|
+| Native | 0.3 s |
+| Wasm (`--lib wasm`), in Node 22 | 1 s |
+| JavaScript (`--lib js`), in Node 22 | 31 s |
+
+## Finding your way in the code
+- breaks.stet has the types and the calls, and fraction.stet has Fraction.
+- parts/ sorts the items, checks a request, assembles each Division and finds the class for a key.
+- core/ has the search. Start at core/search.stet, and see core/comparing.stet for how it compares costs.
+- Each module's tests are beside it, and tests/ has those that use the package as a caller does. `stet test` runs both. With `--scripts` it also runs the scripts in test/, which try large inputs and check the time that they take.
