@@ -35,6 +35,7 @@ fn Values.division(
   division
 }
 
+// Returns the classes between these edges, and their total cost.
 fn Values.classes_and_cost(self, class_costs: Costs, edges: [Int]) -> (List<Class>, Fraction) {
   require edges.first() == 0, edges.size > 1
   proved require identical(class_costs.tally, @tally)

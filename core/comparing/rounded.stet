@@ -1,4 +1,5 @@
-// Compares rows by the mean, from their rounded scores where those can decide.
+// Compares rows by the mean, from their rounded scores where those can decide. RowCosts, in
+// ../comparing.stet, says what each method has to do.
 //
 // A division costs its keys' sum of squares less its true score, as ../squares.stet shows. That sum
 // is the same for every division of the same keys, so the one with the higher score is the cheaper.

@@ -1,4 +1,5 @@
-// Compares rows by the median or the maximum, where every cost is a whole number.
+// Compares rows by the median or the maximum, where every cost is a whole number. RowCosts, in
+// ../comparing.stet, says what each method has to do.
 
 import ../costs { Costs }
 import ../layers { Layer, can_extend, extended_cost, is_best_parent, last_ends, row_cost }

@@ -93,6 +93,7 @@ proof fn Scores.losses_add_up(
   )
 }
 
+// What `finish_layer` makes of the scores, groups and subtotals is right for the new layer.
 proof fn Scores.follow_from(self, before: Scores, costs: Costs, layers: [Layer], layer: Layer) {
   spec (ends, parents, scores, longer) = (layer.ends, layer.parents, @last, layers + [layer])
 
